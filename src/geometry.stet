@@ -86,6 +86,10 @@ pub fn Rect.grown(self, margin: Radius) -> Rect {
   Rect { low: @low.moved(-margin, -margin), high: @high.moved(margin, margin) }
 }
 
+pub fn Rect.center(self) -> Point {
+  Point { x: (@low.x + @high.x) / 2, y: (@low.y + @high.y) / 2 }
+}
+
 pub fn Rect.contains(self, point: Point) -> Bool {
   @low.x <= point.x <= @high.x and @low.y <= point.y <= @high.y
 }
@@ -116,6 +120,13 @@ pub fn Shape.bounds(self) -> Rect {
   match self {
     :stroke(line, radius) => Rect.between(line.start, line.end).grown(radius)
     :rect(rect) => rect
+  }
+}
+
+pub fn Shape.center(self) -> Point {
+  match self {
+    :stroke(line, _) => Rect.between(line.start, line.end).center()
+    :rect(rect) => rect.center()
   }
 }
 

@@ -1,0 +1,70 @@
+// What a board is made of, which of its copper joins, and which pads a probe can reach.
+import ./geometry { Rect, Shape }
+
+pub type Side = top | bottom
+
+// A run of copper layers, which are numbered from 0 at the top.
+pub data Layers { first: Size, last: Size } where first <= last
+
+// A covered pad is under solder mask or a coating.
+pub type Kind = pad(name: Text, is_covered: Bool) | track | via
+
+// One piece of copper: a pad, a via, or a straight stretch of track.
+pub data Piece { kind: Kind, shape: Shape, layers: Layers }
+
+// A part's body hides what's under it, and conducts nothing.
+pub data Part { name: Text, side: Side, body: Rect }
+
+pub data Board { inner_layers: List<Text> = [], pieces: List<Piece> = [], parts: List<Part> = [] }
+
+pub fn Layers.only(layer: Size) -> Layers { Layers { first: layer, last: layer } }
+
+pub fn Layers.has(self, layer: Int) -> Bool { @first <= layer <= @last }
+
+pub fn Piece.joins(self, other: Piece) -> Bool {
+  claim result
+    == (@shape.touches(other.shape)
+      and any layer: Size { @layers.has(layer) and other.layers.has(layer) })
+
+  shared = max(@layers.first, other.layers.first)
+  @layers.has(shared) and other.layers.has(shared) and @shape.touches(other.shape)
+}
+
+pub fn Board.layer_names(self) -> List<Text> {
+  var names: List<Text> = ["top"]
+  names.extend(@inner_layers)
+  names.push("bottom")
+  names
+}
+
+pub fn Board.outer_layer(self, side: Side) -> Size {
+  match side {
+    :top => 0
+    :bottom => @inner_layers.size + 1
+  }
+}
+
+// Whether this is a pad whose center a probe can touch from that side.
+pub fn Board.is_exposed_on(self, piece: Piece, side: Side) -> Bool {
+  // A probe is never sent to an inner layer, through a coating or under a part.
+  claim if result {
+    piece.kind is :pad(_, false)
+      and (if side is :top {
+        piece.layers.first == 0
+      } else {
+        piece.layers.last > @inner_layers.size
+      })
+      and every part in @parts {
+        part.side != side or not part.body.contains(piece.shape.center())
+      }
+  }
+
+  center = piece.shape.center()
+  piece.kind is :pad(_, false)
+    and piece.layers.has(@outer_layer(side))
+    and not @parts.any(part => part.side == side and part.body.contains(center))
+}
+
+pub fn Board.is_exposed(self, piece: Piece) -> Bool {
+  @is_exposed_on(piece, :top) or @is_exposed_on(piece, :bottom)
+}

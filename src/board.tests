@@ -1,0 +1,40 @@
+import ./geometry { Point }
+
+fn piece_at(x: Int, first: Size, last: Size, kind: Kind = :pad("P", false)) -> Piece {
+  Piece { kind, shape: geometry.disc(Point { x, y: 0 }, 5), layers: Layers { first, last } }
+}
+
+// Four layers, with a part on top that reaches to x = 10.
+fn exposed_sides(piece: Piece) -> List<Side> {
+  body = Rect.between(Point { x: -10, y: -10 }, Point { x: 10, y: 10 })
+  board = Board { inner_layers: ["a", "b"], parts: [Part { name: "U1", side: :top, body }] }
+  Side.all.filter(side => board.is_exposed_on(piece, side))
+}
+
+test "copper joins only where it touches on a layer that both pieces are on" {
+  expect piece_at(0, 0, 0).joins(piece_at(10, 0, 0))
+  expect not piece_at(0, 0, 0).joins(piece_at(11, 0, 0))
+  expect not piece_at(0, 0, 0).joins(piece_at(0, 1, 1))
+}
+
+test "a blind via joins only the layers that it passes through" {
+  layer = each(0..4)
+  expect piece_at(0, 0, 2, :via).joins(piece_at(0, layer, layer)) == (layer <= 2)
+}
+
+test "a pad is exposed on the faces that it reaches" {
+  expect exposed_sides(piece_at(11, 0, 0)) == [:top]
+  expect exposed_sides(piece_at(11, 3, 3)) == [:bottom]
+  expect exposed_sides(piece_at(11, 0, 3)) == [:top, :bottom]
+  expect exposed_sides(piece_at(11, 1, 2)) == []
+}
+
+test "a part hides pads on its own side, up to its edge" {
+  expect exposed_sides(piece_at(10, 0, 0)) == []
+  expect exposed_sides(piece_at(0, 0, 3)) == [:bottom]
+}
+
+test "covered pads, tracks and vias are never exposed" {
+  kind: Kind = each(:pad("P", true), :track, :via)
+  expect exposed_sides(piece_at(50, 0, 3, kind)) == []
+}
