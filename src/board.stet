@@ -44,6 +44,8 @@ pub fn Board.outer_layer(self, side: Side) -> Size {
   }
 }
 
+pub fn Board.all_layers(self) -> Layers { Layers { first: 0, last: @outer_layer(:bottom) } }
+
 // Whether this is a pad whose center a probe can touch from that side.
 pub fn Board.is_exposed_on(self, piece: Piece, side: Side) -> Bool {
   // A probe is never sent to an inner layer, through a coating or under a part.

@@ -24,6 +24,13 @@ pub fn disc(center: Point, radius: Radius) -> Shape {
   :stroke(Segment { start: center, end: center }, radius)
 }
 
+// The shape that fills `bounds`, but for a half circle at each of its shorter ends.
+pub fn oval(bounds: Rect) -> Shape {
+  radius = min(bounds.width(), bounds.height()) / 2
+  start = bounds.low.moved(radius, radius)
+  :stroke(Segment { start, end: bounds.high.moved(-radius, -radius) }, radius)
+}
+
 // The result stops at the edge of the coordinate space.
 pub fn Point.moved(self, right: Int, down: Int) -> Point {
   Point {
@@ -85,6 +92,10 @@ pub fn Rect.between(a: Point, b: Point) -> Rect {
 pub fn Rect.grown(self, margin: Radius) -> Rect {
   Rect { low: @low.moved(-margin, -margin), high: @high.moved(margin, margin) }
 }
+
+pub fn Rect.width(self) -> Size { @high.x - @low.x }
+
+pub fn Rect.height(self) -> Size { @high.y - @low.y }
 
 pub fn Rect.center(self) -> Point {
   Point { x: (@low.x + @high.x) / 2, y: (@low.y + @high.y) / 2 }
