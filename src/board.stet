@@ -30,6 +30,12 @@ pub fn Piece.joins(self, other: Piece) -> Bool {
   @layers.has(shared) and other.layers.has(shared) and @shape.touches(other.shape)
 }
 
+pub proof fn joining_is_mutual(a: Piece, b: Piece) {
+  claim a.joins(b) == b.joins(a)
+
+  geometry.touching_is_mutual(a.shape, b.shape)
+}
+
 pub fn Board.layer_names(self) -> List<Text> {
   var names: List<Text> = ["top"]
   names.extend(@inner_layers)
@@ -69,4 +75,8 @@ pub fn Board.is_exposed_on(self, piece: Piece, side: Side) -> Bool {
 
 pub fn Board.is_exposed(self, piece: Piece) -> Bool {
   @is_exposed_on(piece, :top) or @is_exposed_on(piece, :bottom)
+}
+
+pub fn Board.find_pad(self, name: Str) -> Int? {
+  @pieces.find_where(piece => piece.kind is :pad(pad_name, _) and pad_name == name)
 }

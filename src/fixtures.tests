@@ -1,0 +1,39 @@
+// Boards that the tests of several modules use.
+import random
+import ./board_file
+import ./circuit { Circuit }
+
+pub fn load(text: Str) -> Circuit {
+  Circuit.new(board_file.parse(text) catch problem { panic("{problem}") })
+}
+
+pub fn pad(loaded: Circuit, name: Str) -> Int {
+  loaded.board.find_pad(name) else panic("there's no pad {name}")
+}
+
+// A crowded board of three layers, with pads P0 to P11. It's all on a coarse grid, so that many
+// shapes only just touch, and many tracks cross, overlap or have no length.
+pub fn random_board(seed: u64) -> Text {
+  var rng = random.new(seed), text = "inner middle\n"
+  layers: List<Str> = ["top", "bottom", "middle", "through"]
+  for number in 0..12 {
+    shape = match rng.below(3) {
+      0 => "round {spot(edit rng)} {1 + rng.below(2)}"
+      1 => "rect {spot(edit rng)} {1 + rng.below(3)} 1"
+      else => "oval {spot(edit rng)} 1 {1 + rng.below(3)}"
+    }
+
+    cover = if rng.below(6) == 0 { "covered" } else { "" }
+    text.add("pad P{number} {layers[rng.below(4)]} {shape} {cover}\n")
+  }
+
+  for _ in 0..6 {
+    text.add("track {layers[rng.below(3)]} 1 {spot(edit rng)} {spot(edit rng)} {spot(edit rng)}\n")
+  }
+
+  for span in ["", "top middle", "middle bottom"] { text.add("via {spot(edit rng)} 1 {span}\n") }
+  for side in ["top", "bottom"] { text.add("part U{side} {side} {spot(edit rng)} 6 4\n") }
+  text
+}
+
+fn spot(edit rng: random.Rng) -> Text { "{rng.below(17) - 8} {rng.below(17) - 8}" }
