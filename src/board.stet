@@ -1,5 +1,5 @@
 // What a board is made of, which of its copper joins, and which pads a probe can reach.
-import ./geometry { Rect, Shape }
+import ./geometry { Radius, Rect, Segment, Shape }
 
 pub type Side = top | bottom
 
@@ -20,6 +20,11 @@ pub data Board { inner_layers: List<Text> = [], pieces: List<Piece> = [], parts:
 pub fn Layers.only(layer: Size) -> Layers { Layers { first: layer, last: layer } }
 
 pub fn Layers.has(self, layer: Int) -> Bool { @first <= layer <= @last }
+
+// A track's center line and radius.
+pub fn Piece.track(self) -> (Segment, Radius)? {
+  if @kind is :track and @shape is :stroke(line, radius) { (line, radius) } else { none }
+}
 
 pub fn Piece.joins(self, other: Piece) -> Bool {
   claim result

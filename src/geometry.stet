@@ -1,5 +1,6 @@
-// Shapes in board coordinates, and whether they touch. All of it is in whole numbers, so no answer
-// is ever rounded.
+// Shapes in board coordinates, and whether they touch. That's decided in whole numbers, so it's
+// exact.
+part measuring
 
 // A unit is half a nanometer, so that half of any size in a board file is a whole number.
 pub const units_per_mm = 2_000_000

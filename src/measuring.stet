@@ -1,0 +1,55 @@
+// Distances and nearest points, for measuring a route. These are rounded to a unit, so they never
+// decide what connects.
+part of geometry
+
+pub fn Point.distance_to(self, other: Point) -> Size {
+  (across, down) = (F64(other.x - @x), F64(other.y - @y))
+  across.hypot(down).round().to_int() else panic("a distance fits in an Int")
+}
+
+fn fraction_of(length: Int, share: i128, whole: i128) -> Int {
+  Int(i128(length).mul_div(share, whole, :half_even) else panic("a share is at most the whole"))
+}
+
+// The point that's `share / whole` of the way from the start to the end.
+fn Segment.point_at(self, share: i128, whole: i128) -> Point {
+  @start.moved(
+    fraction_of(@end.x - @start.x, share, whole),
+    fraction_of(@end.y - @start.y, share, whole),
+  )
+}
+
+pub fn Segment.nearest_to(self, point: Point) -> Point {
+  along = dot(@start, @end, point)
+  squared_length = squared_distance(@start, @end)
+  if along <= 0 { return @start }
+  if along >= squared_length { return @end }
+  @point_at(along, squared_length)
+}
+
+pub fn Segment.distance_to(self, point: Point) -> Size { @nearest_to(point).distance_to(point) }
+
+pub fn Segment.nearest_to_line(self, other: Segment) -> Point {
+  if @crosses(other) {
+    before = cross(other.start, other.end, @start)
+    return @point_at(before, before - cross(other.start, other.end, @end))
+  }
+
+  candidates = [@start, @end, @nearest_to(other.start), @nearest_to(other.end)]
+  candidates.min_by(point => other.distance_to(point)) else panic("there are four candidates")
+}
+
+// Where a track along this line meets a pad or a via. That's beside the pad's center, unless the
+// track only catches a corner or the tip of a long pad.
+pub fn Segment.meeting_point(self, radius: Radius, pad: Shape) -> Point {
+  beside = @nearest_to(pad.center())
+  if disc(beside, radius).touches(pad) { return beside }
+  match pad {
+    :stroke(line, _) => @nearest_to_line(line)
+    :rect(rect) => {
+      edges = rect.edges()
+      nearest = edges.min_by(edge => edge.distance_to(@nearest_to_line(edge)))
+      @nearest_to_line(nearest else panic("there are four edges"))
+    }
+  }
+}

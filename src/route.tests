@@ -1,0 +1,71 @@
+import ./fixtures { load, pad, random_board }
+
+// The length of the route from A to B, in micrometers.
+fn length_of(text: Str) -> Int? {
+  loaded = load(text)
+  (try between(loaded, pad(loaded, "A"), pad(loaded, "B"))).length * 1000 / units_per_mm
+}
+
+const ends = "pad A top round 0 0 1\npad B top round 12 0 1\n"
+
+test "there's no route across a gap" {
+  expect length_of(ends + "track top 0.2 0 0 5 0\ntrack top 0.2 6 0 12 0") is none
+}
+
+test "a route is measured along the copper, through its vias" {
+  copper =
+    "track top 0.2 0 0 3 4\nvia 3 4 1\ntrack bottom 0.2 3 4 9 4\nvia 9 4 1\ntrack top 0.2 12 0 9 4"
+  expect length_of(ends + copper) == 16_000
+}
+
+test "the shorter of two ways is taken, though it has more pieces" {
+  long = "track top 0.2 0 0 6 8 12 0\n"
+  expect length_of(ends + long) == 20_000
+  expect length_of(ends + long + "track top 0.2 0 0 2 0 4 0 6 0 8 0 12 0") == 12_000
+}
+
+test "only the stretch of a track between its junctions counts" {
+  copper = "track top 0.2 -50 5 50 5\ntrack top 0.2 0 0 0 5\ntrack top 0.2 12 -9 12 30"
+  expect length_of(ends + copper) == 22_000
+}
+
+test "tracks that overlap aren't counted twice" {
+  expect length_of(ends + "track top 0.2 0 0 8 0\ntrack top 0.2 12 0 4 0") == 12_000
+}
+
+test "pads that touch need no track" {
+  expect length_of("pad A top rect 0 0 2 2\npad B top rect 2 0 2 2") == 2000
+}
+
+test "a slanting track meets a long pad at the tip that it touches" {
+  // That's 5 mm of track, and about 10 mm to the pad's center.
+  shape = each("rect", "oval")
+  text = "pad A top {shape} 0 0 20.2 0.2\npad B top round 7 4 1\ntrack top 0.2 10 0 1 12"
+  expect length_of(text) is some(length) and 14_700 <= length <= 15_300
+}
+
+test "a route stays on its tracks, and is about as long in both directions" (seed: u64) {
+  loaded = load(random_board(seed))
+  pieces = loaded.board.pieces
+  from = pad(loaded, "P0")
+  for number in 1..12 {
+    to = pad(loaded, "P{number}")
+    found = between(loaded, from, to) else continue
+    for leg in found.legs {
+      (line, _) = pieces[leg.piece].track() else continue
+      expect line.distance_to(leg.line.start) <= 1 and line.distance_to(leg.line.end) <= 1
+    }
+
+    // The search rounds each step to a micrometer.
+    expect between(loaded, to, from) is some(back)
+      and (back.length - found.length).abs() < units_per_mm / 20
+  }
+}
+
+test "the check refuses a route that jumps a gap or stops short" {
+  loaded = load(ends + "track top 0.2 0 0 12 0")
+  (from, to) = (pad(loaded, "A"), pad(loaded, "B"))
+  var found = between(loaded, from, to) else panic("there's a track")
+  _ = found.legs.remove(each(0..3))
+  expect not found.is_unbroken(loaded, from, to)
+}
