@@ -20,6 +20,15 @@ pub fn Leg.copper(self, loaded: Circuit) -> Piece {
   Piece { ..piece, shape: :stroke(@line, radius) }
 }
 
+// Whether the leg goes through the pad, or is a via or a stretch of track that the pad sits on.
+pub fn Leg.passes(self, loaded: Circuit, pad: Int) -> Bool {
+  claim if result { pad == @piece or loaded.are_joined(@piece, pad) }
+
+  pieces = loaded.board.pieces
+  if pieces[@piece].kind is :pad(_, _) { return pad == @piece }
+  loaded.are_joined(@piece, pad) and @copper(loaded).joins(pieces[pad])
+}
+
 // Whether the route leads from one piece to the other, and each of its pieces joins the next.
 pub fn Route.is_unbroken(self, loaded: Circuit, from: Int, to: Int) -> Bool {
   @legs.first()?.piece == from

@@ -1,0 +1,84 @@
+import ./fixtures { load, pad, random_board }
+
+const straight = "pad A top round 0 0 1\npad B top round 40 0 1\ntrack top 0.2 0 0 40 0\n"
+
+fn hunt_on(loaded: Circuit) -> Hunt {
+  Hunt.between(loaded, pad(loaded, "A"), pad(loaded, "B")) else panic("A and B aren't connected")
+}
+
+fn name_of(loaded: Circuit, stop: Stop) -> Text {
+  :pad(name, _) = loaded.board.pieces[stop.pad].kind else panic("a stop is a pad")
+  name
+}
+
+fn suggested(text: Str) -> Text? {
+  loaded = load(text)
+  name_of(loaded, try hunt_on(loaded).suggestion())
+}
+
+test "halfway is by length of copper, and not by the number of pads" {
+  pads = [2, 4, 6, 8, 24].map(x => "pad X{x} top round {x} 0 1").join("\n")
+  expect suggested(straight + pads) == "X24"
+}
+
+test "the marked pads are never suggested" { expect suggested(straight) is none }
+
+test "a pad at the middle loses to one near the end, unless it's exposed and on the route" {
+  middle = each(
+    "pad M top round 20 0 1 covered",
+    "pad M top round 20 0 1\npart U1 top 20 0 4 4",
+    "pad M through round 20 0 1\npart U1 top 20 0 4 4\npart U2 bottom 20 0 4 4",
+    "pad M bottom round 20 0 1",
+    "pad M top round 20 0.600001 1",
+    "pad M top round 20 3 1\ntrack top 0.2 20 0 20 3",
+    "pad M bottom round 20 0 1\nvia 20 0 0.5",
+    "via 20 0 1",
+  )
+  expect suggested("{straight}pad E top round 3 0 1\n{middle}") == "E"
+}
+
+test "a pad counts if the route only grazes it, or if it's exposed only on the other side" {
+  middle = each("pad M top round 20 0.6 1", "pad M through round 20 0 1\npart U1 top 20 0 4 4")
+  expect suggested("{straight}pad E top round 3 0 1\n{middle}") == "M"
+}
+
+const corner = """
+  pad A top round 0 0 1
+  pad B top round 20 20 1
+  track top 0.2 0 0 30 0
+  track top 0.2 20 0 20 20
+
+  """
+
+test "a pad beyond where the route leaves a track isn't on the route" {
+  expect suggested(corner + "pad M top round 22 0 1") is none
+}
+
+test "a pad where two tracks meet is on the route, though they touch each other too" {
+  expect suggested(corner + "pad M top round 20 0 1") == "M"
+}
+
+test "pads at the two ends of a via come in the route's order" {
+  (near, far) = each(("top", "bottom"), ("bottom", "top"))
+  loaded = load("""
+    pad A {near} round 0 0 1
+    track {near} 0.2 0 0 5 0
+    pad top top round 5 0 1
+    via 5 0 0.5
+    pad bottom bottom round 5 0 1
+    track {far} 0.2 5 0 9 0
+    pad B {far} round 9 0 1
+    """)
+  expect hunt_on(loaded).stops.map(stop => name_of(loaded, stop)) == [near, far]
+}
+
+test "stops are in order, within the route, and connected to its ends" (seed: u64) {
+  loaded = load(random_board(seed))
+  from = pad(loaded, "P0")
+  for number in 1..12 {
+    begun = Hunt.between(loaded, from, pad(loaded, "P{number}")) else continue
+    pads = Set.of(begun.stops.map(stop => stop.pad))
+    expect pads.size == begun.stops.size and loaded.connection(from).has_all(pads)
+    expect (begun.stops.map(stop => stop.distance) + [begun.route.length]).is_sorted()
+  }
+}
