@@ -6,13 +6,22 @@ import ./route { Leg, Route }
 // A pad, and how far along the route it is.
 pub data Stop { pad: Int, distance: Size }
 
-// `stops` has the places to probe, in order from one marked pad to the other.
+// The stops in `first..end` are in doubt. Those before them still connect to the start of the
+// route, and the break comes before the rest.
+pub data Doubt { first: Size, end: Size } where first <= end
+
+// `stops` has the places to probe, in order from one marked pad to the other. `earlier` has the
+// doubt from before each reading.
 pub type Hunt {
   pub readonly from: Int,
   pub readonly to: Int,
   pub readonly route: Route,
   pub readonly stops: List<Stop>,
+  pub readonly doubt: Doubt,
+  earlier: List<Doubt> = [],
 }
+  claim @doubt.end <= @stops.size
+  claim every past in @earlier { past.end <= @stops.size }
 
 pub spec fn is_probe_point(loaded: Circuit, traced: Route, pad: Int) -> Bool {
   0 <= pad < loaded.board.pieces.size
@@ -106,19 +115,84 @@ pub fn Hunt.between(loaded: Circuit, from: Int, to: Int) -> Hunt? {
     }
   }
 
+  claim if result is some(begun) {
+    begun.doubt.first == 0 and begun.doubt.end == begun.stops.size
+  }
+
   traced = try route.between(loaded, from, to)
   stops = stops_along(loaded, traced).filter(stop => stop.pad != from and stop.pad != to)
-  Hunt { from, to, route: traced, stops }
+  Hunt { from, to, route: traced, doubt: Doubt { first: 0, end: stops.size }, stops }
 }
 
-// The stop that's nearest to halfway.
-pub fn Hunt.suggestion(self) -> Stop? {
-  claim (result is none) == @stops.is_empty()
+// The two pads that the break is known to lie between.
+pub fn Hunt.suspect_stretch(self) -> (Stop, Stop) {
+  good = if @doubt.first == 0 { Stop { pad: @from, distance: 0 } } else { @stops[@doubt.first - 1] }
+  bad = if @doubt.end == @stops.size {
+    Stop { pad: @to, distance: @route.length }
+  } else {
+    @stops[@doubt.end]
+  }
+
+  (good, bad)
+}
+
+// The length that's left to search after a reading at this stop, if it goes the worse way.
+spec fn Hunt.worst_remainder(self, at: Int) -> Int {
+  start = if @doubt.first > 0 { @stops[@doubt.first - 1].distance } else { 0 }
+  end = if @doubt.end < @stops.size { @stops[@doubt.end].distance } else { @route.length }
+  max(@stops[at].distance - start, end - @stops[at].distance)
+}
+
+// The position in `stops` of the one that's nearest to halfway along the suspect stretch.
+pub fn Hunt.suggestion(self) -> Int? {
+  claim (result is none) == (@doubt.first == @doubt.end)
   claim if result is some(chosen) {
-    @stops.has(chosen) and every stop in @stops {
-      (2 * chosen.distance - @route.length).abs() <= (2 * stop.distance - @route.length).abs()
+    @doubt.first <= chosen < @doubt.end and every other in @doubt.first..@doubt.end {
+      @worst_remainder(chosen) <= @worst_remainder(other)
     }
   }
 
-  @stops.min_by(stop => (2 * stop.distance - @route.length).abs())
+  (good, bad) = @suspect_stretch()
+  doubtful = @stops[@doubt.first..@doubt.end]
+  nearest =
+    try doubtful.find_min_by(stop => (2 * stop.distance - good.distance - bad.distance).abs())
+  @doubt.first + nearest
+}
+
+pub fn Hunt.suggested_pad(self) -> Int? {
+  claim if result is some(pad) {
+    any stop in @stops { stop.pad == pad }
+  }
+
+  @stops[try @suggestion()].pad
+}
+
+// Records whether the meter found continuity from the start of the route to the suggested pad.
+pub fn Hunt.record(edit self, has_continuity: Bool) {
+  require @doubt.first < @doubt.end
+  claim @stops == old @stops and @route == old @route
+  claim @doubt.end - @doubt.first < old @doubt.end - old @doubt.first
+
+  // Wherever the break is, a true reading never rules it out. `intact` counts the stops before it.
+  claim if (old self).suggestion() is some(probed) {
+    every intact in old @doubt.first..=old @doubt.end {
+      if has_continuity == (probed < intact) { @doubt.first <= intact <= @doubt.end }
+    }
+  }
+
+  at = @suggestion() else panic("a stop is in doubt")
+  @earlier.push(@doubt)
+  @doubt = if has_continuity {
+    Doubt { ..@doubt, first: at + 1 }
+  } else {
+    Doubt { ..@doubt, end: at }
+  }
+}
+
+pub fn Hunt.has_readings(self) -> Bool { not @earlier.is_empty() }
+
+pub fn Hunt.undo_reading(edit self) {
+  claim @stops == old @stops and @route == old @route
+
+  if @earlier.pop() is some(past) { @doubt = past }
 }

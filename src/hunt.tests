@@ -6,14 +6,14 @@ fn hunt_on(loaded: Circuit) -> Hunt {
   Hunt.between(loaded, pad(loaded, "A"), pad(loaded, "B")) else panic("A and B aren't connected")
 }
 
-fn name_of(loaded: Circuit, stop: Stop) -> Text {
-  :pad(name, _) = loaded.board.pieces[stop.pad].kind else panic("a stop is a pad")
+fn name_of(loaded: Circuit, piece: Int) -> Text {
+  :pad(name, _) = loaded.board.pieces[piece].kind else panic("a stop is a pad")
   name
 }
 
 fn suggested(text: Str) -> Text? {
   loaded = load(text)
-  name_of(loaded, try hunt_on(loaded).suggestion())
+  name_of(loaded, try hunt_on(loaded).suggested_pad())
 }
 
 test "halfway is by length of copper, and not by the number of pads" {
@@ -69,7 +69,7 @@ test "pads at the two ends of a via come in the route's order" {
     track {far} 0.2 5 0 9 0
     pad B {far} round 9 0 1
     """)
-  expect hunt_on(loaded).stops.map(stop => name_of(loaded, stop)) == [near, far]
+  expect hunt_on(loaded).stops.map(stop => name_of(loaded, stop.pad)) == [near, far]
 }
 
 test "stops are in order, within the route, and connected to its ends" (seed: u64) {
@@ -81,4 +81,41 @@ test "stops are in order, within the route, and connected to its ends" (seed: u6
     expect pads.size == begun.stops.size and loaded.connection(from).has_all(pads)
     expect (begun.stops.map(stop => stop.distance) + [begun.route.length]).is_sorted()
   }
+}
+
+// A pad every 2 mm, from X2 to X38.
+fn dotted_track() -> Circuit {
+  var text: Text = straight
+  for x in 2..40 by 2 { text.add("pad X{x} top round {x} 0 1\n") }
+  load(text)
+}
+
+fn x_mm(loaded: Circuit, piece: Int) -> Int {
+  loaded.board.pieces[piece].shape.center().x / geometry.units_per_mm
+}
+
+test "five readings close in on a break anywhere among 19 pads" {
+  break_mm = 2 * each(0..20) + 1
+  loaded = dotted_track()
+  var search = hunt_on(loaded), readings = 0
+  while search.suggested_pad() is some(probed) {
+    search.record(x_mm(loaded, probed) < break_mm)
+    readings += 1
+  }
+
+  (good, bad) = search.suspect_stretch()
+  expect (x_mm(loaded, good.pad), x_mm(loaded, bad.pad)) == (break_mm - 1, break_mm + 1)
+  expect readings <= 5
+}
+
+test "readings can be taken back, the latest first" {
+  begun = hunt_on(dotted_track())
+  var search = copy begun
+  search.record(true)
+  after_one = search
+  search.record(false)
+  search.undo_reading()
+  expect search == after_one
+  search.undo_reading()
+  expect search == begun and not search.has_readings()
 }
