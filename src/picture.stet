@@ -1,0 +1,102 @@
+// Draws shapes as pixels, and pixels as cells. A picture is only for looking at: copper that's
+// thinner than a pixel is drawn a pixel wide, so pieces may merge here that don't touch.
+import extra/tui { Frame, Style }
+import ./camera { Camera, pixels_per_row }
+import ./geometry { Rect, Segment, Shape }
+
+// `color` is one of the terminal's 256. On a terminal without them, a cell shows the `shade` of
+// whichever of its two inks is further down this table.
+pub table Ink | color: u8 | shade: Str {
+  bench       | 232       | " "
+  substrate   | 22        | " "
+  body        | 235       | " "
+  far_copper  | 28        | "·"
+  track       | 130       | "░"
+  covered_pad | 95        | "░"
+  via         | 245       | "o"
+  pad         | 180       | "▒"
+}
+
+pub type Picture { view: Camera, pixels: List<Ink> }
+
+pub fn Picture.new(view: Camera) -> Picture {
+  count = view.screen.columns * view.screen.rows * pixels_per_row
+  Picture { view, pixels: List.filled(count, Ink.bench) }
+}
+
+fn Picture.width(self) -> Int { @view.screen.columns }
+
+fn Picture.height(self) -> Int { @view.screen.rows * pixels_per_row }
+
+pub fn Picture.ink_at(self, x: Int, y: Int) -> Ink { @pixels[y * @width() + x] }
+
+// The pixels of `0..count` whose centers are between two positions, give or take `margin`, as a
+// first and an end. If there's no center in between, it's the nearest pixel.
+fn span(a: F64, b: F64, margin: F64, count: Int) -> (Int, Int) {
+  middle = (a + b) / 2.0
+  reach = max((a - b).abs() / 2.0 + margin, 0.5)
+  first = (middle - reach).floor() + 1.0
+  end = (middle + reach).floor() + 1.0
+  (first.to_int_clamped(0, count), end.to_int_clamped(0, count))
+}
+
+pub fn Picture.fill(edit self, shape: Shape, ink: Ink) {
+  match shape {
+    :rect(rect) => @fill_rect(rect, ink)
+    :stroke(line, radius) => @fill_stroke(line, radius, ink)
+  }
+}
+
+fn Picture.fill_rect(edit self, rect: Rect, ink: Ink) {
+  (low, high) = (@view.pixel_of(rect.low), @view.pixel_of(rect.high))
+  (left, right) = span(low.0, high.0, 0.0, @width())
+  (top, bottom) = span(low.1, high.1, 0.0, @height())
+  for y in top..bottom {
+    for x in left..right { @pixels[y * @width() + x] = ink }
+  }
+}
+
+fn Picture.fill_stroke(edit self, line: Segment, radius: Int, ink: Ink) {
+  ((x0, y0), (x1, y1)) = (@view.pixel_of(line.start), @view.pixel_of(line.end))
+  (across, down) = (x1 - x0, y1 - y0)
+  reach = max(F64(radius) / F64(@view.scale()), 0.5)
+  (top, bottom) = span(y0, y1, reach, @height())
+  for y in top..bottom {
+    // Only the part of the line that's within reach of this row needs to be searched.
+    below = F64(y) - y0
+    enters = if down == 0.0 { 0.0 } else { ((below - reach) / down).clamp(0.0, 1.0) }
+    leaves = if down == 0.0 { 1.0 } else { ((below + reach) / down).clamp(0.0, 1.0) }
+    (left, right) = span(x0 + across * enters, x0 + across * leaves, reach, @width())
+    for x in left..right {
+      if squared_gap(F64(x) - x0, below, across, down) <= reach * reach {
+        @pixels[y * @width() + x] = ink
+      }
+    }
+  }
+
+  // A small disc can fall between the centers of four pixels.
+  @fill_rect(Rect { low: line.start, high: line.start }, ink)
+}
+
+// From (x, y) to the line between (0, 0) and (across, down).
+fn squared_gap(x: F64, y: F64, across: F64, down: F64) -> F64 {
+  along = x * across + y * down
+  share = if along <= 0.0 { 0.0 } else { min(along / (across * across + down * down), 1.0) }
+  (x - across * share).powi(2) + (y - down * share).powi(2)
+}
+
+pub fn Picture.put_on(self, edit frame: Frame, has_color: Bool) {
+  for row in 0..@view.screen.rows {
+    for column in 0..@view.screen.columns {
+      upper = @ink_at(column, row * pixels_per_row)
+      lower = @ink_at(column, row * pixels_per_row + 1)
+      if has_color {
+        style = Style { color: :numbered(upper.color), background: :numbered(lower.color) }
+        frame.put(column, row, if upper == lower { " " } else { "▀" }, style)
+      } else {
+        stronger = if Int(upper) > Int(lower) { upper } else { lower }
+        frame.put(column, row, stronger.shade, Style {})
+      }
+    }
+  }
+}
