@@ -85,3 +85,11 @@ pub fn Board.is_exposed(self, piece: Piece) -> Bool {
 pub fn Board.find_pad(self, name: Str) -> Int? {
   @pieces.find_where(piece => piece.kind is :pad(pad_name, _) and pad_name == name)
 }
+
+// The rectangle around all of the copper and parts, or none if there aren't any.
+pub fn Board.bounds(self) -> Rect? {
+  rects = @pieces.map(piece => piece.shape.bounds()) + @parts.map(part => part.body)
+  var bounds = try rects.first()
+  for rect in rects { bounds = bounds.including(rect) }
+  bounds
+}

@@ -6,8 +6,8 @@ import ./geometry { Point, Rect }
 // Each cell shows two square pixels, one above the other. The cursor is in its cell's upper one.
 pub const pixels_per_row = 2
 
-// From 2 nm a pixel to a pixel that holds the whole coordinate space. Four levels double the scale.
-const farthest_level = 159
+// From 2 nm a pixel to a pixel that holds the largest board. Four levels double the scale.
+const farthest_level = 151
 const levels_per_zoom = 2
 
 type Level = Int where 0 <= it <= farthest_level
@@ -54,6 +54,11 @@ pub fn Camera.point_at(self, cell: Cell) -> Point {
   across = (cell.column - @cell.column) * @x_direction()
   down = (cell.row - @cell.row) * pixels_per_row
   @cursor.moved(across * @scale(), down * @scale())
+}
+
+// The part of the board that the cursor's cell shows.
+pub fn Camera.under_cursor(self) -> Rect {
+  Rect.between(@cursor, @cursor.moved(0, @scale())).grown(@scale() / 2)
 }
 
 // Where a point is drawn. The centers of pixels are at whole numbers.

@@ -3,6 +3,8 @@ import random
 import ./board_file
 import ./circuit { Circuit }
 
+pub const sensor: Str = embed "../boards/sensor.board"
+
 pub fn load(text: Str) -> Circuit {
   Circuit.new(board_file.parse(text) catch problem { panic("{problem}") })
 }

@@ -94,6 +94,10 @@ pub fn Rect.grown(self, margin: Radius) -> Rect {
   Rect { low: @low.moved(-margin, -margin), high: @high.moved(margin, margin) }
 }
 
+pub fn Rect.including(self, other: Rect) -> Rect {
+  Rect { low: Rect.between(@low, other.low).low, high: Rect.between(@high, other.high).high }
+}
+
 pub fn Rect.width(self) -> Size { @high.x - @low.x }
 
 pub fn Rect.height(self) -> Size { @high.y - @low.y }

@@ -4,8 +4,8 @@ import extra/tui { Frame, Style }
 import ./camera { Camera, pixels_per_row }
 import ./geometry { Rect, Segment, Shape }
 
-// `color` is one of the terminal's 256. On a terminal without them, a cell shows the `shade` of
-// whichever of its two inks is further down this table.
+// An ink covers those above it in this table, whichever is drawn first. `color` is one of the
+// terminal's 256, and `shade` is for a terminal without them.
 pub table Ink | color: u8 | shade: Str {
   bench       | 232       | " "
   substrate   | 22        | " "
@@ -15,6 +15,10 @@ pub table Ink | color: u8 | shade: Str {
   covered_pad | 95        | "░"
   via         | 245       | "o"
   pad         | 180       | "▒"
+}
+
+fn stronger(a: Ink, b: Ink) -> Ink {
+  if Int(a) > Int(b) { a } else { b }
 }
 
 pub type Picture { view: Camera, pixels: List<Ink> }
@@ -29,6 +33,10 @@ fn Picture.width(self) -> Int { @view.screen.columns }
 fn Picture.height(self) -> Int { @view.screen.rows * pixels_per_row }
 
 pub fn Picture.ink_at(self, x: Int, y: Int) -> Ink { @pixels[y * @width() + x] }
+
+fn Picture.paint(edit self, x: Int, y: Int, ink: Ink) {
+  @pixels[y * @width() + x] = stronger(ink, @ink_at(x, y))
+}
 
 // The pixels of `0..count` whose centers are between two positions, give or take `margin`, as a
 // first and an end. If there's no center in between, it's the nearest pixel.
@@ -52,7 +60,7 @@ fn Picture.fill_rect(edit self, rect: Rect, ink: Ink) {
   (left, right) = span(low.0, high.0, 0.0, @width())
   (top, bottom) = span(low.1, high.1, 0.0, @height())
   for y in top..bottom {
-    for x in left..right { @pixels[y * @width() + x] = ink }
+    for x in left..right { @paint(x, y, ink) }
   }
 }
 
@@ -68,9 +76,7 @@ fn Picture.fill_stroke(edit self, line: Segment, radius: Int, ink: Ink) {
     leaves = if down == 0.0 { 1.0 } else { ((below + reach) / down).clamp(0.0, 1.0) }
     (left, right) = span(x0 + across * enters, x0 + across * leaves, reach, @width())
     for x in left..right {
-      if squared_gap(F64(x) - x0, below, across, down) <= reach * reach {
-        @pixels[y * @width() + x] = ink
-      }
+      if squared_gap(F64(x) - x0, below, across, down) <= reach * reach { @paint(x, y, ink) }
     }
   }
 
@@ -94,8 +100,7 @@ pub fn Picture.put_on(self, edit frame: Frame, has_color: Bool) {
         style = Style { color: :numbered(upper.color), background: :numbered(lower.color) }
         frame.put(column, row, if upper == lower { " " } else { "▀" }, style)
       } else {
-        stronger = if Int(upper) > Int(lower) { upper } else { lower }
-        frame.put(column, row, stronger.shade, Style {})
+        frame.put(column, row, stronger(upper, lower).shade, Style {})
       }
     }
   }
