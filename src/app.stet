@@ -10,6 +10,7 @@ pub type App {
   pub readonly outline: Rect,
   pub camera: Camera,
   pub readonly layer: Size = 0,
+  pub readonly lit: Set<Int> = Set(),
 }
 
 // Returns none for a board with nothing on it.
@@ -29,6 +30,7 @@ pub fn App.piece(self, at: Int) -> read Piece { @circuit.board.pieces[at] }
 pub fn App.flip(edit self) {
   claim @camera.side != old @camera.side
   claim @camera.cursor == old @camera.cursor and @camera.cell == old @camera.cell
+  claim @lit == old @lit
 
   @camera.flip()
   @layer = @board().outer_layer(@camera.side)
@@ -66,4 +68,9 @@ pub fn App.piece_at_cursor(self) -> Int? {
       piece.shape.center().distance_to(@camera.cursor),
     )
   })
+}
+
+// Lights the connection at the cursor. Over bare board, it puts the light out.
+pub fn App.light(edit self) {
+  @lit = if @piece_at_cursor() is some(at) { @circuit.connection(at) } else { Set() }
 }

@@ -21,6 +21,10 @@ pub fn Layers.only(layer: Size) -> Layers { Layers { first: layer, last: layer }
 
 pub fn Layers.has(self, layer: Int) -> Bool { @first <= layer <= @last }
 
+pub fn Piece.pad_name(self) -> Str? {
+  if @kind is :pad(name, _) { name } else { none }
+}
+
 // A track's center line and radius.
 pub fn Piece.track(self) -> (Segment, Radius)? {
   if @kind is :track and @shape is :stroke(line, radius) { (line, radius) } else { none }
@@ -83,7 +87,7 @@ pub fn Board.is_exposed(self, piece: Piece) -> Bool {
 }
 
 pub fn Board.find_pad(self, name: Str) -> Int? {
-  @pieces.find_where(piece => piece.kind is :pad(pad_name, _) and pad_name == name)
+  @pieces.find_where(piece => piece.pad_name() == name)
 }
 
 // The rectangle around all of the copper and parts, or none if there aren't any.

@@ -15,6 +15,9 @@ pub table Ink | color: u8 | shade: Str {
   covered_pad | 95        | "░"
   via         | 245       | "o"
   pad         | 180       | "▒"
+  far_lit     | 31        | "~"
+  lit         | 51        | "▓"
+  lit_pad     | 195       | "█"
 }
 
 fn stronger(a: Ink, b: Ink) -> Ink {

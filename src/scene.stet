@@ -18,7 +18,16 @@ fn painted(state: App) -> Picture {
     if part.side == state.camera.side { canvas.fill(:rect(part.body), :body) }
   }
 
-  for piece in state.board().pieces { canvas.fill(piece.shape, copper_ink(piece, state.layer)) }
+  for at, piece in state.board().pieces {
+    ink = if state.lit.has(at) {
+      lit_ink(piece, state.layer)
+    } else {
+      copper_ink(piece, state.layer)
+    }
+
+    canvas.fill(piece.shape, ink)
+  }
+
   canvas
 }
 
@@ -29,4 +38,9 @@ fn copper_ink(piece: Piece, front_layer: Int) -> Ink {
     :track => :track
     :via => :via
   }
+}
+
+fn lit_ink(piece: Piece, front_layer: Int) -> Ink {
+  if not piece.layers.has(front_layer) { return :far_lit }
+  if piece.kind is :track { :lit } else { :lit_pad }
 }

@@ -24,9 +24,11 @@ pub fn show(edit state: App, has_color: Bool) {
 
   status_bar(state)
   ui.label(cursor_line(state))
-  ui.label("arrows move  +/- zoom  f flip  q quit", style: Style { dim: true })
+  ui.label(connection_line(state))
+  ui.label("arrows move  +/- zoom  f flip  space light  q quit", style: Style { dim: true })
 
   camera_keys(edit state)
+  if is_typed(' ') { state.light() }
   if is_typed('q') { ui.quit() }
 }
 
@@ -44,6 +46,14 @@ fn status_bar(state: App) {
 fn cursor_line(state: App) -> Text {
   at = state.piece_at_cursor() else return "No copper here"
   wording.describe(state.board(), state.piece(at))
+}
+
+fn connection_line(state: App) -> Text {
+  if state.lit.is_empty() {
+    return "Space lights everything that's connected to the copper at the cursor."
+  }
+
+  wording.describe_connection(state.board(), state.lit)
 }
 
 fn is_typed(key: Char) -> Bool { ui.is_pressed(:char(key)) }

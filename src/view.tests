@@ -46,3 +46,22 @@ test "zooming and panning stop at their limits" {
   zoom = each("+", "-").repeat(90)
   expect screen_after("{zoom}LLLJJJfl0").contains("BOTTOM")
 }
+
+test "Space lights a connection on every layer, and it stays lit as the view changes" {
+  keys = each(" ", " f", " ++", " L", " x-")
+  screen = screen_after(keys, crossing + "via 0 0 1\npad TP1 bottom round 0 4 1")
+  expect screen.contains("Lit: 1 pad and 1 via  TP1")
+  expect screen.contains("▓") and screen.contains("~")
+  expect not screen.contains("░") and not screen.contains("·")
+}
+
+test "copper that merges on the screen is lit separately, at any zoom" {
+  zoom = each("", "-----", "++++++++")
+  tracks = ["-0.200001", "0", "0.200001"].map(y => "track top 0.2 -20 {y} 20 {y}").join("\n")
+  (state, _) = after("{zoom} ", tracks)
+  expect state.lit.map(at => state.piece(at).shape.center().y) == [0]
+}
+
+test "Space over bare board puts the light out" {
+  expect screen_after(" jjlll ", crossing) == screen_after("jjlll", crossing)
+}

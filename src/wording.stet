@@ -24,3 +24,10 @@ fn exposure(listed: Board, pad: Piece) -> Text {
     else => "exposed on both sides"
   }
 }
+
+pub fn describe_connection(listed: Board, connection: Set<Int>) -> Text {
+  pads = connection.filter_map(at => listed.pieces[at].pad_name())
+  vias = connection.count(at => listed.pieces[at].kind is :via)
+  counts = "{pads.size.with_noun("pad", "pads")} and {vias.with_noun("via", "vias")}"
+  "Lit: {counts}  {pads.join(" ")}"
+}
