@@ -2,15 +2,17 @@
 import ./board { Board, Kind, Piece }
 import ./camera { Camera, Screen }
 import ./circuit { Circuit }
-import ./geometry { Rect }
+import ./geometry { Point, Rect }
 
-// `outline` is the edge of the board, and `layer` is the one that's drawn in front.
 pub type App {
   pub readonly circuit: Frozen<Circuit>,
-  pub readonly outline: Rect,
+  pub readonly outline: Rect,  // the edge of the board
   pub camera: Camera,
-  pub readonly layer: Size = 0,
+  pub readonly layer: Size = 0,  // the one that's drawn in front
   pub readonly lit: Set<Int> = Set(),
+  visited: Int? = none,      // the pad that the cursor last jumped to
+  pub query: Text? = none,   // a name that's being typed
+  pub notice: Text? = none,  // why the last key did nothing
 }
 
 // Returns none for a board with nothing on it.
@@ -34,12 +36,14 @@ pub fn App.flip(edit self) {
 
   @camera.flip()
   @layer = @board().outer_layer(@camera.side)
+  @visited = none
 }
 
 // Brings the next layer down to the front, counting from the side that's in view.
 pub fn App.next_layer(edit self) {
   step = if @camera.side is :top { 1 } else { -1 }
   @layer = (@layer + step).floor_mod(@board().layer_names().size)
+  @visited = none
 }
 
 table picking_order(kind: Kind) -> Int {
@@ -51,12 +55,11 @@ table picking_order(kind: Kind) -> Int {
 // The copper that the cursor's cell shows. If there's a choice, the front layer comes first, then
 // pads before vias before tracks, and then whatever is at the cursor's exact spot.
 pub fn App.piece_at_cursor(self) -> Int? {
-  cell = @camera.under_cursor()
-  var shown = List<Int>()
-  for at, piece in @board().pieces {
-    if piece.shape.touches(:rect(cell)) { shown.push(at) }
-  }
+  // A jump can reach a pad even if another lies exactly over it.
+  if @visited is some(pad) and @piece(pad).shape.center() == @camera.cursor { return pad }
 
+  cell = @camera.under_cursor()
+  shown = @board().select(piece => piece.shape.touches(:rect(cell)))
   shown.min_by(at => {
     piece = @piece(at)
     is_behind = not piece.layers.has(@layer)
@@ -73,4 +76,57 @@ pub fn App.piece_at_cursor(self) -> Int? {
 // Lights the connection at the cursor. Over bare board, it puts the light out.
 pub fn App.light(edit self) {
   @lit = if @piece_at_cursor() is some(at) { @circuit.connection(at) } else { Set() }
+}
+
+fn App.visit(edit self, pad: Int) {
+  center = @piece(pad).shape.center()
+  @camera.jump_to(center)
+  @visited = pad
+}
+
+// Visits a pad, and turns the board over if that gives a better view of it.
+fn App.turn_to(edit self, pad: Int) {
+  if @board().best_side(@piece(pad), @camera.side) != @camera.side { @flip() }
+  layers = @piece(pad).layers
+  if not layers.has(@layer) { @layer = layers.first }
+  @visit(pad)
+}
+
+// Visits the next pad to the right on the screen, or to the left, and starts again at the far edge.
+// It keeps to the lit pads, if there are several.
+pub fn App.visit_next_pad(edit self, is_rightward: Bool) {
+  var pads = @board().select(piece => piece.kind is :pad(_, _))
+  if pads.count(pad => @lit.has(pad)) > 1 { pads.retain(pad => @lit.has(pad)) }
+
+  sign = @camera.x_direction() * if is_rightward { 1 } else { -1 }
+  here = tab_order(@camera.cursor, @piece_at_cursor() else -1, sign)
+  ordered = pads.map(pad => (tab_order(@piece(pad).shape.center(), pad, sign), pad))
+  if ordered.min_by(((order, _)) => (order <= here, order)) is some((_, next)) { @visit(next) }
+}
+
+fn tab_order(point: Point, piece: Int, sign: Int) -> (Int, Int, Int) {
+  (sign * point.x, sign * point.y, sign * piece)
+}
+
+// Goes to the pad or part with this name. Its case matters only if that tells two names apart.
+pub fn App.find(edit self, name: Str) {
+  if @go_to_named(known => known == name)
+      or @go_to_named(known => known.equals_no_case_ascii(name)) {
+    return
+  }
+
+  @notice = "No pad or part is named {name}."
+}
+
+fn App.go_to_named(edit self, matches: fn(Str) -> Bool) -> Bool {
+  if @board().pieces.find_where(piece => piece.pad_name() is some(name) and matches(name))
+      is some(pad) {
+    @turn_to(pad)
+    return true
+  }
+
+  part = @board().parts.first_where(each => matches(each.name)) else return false
+  if part.side != @camera.side { @flip() }
+  @camera.jump_to(part.body.center())
+  true
 }

@@ -17,6 +17,10 @@ pub data Part { name: Text, side: Side, body: Rect }
 
 pub data Board { inner_layers: List<Text> = [], pieces: List<Piece> = [], parts: List<Part> = [] }
 
+pub fn Side.opposite(self) -> Side {
+  if self is :top { :bottom } else { :top }
+}
+
 pub fn Layers.only(layer: Size) -> Layers { Layers { first: layer, last: layer } }
 
 pub fn Layers.has(self, layer: Int) -> Bool { @first <= layer <= @last }
@@ -86,8 +90,24 @@ pub fn Board.is_exposed(self, piece: Piece) -> Bool {
   @is_exposed_on(piece, :top) or @is_exposed_on(piece, :bottom)
 }
 
-pub fn Board.find_pad(self, name: Str) -> Int? {
-  @pieces.find_where(piece => piece.pad_name() == name)
+// The side that a pad can be probed from, or failing that, seen from. `facing` wins a tie.
+pub fn Board.best_side(self, pad: Piece, facing: Side) -> Side {
+  claim if @is_exposed(pad) { @is_exposed_on(pad, result) }
+
+  sides = [facing, facing.opposite()]
+  sides.first_where(side => @is_exposed_on(pad, side))
+    else sides.first_where(side => pad.layers.has(@outer_layer(side)))
+    else facing
+}
+
+// The positions in `pieces` of those that are wanted.
+pub fn Board.select(self, is_wanted: fn(Piece) -> Bool) -> List<Int> {
+  var found = List<Int>()
+  for at, piece in @pieces {
+    if is_wanted(piece) { found.push(at) }
+  }
+
+  found
 }
 
 // The rectangle around all of the copper and parts, or none if there aren't any.

@@ -39,7 +39,7 @@ pub type Camera {
 pub fn Camera.scale(self) -> Int { (4 + @level % 4) << (@level / 4) }
 
 // The board turns over from left to right, so x runs the other way on the bottom.
-fn Camera.x_direction(self) -> Int {
+pub fn Camera.x_direction(self) -> Int {
   if @side is :top { 1 } else { -1 }
 }
 
@@ -86,7 +86,7 @@ pub fn Camera.flip(edit self) {
   // The spot that's under the cursor on the screen is the same one too.
   claim @point_at(@cell) == old @cursor
 
-  @side = if @side is :top { :bottom } else { :top }
+  @side = @side.opposite()
 }
 
 // Zooms in, or out if `steps` is negative.

@@ -10,7 +10,8 @@ pub fn load(text: Str) -> Circuit {
 }
 
 pub fn pad(loaded: Circuit, name: Str) -> Int {
-  loaded.board.find_pad(name) else panic("there's no pad {name}")
+  loaded.board.pieces.find_where(piece => piece.pad_name() == name)
+    else panic("there's no pad {name}")
 }
 
 // A crowded board of three layers, with pads P0 to P11. It's all on a coarse grid, so that many

@@ -6,6 +6,8 @@ import ./camera { Screen }
 import ./scene
 import ./wording { millimeters }
 
+const key_summary = "+/- zoom  f flip  Space light  Tab pad  / find  q quit"
+
 table Direction | arrow: Key | letter: Char | capital: Char | columns: Int | rows: Int {
   left          | :left      | 'h'          | 'H'           | -1           | 0
   down          | :down      | 'j'          | 'J'           | 0            | 1
@@ -25,11 +27,34 @@ pub fn show(edit state: App, has_color: Bool) {
   status_bar(state)
   ui.label(cursor_line(state))
   ui.label(connection_line(state))
-  ui.label("arrows move  +/- zoom  f flip  space light  q quit", style: Style { dim: true })
+  if state.query is some(query) { return find_prompt(edit state, query) }
 
+  bottom_line(edit state)
   camera_keys(edit state)
-  if is_typed(' ') { state.light() }
+  copper_keys(edit state)
   if is_typed('q') { ui.quit() }
+}
+
+fn find_prompt(edit state: App, take query: Text) {
+  var is_entered = false
+  ui.row(gap: 1, () => {
+    ui.label("Find a pad or part:")
+    is_entered = ui.text_input("query", edit query)
+  })
+
+  if is_entered and not query.is_blank() { state.find(query.trim()) }
+  is_canceled = ui.is_pressed(:escape)
+  state.query = if is_entered or is_canceled { none } else { query }
+}
+
+// Lists the main keys, unless there's a notice. That stays until the next key.
+fn bottom_line(edit state: App) {
+  notice = state.notice else return ui.label(key_summary, style: Style { dim: true })
+  ui.label(notice, style: Style { color: :red, bold: true })
+  ui.intercept_keys(_ => {
+    state.notice = none
+    false
+  })
 }
 
 fn status_bar(state: App) {
@@ -74,4 +99,11 @@ fn camera_keys(edit state: App) {
   if is_typed('0') { state.camera.fit(state.outline) }
   if is_typed('f') { state.flip() }
   if is_typed('x') { state.next_layer() }
+}
+
+fn copper_keys(edit state: App) {
+  if is_typed(' ') { state.light() }
+  if ui.is_pressed(:tab) { state.visit_next_pad(true) }
+  if ui.is_pressed(:tab, mods: :shift) { state.visit_next_pad(false) }
+  if is_typed('/') { state.query = "" }
 }

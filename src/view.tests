@@ -65,3 +65,44 @@ test "copper that merges on the screen is lit separately, at any zoom" {
 test "Space over bare board puts the light out" {
   expect screen_after(" jjlll ", crossing) == screen_after("jjlll", crossing)
 }
+
+test "/ finds a pad or a part, and turns the board over if it has to" {
+  (name, side, described) = each(
+    ("tp1", "TOP", "Pad TP1 on top, exposed on the top"),
+    ("TP2", "BOTTOM", "Pad TP2 on bottom, exposed on the bottom"),
+    ("j1.2", "BOTTOM", "Pad J1.2 from top to bottom, exposed on the bottom"),
+    ("OUT1", "TOP", "Pad OUT1 from top to bottom, exposed on both sides"),
+    ("D1.1", "TOP", "Pad D1.1 on top, not exposed"),
+    ("c1", "BOTTOM", "x 56.000  y 4.000"),
+  )
+  screen = screen_after("+++++/{name}\r")
+  expect screen.contains(side) and screen.contains(described)
+}
+
+test "an exact name wins, even if another pad lies over it" {
+  name = each("v", "V")
+  expect screen_after("/{name}\r", "pad v top round 0 0 1\npad V top round 0 0 1")
+    .contains("Pad {name} ")
+}
+
+test "letters in a name aren't commands, and a failed search changes nothing" {
+  expect screen_after("/fq+\r").contains("No pad or part is named fq+.")
+  expect screen_after("/fq+\rl") == screen_after("l")
+  expect screen_after("/TP1\x1bl") == screen_after("l")
+}
+
+fn pad_after(keys: Str, text: Str = sensor) -> Text? {
+  (state, _) = after(keys, text)
+  state.piece(try state.piece_at_cursor()).pad_name()
+}
+
+test "Tab goes right on the screen, and keeps to the lit pads" {
+  expect pad_after("/TP4\r\t") == "TP6" and pad_after("/TP4\r \t") == "TP2"
+  expect pad_after("/TP4\r\x1b[Z") == "TP1" and pad_after("/TP4\rf\t") == "TP1"
+  expect pad_after("/U1.2\r \t") == "J1.2"
+}
+
+test "Tab reaches each of several pads at one spot" {
+  stack = "pad A top round 0 0 1\npad B bottom round 0 0 1\npad C top round 0 0 1"
+  expect [1, 2, 3].filter_map(count => pad_after("\t".repeat(count), stack)) == ["B", "C", "A"]
+}
