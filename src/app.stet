@@ -1,8 +1,19 @@
 // The viewer's state, and what the user can do to it. This module draws nothing.
-import ./board { Board, Kind, Piece }
+import ./board { Board, Kind, Piece, Side }
 import ./camera { Camera, Screen }
 import ./circuit { Circuit }
 import ./geometry { Point, Rect }
+import ./hunt { Hunt, is_probe_point }
+
+const no_probe = "There's no pad to probe."
+
+pub table Mark | letter: Str {
+  a            | "A"
+  b            | "B"
+}
+
+// Where to put the probe.
+pub data Probe { pad: Int, side: Side }
 
 pub type App {
   pub readonly circuit: Frozen<Circuit>,
@@ -10,10 +21,15 @@ pub type App {
   pub camera: Camera,
   pub readonly layer: Size = 0,  // the one that's drawn in front
   pub readonly lit: Set<Int> = Set(),
-  visited: Int? = none,      // the pad that the cursor last jumped to
-  pub query: Text? = none,   // a name that's being typed
-  pub notice: Text? = none,  // why the last key did nothing
+  pub readonly marks: Map<Mark, Int> = Map(),
+  pub readonly hunt: Hunt? = none,  // for the break between the marks, if they're connected
+  visited: Int? = none,             // the pad that the cursor last jumped to
+  pub query: Text? = none,          // a name that's being typed
+  pub notice: Text? = none,         // why the last key did nothing
 }
+  claim if @hunt is some(search) {
+    every stop in search.stops { is_probe_point(@circuit.value, search.route, stop.pad) }
+  }
 
 // Returns none for a board with nothing on it.
 pub fn App.of(take loaded: Circuit) -> App? {
@@ -129,4 +145,69 @@ fn App.go_to_named(edit self, matches: fn(Str) -> Bool) -> Bool {
   if part.side != @camera.side { @flip() }
   @camera.jump_to(part.body.center())
   true
+}
+
+fn App.pad_at_cursor(self) -> Int? {
+  at = try @piece_at_cursor()
+  if @piece(at).kind is :pad(_, _) { at } else { none }
+}
+
+// Marks the pad at the cursor and lights its connection. With both marks set, the hunt begins.
+pub fn App.mark(edit self, mark: Mark) {
+  pad = @pad_at_cursor() else {
+    @notice = "Only a pad can be marked. Tab goes to the next one."
+    return
+  }
+
+  if @marks.any((_, marked) => marked == pad) {
+    @notice = "That pad is already marked."
+    return
+  }
+
+  @marks[mark] = pad
+  @lit = @circuit.connection(pad)
+  if @marks.get(:a) is some(a) and @marks.get(:b) is some(b) { @begin_hunt(a, b) }
+}
+
+fn App.begin_hunt(edit self, a: Int, b: Int) {
+  // The meter's other lead stays on the start of the route, so that should be exposed too.
+  starts_at_b = @board().is_exposed(@piece(b)) and not @board().is_exposed(@piece(a))
+  (from, to) = if starts_at_b { (b, a) } else { (a, b) }
+  @hunt = Hunt.between(@circuit.value, from, to)
+}
+
+pub fn App.clear(edit self) { (@marks, @hunt, @lit) = (Map(), none, Set()) }
+
+pub fn App.probe(self) -> Probe? {
+  claim (result is not none) == (@hunt is some(search) and search.doubt.first < search.doubt.end)
+
+  // The pad is exposed on the side that the user is sent to, and the route passes it.
+  claim if result is some(next) {
+    @board().is_exposed_on(@piece(next.pad), next.side)
+      and @hunt is some(search)
+      and is_probe_point(@circuit.value, search.route, next.pad)
+  }
+
+  pad = try (try @hunt).suggested_pad()
+  Probe { pad, side: @board().best_side(@piece(pad), @camera.side) }
+}
+
+pub fn App.go_to_probe(edit self) {
+  if @probe() is some(next) { @turn_to(next.pad) } else { @notice = no_probe }
+}
+
+pub fn App.record_reading(edit self, has_continuity: Bool) {
+  if edit @hunt is some(search) and search.suggestion() is not none {
+    search.record(has_continuity)
+  } else {
+    @notice = no_probe
+  }
+}
+
+pub fn App.undo_reading(edit self) {
+  if edit @hunt is some(search) and search.has_readings() {
+    search.undo_reading()
+  } else {
+    @notice = "There's no reading to take back."
+  }
 }

@@ -6,7 +6,8 @@ import ./camera { Screen }
 import ./scene
 import ./wording { millimeters }
 
-const key_summary = "+/- zoom  f flip  Space light  Tab pad  / find  q quit"
+const browsing_keys = "+/- zoom  f flip  Space light  Tab pad  / find  a/b mark  q quit"
+const hunting_keys = "p go to probe  u undo reading  c clear  +/- zoom  f flip  q quit"
 
 table Direction | arrow: Key | letter: Char | capital: Char | columns: Int | rows: Int {
   left          | :left      | 'h'          | 'H'           | -1           | 0
@@ -27,11 +28,13 @@ pub fn show(edit state: App, has_color: Bool) {
   status_bar(state)
   ui.label(cursor_line(state))
   ui.label(connection_line(state))
+  ui.label(wording.advice(state), style: Style { bold: true })
   if state.query is some(query) { return find_prompt(edit state, query) }
 
   bottom_line(edit state)
   camera_keys(edit state)
   copper_keys(edit state)
+  hunt_keys(edit state)
   if is_typed('q') { ui.quit() }
 }
 
@@ -49,7 +52,8 @@ fn find_prompt(edit state: App, take query: Text) {
 
 // Lists the main keys, unless there's a notice. That stays until the next key.
 fn bottom_line(edit state: App) {
-  notice = state.notice else return ui.label(key_summary, style: Style { dim: true })
+  keys = if state.hunt is none { browsing_keys } else { hunting_keys }
+  notice = state.notice else return ui.label(keys, style: Style { dim: true })
   ui.label(notice, style: Style { color: :red, bold: true })
   ui.intercept_keys(_ => {
     state.notice = none
@@ -106,4 +110,14 @@ fn copper_keys(edit state: App) {
   if ui.is_pressed(:tab) { state.visit_next_pad(true) }
   if ui.is_pressed(:tab, mods: :shift) { state.visit_next_pad(false) }
   if is_typed('/') { state.query = "" }
+}
+
+fn hunt_keys(edit state: App) {
+  if is_typed('a') { state.mark(:a) }
+  if is_typed('b') { state.mark(:b) }
+  if is_typed('c') { state.clear() }
+  if is_typed('p') { state.go_to_probe() }
+  if is_typed('y') { state.record_reading(true) }
+  if is_typed('n') { state.record_reading(false) }
+  if is_typed('u') { state.undo_reading() }
 }

@@ -106,3 +106,46 @@ test "Tab reaches each of several pads at one spot" {
   stack = "pad A top round 0 0 1\npad B bottom round 0 0 1\npad C top round 0 0 1"
   expect [1, 2, 3].filter_map(count => pad_after("\t".repeat(count), stack)) == ["B", "C", "A"]
 }
+
+const data_line = "/J1.2\ra/U1.2\rb"
+
+test "each reading leads to the next pad, and then to the break" {
+  (readings, advice) = each(
+    ("", "Probe TP2 on the bottom. Is there continuity to J1.2?"),
+    ("y", "Probe TP3 on the top. Is there continuity to J1.2?"),
+    ("n", "Probe TP1 on the top."),
+    ("yy", "The break is between TP3 and U1.2: 6.7 mm"),
+    ("yn", "The break is between TP2 and TP3: 20.0 mm"),
+    ("ny", "The break is between TP1 and TP2: 17.3 mm"),
+    ("nn", "The break is between J1.2 and TP1: 7.0 mm"),
+    ("nny", "There's no pad to probe."),
+    ("nnyu", "Probe TP1 on the top."),
+    ("u", "There's no reading to take back."),
+  )
+  expect screen_after(data_line + readings).contains(advice)
+}
+
+test "p goes to the suggested pad, on the side where it's exposed" {
+  screen = screen_after(data_line + "+++++p")
+  expect screen.contains("BOTTOM side") and screen.contains("Pad TP2 on bottom")
+}
+
+test "moving a mark starts the hunt again, and c ends it" {
+  expect screen_after(data_line + "yy/TP2\rb").contains("Probe TP1 on the top.")
+  expect screen_after(data_line + "yc0") == screen_after("/U1.2\r0")
+}
+
+test "there's no route through a part" {
+  screen = screen_after(data_line + "/J1.3\ra/U1.3\rb")
+  expect screen.contains("No copper connects J1.3 and U1.3") and not screen.contains("Probe")
+}
+
+test "readings are taken from B if only it is exposed" {
+  expect screen_after("/D1.1\ra/TP1\rb")
+    .contains("Probe TP2 on the bottom. Is there continuity to TP1?")
+}
+
+test "only a pad can be marked, and only once" {
+  expect screen_after("a", crossing).contains("Only a pad can be marked.")
+  expect screen_after("/TP1\rab").contains("That pad is already marked.")
+}

@@ -1,4 +1,5 @@
-// How lengths and copper are described to the user.
+// How lengths, copper and the next step are described to the user.
+import ./app { App }
 import ./board { Board, Piece, Side }
 import ./geometry { units_per_mm }
 
@@ -30,4 +31,31 @@ pub fn describe_connection(listed: Board, connection: Set<Int>) -> Text {
   vias = connection.count(at => listed.pieces[at].kind is :via)
   counts = "{pads.size.with_noun("pad", "pads")} and {vias.with_noun("via", "vias")}"
   "Lit: {counts}  {pads.join(" ")}"
+}
+
+pub fn pad_name(state: App, pad: Int) -> Text {
+  state.piece(pad).pad_name() else panic("marks and stops are pads")
+}
+
+pub fn advice(state: App) -> Text {
+  search = state.hunt else return marking_advice(state)
+  if state.probe() is some(next) {
+    question = "Is there continuity to {pad_name(state, search.from)}? (y/n)"
+    return "Probe {pad_name(state, next.pad)} on the {next.side.name}. {question}"
+  }
+
+  (good, bad) = search.suspect_stretch()
+  ends = "{pad_name(state, good.pad)} and {pad_name(state, bad.pad)}"
+  length = millimeters(bad.distance - good.distance, 1)
+  "The break is between {ends}: {length} mm with no exposed pad to try."
+}
+
+fn marking_advice(state: App) -> Text {
+  match (state.marks.get(:a), state.marks.get(:b)) {
+    (none, none) => "Press a and b on two pads that should be connected."
+    (some(a), none) => "A is {pad_name(state, a)}. Press b on the pad that it should reach."
+    (none, some(b)) => "B is {pad_name(state, b)}. Press a on the pad that it should reach."
+    (some(a), some(b)) =>
+      "No copper connects {pad_name(state, a)} and {pad_name(state, b)}, even on a sound board."
+  }
 }
