@@ -47,7 +47,7 @@ pub fn App.piece(self, at: Int) -> read Piece { @circuit.board.pieces[at] }
 
 pub fn App.flip(edit self) {
   claim @camera.side != old @camera.side
-  claim @camera.cursor == old @camera.cursor and @camera.cell == old @camera.cell
+  claim @camera.cursor == old @camera.cursor
   claim @lit == old @lit
 
   @camera.flip()

@@ -1,9 +1,9 @@
-// How the board is laid on the screen. The cursor is kept as an exact point on the board, and the
-// picture is placed around it, so zooming and flipping have no reason to move it.
+// How the board is laid on the screen. The cursor is kept as an exact point on the board, and not
+// as a cell, so zooming and flipping have no reason to move it.
 import ./board { Side }
 import ./geometry { Point, Rect }
 
-// Each cell shows two square pixels, one above the other. The cursor is in its cell's upper one.
+// Each cell shows two square pixels, one above the other.
 pub const pixels_per_row = 2
 
 // From 2 nm a pixel to a pixel that holds the largest board. Four levels double the scale.
@@ -23,107 +23,123 @@ pub fn Screen.nearest(self, cell: Cell) -> Cell {
   Cell { column: cell.column.clamp(0, @columns - 1), row: cell.row.clamp(0, @rows - 1) }
 }
 
-fn Screen.middle(self) -> Cell { Cell { column: @columns / 2, row: @rows / 2 } }
-
-// `side` faces the user, and `cell` is where the cursor is on the screen.
 pub type Camera {
   pub readonly cursor: Point,
-  pub readonly cell: Cell,
-  pub readonly side: Side,
+  pub readonly side: Side,  // the one that faces the user
   pub readonly screen: Screen,
+  center: Point,  // shown by the upper pixel of the middle cell
   level: Level,
-}
-  claim @screen.has(@cell)
-
-// The width of a pixel, in board units.
-pub fn Camera.scale(self) -> Int { (4 + @level % 4) << (@level / 4) }
-
-// The board turns over from left to right, so x runs the other way on the bottom.
-pub fn Camera.x_direction(self) -> Int {
-  if @side is :top { 1 } else { -1 }
 }
 
 // A view of all of `area` from the top, with the cursor in the middle.
 pub fn Camera.new(area: Rect, screen: Screen) -> Camera {
-  var fitted = Camera { cursor: area.center(), cell: screen.middle(), side: :top, screen, level: 0 }
+  var fitted = Camera { cursor: area.center(), side: :top, screen, center: area.center(), level: 0 }
   fitted.fit(area)
   fitted
 }
 
-pub fn Camera.point_at(self, cell: Cell) -> Point {
-  across = (cell.column - @cell.column) * @x_direction()
-  down = (cell.row - @cell.row) * pixels_per_row
-  @cursor.moved(across * @scale(), down * @scale())
-}
-
-// The part of the board that the cursor's cell shows.
-pub fn Camera.under_cursor(self) -> Rect {
-  Rect.between(@cursor, @cursor.moved(0, @scale())).grown(@scale() / 2)
-}
-
-// Where a point is drawn. The centers of pixels are at whole numbers.
-pub fn Camera.pixel_of(self, point: Point) -> (F64, F64) {
-  across = F64((point.x - @cursor.x) * @x_direction()) / F64(@scale())
-  down = F64(point.y - @cursor.y) / F64(@scale())
-  (F64(@cell.column) + across, F64(@cell.row * pixels_per_row) + down)
-}
-
-pub fn Camera.cell_of(self, point: Point) -> Cell {
-  across = @pixels_in((point.x - @cursor.x) * @x_direction())
-  down = @pixels_in(point.y - @cursor.y)
-  Cell { column: @cell.column + across, row: @cell.row + down.floor_div(pixels_per_row) }
-}
+// The width of a pixel, in board units.
+pub fn Camera.scale(self) -> Int { (4 + @level % 4) << (@level / 4) }
 
 // A length on the board, to the nearest pixel.
 pub fn Camera.pixels_in(self, length: Int) -> Int {
   (2 * length + @scale()).floor_div(2 * @scale())
 }
 
-pub fn Camera.flip(edit self) {
-  claim @side != old @side
-  claim self == Camera { ..old self, side: @side }
+// The board turns over from left to right, so x runs the other way on the bottom.
+pub fn Camera.x_direction(self) -> Int {
+  if @side is :top { 1 } else { -1 }
+}
 
-  // The spot that's under the cursor on the screen is the same one too.
-  claim @point_at(@cell) == old @cursor
+// With an even number of columns, the middle one from below is the mirror image of that from above.
+fn Camera.middle(self) -> Cell {
+  half = @screen.columns / 2
+  Cell {
+    column: if @side is :top { half } else { @screen.columns - 1 - half },
+    row: @screen.rows / 2,
+  }
+}
+
+// Where a point is drawn. The centers of pixels are at whole numbers.
+pub fn Camera.pixel_of(self, point: Point) -> (F64, F64) {
+  across = F64((point.x - @center.x) * @x_direction()) / F64(@scale())
+  down = F64(point.y - @center.y) / F64(@scale())
+  (F64(@middle().column) + across, F64(@middle().row * pixels_per_row) + down)
+}
+
+pub fn Camera.cell_of(self, point: Point) -> Cell {
+  Cell {
+    column: @middle().column + @pixels_in(point.x - @center.x) * @x_direction(),
+    row: @middle().row + @pixels_in(point.y - @center.y).floor_div(pixels_per_row),
+  }
+}
+
+pub fn Camera.cursor_cell(self) -> Cell { @cell_of(@cursor) }
+
+// The point that's drawn this many cells to the right of `point`, and below it.
+fn Camera.shifted(self, point: Point, columns: Int, rows: Int) -> Point {
+  point.moved(columns * @x_direction() * @scale(), rows * pixels_per_row * @scale())
+}
+
+// The part of the board that the cursor's cell shows.
+pub fn Camera.under_cursor(self) -> Rect {
+  (cell, middle) = (@cursor_cell(), @middle())
+  upper = @shifted(@center, cell.column - middle.column, cell.row - middle.row)
+  Rect.between(upper, upper.moved(0, @scale())).grown(@scale() / 2)
+}
+
+pub fn Camera.flip(edit self) {
+  claim @side != old @side and @cursor == old @cursor
+
+  // Every spot on the board moves to its mirror image on the screen, so none goes out of view.
+  claim every spot: Point {
+    @cell_of(spot).row == (old self).cell_of(spot).row
+      and @cell_of(spot).column + (old self).cell_of(spot).column == @screen.columns - 1
+  }
 
   @side = @side.opposite()
 }
 
-// Zooms in, or out if `steps` is negative.
+// Zooms in, or out if `steps` is negative, around the cursor's pixel.
 pub fn Camera.zoom(edit self, steps: Int) {
-  claim @cursor == old @cursor and @cell == old @cell and @side == old @side
+  claim @cursor == old @cursor and @side == old @side
 
+  (across, down) = (@pixels_in(@cursor.x - @center.x), @pixels_in(@cursor.y - @center.y))
   @level = (@level - steps * levels_per_zoom).clamp(0, farthest_level)
+  @center = @cursor.moved(-across * @scale(), -down * @scale())
 }
 
-// Moves the cursor over the board. The picture scrolls when it reaches the edge of the screen.
+fn Camera.scroll_to_cursor(edit self) {
+  cell = @cursor_cell()
+  edge = @screen.nearest(cell)
+  @center = @shifted(@center, cell.column - edge.column, cell.row - edge.row)
+}
+
 pub fn Camera.move_cursor(edit self, columns: Int, rows: Int) {
-  target = Cell { column: @cell.column + columns, row: @cell.row + rows }
-  @cursor = @point_at(target)
-  @cell = @screen.nearest(target)
+  @cursor = @shifted(@cursor, columns, rows)
+  @scroll_to_cursor()
 }
 
 // Slides the board under the cursor, by quarters of the screen.
 pub fn Camera.pan(edit self, across: Int, down: Int) {
-  column = @cell.column + across * @screen.columns.ceil_div(4)
-  @cursor = @point_at(Cell { column, row: @cell.row + down * @screen.rows.ceil_div(4) })
+  (columns, rows) = (across * @screen.columns.ceil_div(4), down * @screen.rows.ceil_div(4))
+  @center = @shifted(@center, columns, rows)
+  @move_cursor(columns, rows)
 }
 
 // Puts the cursor exactly on `point`, and brings that to the middle if it's off the screen.
 pub fn Camera.jump_to(edit self, point: Point) {
-  cell = @cell_of(point)
-  @cell = if @screen.has(cell) { cell } else { @screen.middle() }
   @cursor = point
+  if not @screen.has(@cursor_cell()) { @center = point }
 }
 
-// Shows all of `area`. The cursor stays on its spot, if that's in the area.
+// Shows all of `area`. The cursor stays on its spot, if that's in view.
 pub fn Camera.fit(edit self, area: Rect) {
   @level = 0
   while @level < farthest_level and not @has_room_for(area) { @level += 1 }
 
-  spot = @cursor
-  (@cursor, @cell) = (area.center(), @screen.middle())
-  if area.contains(spot) { @jump_to(spot) }
+  @center = area.center()
+  if not @screen.has(@cursor_cell()) { @cursor = @center }
 }
 
 fn Camera.has_room_for(self, area: Rect) -> Bool {
@@ -136,6 +152,6 @@ pub fn Camera.resize(edit self, screen: Screen, area: Rect) {
   var fitted = copy self
   fitted.fit(area)
   was_fitted = fitted == self
-  self = Camera { ..self, screen, cell: screen.nearest(@cell) }
-  if was_fitted { @fit(area) }
+  @screen = screen
+  if was_fitted { @fit(area) } else { @scroll_to_cursor() }
 }

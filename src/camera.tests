@@ -29,27 +29,31 @@ fn after(steps: [Step]) -> Camera {
   view
 }
 
-test "a flip mirrors the picture about the cursor, and a second one puts it back" (
-  steps: List<Step>,
-  columns: i8,
-  rows: i8,
-) {
+test "the cursor is always on the screen, and a second flip undoes the first" (steps: List<Step>) {
   front = after(steps)
   var back = copy front
   back.flip()
-  Cell { column, row } = front.cell
-  expect back.point_at(Cell { column: column - columns, row: row + rows })
-    == front.point_at(Cell { column: column + columns, row: row + rows })
-  expect back.cell_of(front.cursor) == front.cell
-  expect back.pixel_of(front.cursor) == (F64(column), F64(2 * row))
+  expect front.screen.has(front.cursor_cell()) and back.screen.has(back.cursor_cell())
+  expect back.under_cursor() == front.under_cursor() and back.under_cursor().contains(front.cursor)
   back.flip()
   expect back == front
+}
+
+test "a zoom leaves the cursor in its cell" {
+  jump = Step.jump(Point { x: 12_345, y: each(6_789_000, 8_000_000) })
+  expect after([jump, :zoom(each(-3, 1, 20))]).cursor_cell() == after([jump]).cursor_cell()
+}
+
+test "a jump within the screen leaves the picture still" {
+  expect after([:jump(Point { x: 12_345, y: 6_789_000 })]).pixel_of(area.low)
+    == after([]).pixel_of(area.low)
 }
 
 test "Right moves the cursor to the right of the screen on both sides" {
   start = after([]).cursor.x
   expect after([:move(1, 0)]).cursor.x > start and after([:flip, :move(1, 0)]).cursor.x < start
-  expect after([:flip, :move(1, 0)]).cell == Cell { column: 41, row: 10 }
+  expect after([:flip]).cursor_cell() == Cell { column: 39, row: 10 }
+  expect after([:flip, :move(1, 0)]).cursor_cell() == Cell { column: 40, row: 10 }
 }
 
 test "the picture stays still until the cursor reaches the edge" {
@@ -57,7 +61,7 @@ test "the picture stays still until the cursor reaches the edge" {
   for _ in 0..39 { view.move_cursor(1, 0) }
   expect view.cell_of(area.center()).column == 40
   view.move_cursor(1, 0)
-  expect view.cell_of(area.center()).column == 39 and view.cell.column == 79
+  expect view.cell_of(area.center()).column == 39 and view.cursor_cell().column == 79
 }
 
 test "a pan moves the picture a quarter of the screen" {

@@ -8,7 +8,8 @@ const cursor_style = Style { color: :numbered(231), background: :numbered(16), r
 
 pub fn draw(edit frame: Frame, state: App, has_color: Bool) {
   painted(state).put_on(edit frame, has_color)
-  frame.put(state.camera.cell.column, state.camera.cell.row, "+", cursor_style)
+  cursor = state.camera.cursor_cell()
+  frame.put(cursor.column, cursor.row, "+", cursor_style)
 }
 
 fn painted(state: App) -> Picture {
