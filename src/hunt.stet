@@ -23,10 +23,16 @@ pub type Hunt {
   claim @doubt.end <= @stops.size
   claim every past in @earlier { past.end <= @stops.size }
 
-pub spec fn is_probe_point(loaded: Circuit, traced: Route, pad: Int) -> Bool {
+spec fn is_exposed_on_leg(loaded: Circuit, leg: Leg, pad: Int) -> Bool {
   0 <= pad < loaded.board.pieces.size
+    and 0 <= leg.piece < loaded.board.pieces.size
+    and leg.passes(loaded, pad)
     and loaded.board.is_exposed(loaded.board.pieces[pad])
-    and any leg in traced.legs { leg.passes(loaded, pad) }
+}
+
+// Whether the pad is exposed and on the route.
+pub spec fn is_probe_point(loaded: Circuit, traced: Route, pad: Int) -> Bool {
+  any leg in traced.legs { is_exposed_on_leg(loaded, leg, pad) }
 }
 
 // A leg passes a pad `distance` along the route, and `offset` away from the pad's center.
@@ -78,18 +84,15 @@ fn stops_along(loaded: Circuit, traced: Route) -> List<Stop> {
 spec fn has_pads_of(found: Map<Int, Passing>, loaded: Circuit, legs: [Leg]) -> Bool {
   every leg in legs {
     every pad in 0..loaded.board.pieces.size {
-      if leg.passes(loaded, pad) and loaded.board.is_exposed(loaded.board.pieces[pad]) {
-        found.has(pad)
-      }
+      if is_exposed_on_leg(loaded, leg, pad) { found.has(pad) }
     }
   }
 }
 
 fn exposed_pads_on(loaded: Circuit, leg: Leg) -> List<Int> {
-  claim every pad in result { 0 <= pad < loaded.board.pieces.size }
+  claim every pad in result { is_exposed_on_leg(loaded, leg, pad) }
   claim every pad in 0..loaded.board.pieces.size {
-    result.has(pad)
-      == (leg.passes(loaded, pad) and loaded.board.is_exposed(loaded.board.pieces[pad]))
+    if is_exposed_on_leg(loaded, leg, pad) { result.has(pad) }
   }
 
   nearby: List<Int> = [leg.piece] + loaded.contacts[leg.piece]
