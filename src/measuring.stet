@@ -11,20 +11,23 @@ fn fraction_of(length: Int, share: i128, whole: i128) -> Int {
   Int(i128(length).mul_div(share, whole, :half_even) else panic("a share is at most the whole"))
 }
 
-// The point that's `share / whole` of the way from the start to the end.
+// The point that's `share / whole` of the way from the start to the end, and not beyond them.
 fn Segment.point_at(self, share: i128, whole: i128) -> Point {
+  if share <= 0 { return @start }
+  if share >= whole { return @end }
   @start.moved(
     fraction_of(@end.x - @start.x, share, whole),
     fraction_of(@end.y - @start.y, share, whole),
   )
 }
 
+pub fn Segment.length(self) -> Size { @start.distance_to(@end) }
+
+// The point that's `distance` from the start. It stops at the segment's ends.
+pub fn Segment.point_after(self, distance: Int) -> Point { @point_at(distance, @length()) }
+
 pub fn Segment.nearest_to(self, point: Point) -> Point {
-  along = dot(@start, @end, point)
-  squared_length = squared_distance(@start, @end)
-  if along <= 0 { return @start }
-  if along >= squared_length { return @end }
-  @point_at(along, squared_length)
+  @point_at(dot(@start, @end, point), squared_distance(@start, @end))
 }
 
 pub fn Segment.distance_to(self, point: Point) -> Size { @nearest_to(point).distance_to(point) }

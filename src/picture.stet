@@ -16,8 +16,11 @@ pub table Ink | color: u8 | shade: Str {
   via         | 245       | "o"
   pad         | 180       | "▒"
   far_lit     | 31        | "~"
+  far_suspect | 142       | "="
+  far_lit_pad | 110       | "*"
   lit         | 51        | "▓"
-  lit_pad     | 195       | "█"
+  suspect     | 226       | "#"
+  lit_pad     | 231       | "█"
 }
 
 fn stronger(a: Ink, b: Ink) -> Ink {

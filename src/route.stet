@@ -29,6 +29,16 @@ pub fn Leg.passes(self, loaded: Circuit, pad: Int) -> Bool {
   loaded.are_joined(@piece, pad) and @copper(loaded).joins(pieces[pad])
 }
 
+// The part of the route between two distances along it.
+pub fn Route.legs_between(self, near: Size, far: Size) -> List<Leg> {
+  @legs.filter_map(leg => {
+    if leg.distance > far or leg.distance + leg.line.length() < near { return none }
+    start = leg.line.point_after(near - leg.distance)
+    end = leg.line.point_after(far - leg.distance)
+    Leg { ..leg, line: Segment { start, end }, distance: max(leg.distance, near) }
+  })
+}
+
 // Whether the route leads from one piece to the other, and each of its pieces joins the next.
 pub fn Route.is_unbroken(self, loaded: Circuit, from: Int, to: Int) -> Bool {
   @legs.first()?.piece == from

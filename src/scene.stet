@@ -4,10 +4,13 @@ import ./app { App }
 import ./board { Piece }
 import ./picture { Ink, Picture }
 
-const cursor_style = Style { color: :numbered(231), background: :numbered(16), reverse: true }
+const cursor_style = Style { color: :numbered(207), background: :numbered(16), reverse: true }
+const mark_style = Style { color: :numbered(231), background: :numbered(21), bold: true }
+const probe_style = Style { color: :numbered(231), background: :numbered(161), bold: true }
 
 pub fn draw(edit frame: Frame, state: App, has_color: Bool) {
   painted(state).put_on(edit frame, has_color)
+  put_flags(edit frame, state)
   cursor = state.camera.cursor_cell()
   frame.put(cursor.column, cursor.row, "+", cursor_style)
 }
@@ -29,6 +32,17 @@ fn painted(state: App) -> Picture {
     canvas.fill(piece.shape, ink)
   }
 
+  if state.hunt is some(search) {
+    (good, bad) = search.suspect_stretch()
+    for leg in search.route.legs_between(good.distance, bad.distance) {
+      copper = leg.copper(state.circuit.value)
+      canvas.fill(
+        copper.shape,
+        if copper.layers.has(state.layer) { :suspect } else { :far_suspect },
+      )
+    }
+  }
+
   canvas
 }
 
@@ -44,4 +58,33 @@ fn copper_ink(piece: Piece, front_layer: Int) -> Ink {
 fn lit_ink(piece: Piece, front_layer: Int) -> Ink {
   if not piece.layers.has(front_layer) { return :far_lit }
   if piece.kind is :track { :lit } else { :lit_pad }
+}
+
+fn put_flags(edit frame: Frame, state: App) {
+  for mark, pad in state.marks { put_flag(edit frame, state, pad, mark.letter, mark_style) }
+  if state.probe() is some(next) {
+    text = if next.side == state.camera.side { "probe" } else { "probe (flip)" }
+    put_flag(edit frame, state, next.pad, text, probe_style)
+  }
+}
+
+// A flag stands beside its pad, so as not to hide it. If the pad is off the screen, the flag is at
+// the edge, with an arrow.
+fn put_flag(edit frame: Frame, state: App, pad: Int, text: Str, style: Style) {
+  target = state.camera.cell_of(state.piece(pad).shape.center())
+  cell = state.camera.screen.nearest(target)
+  (row, pointer) = match ((target.column - cell.column).sign(), (target.row - cell.row).sign()) {
+    (-1, _) => (cell.row, "←")
+    (1, _) => (cell.row, "→")
+    (_, -1) => (cell.row, "↑")
+    (_, 1) => (cell.row, "↓")
+    else => if cell.row == 0 { (1, "▲") } else { (cell.row - 1, "▼") }
+  }
+
+  width = tui.display_width(text)
+  if cell.column + width < frame.columns {
+    frame.put(cell.column, row, "{pointer}{text}", style)
+  } else {
+    frame.put(cell.column - width, row, "{text}{pointer}", style)
+  }
 }

@@ -1,8 +1,9 @@
 // What the screen shows, and what each key does.
 import extra/term_ui as ui
-import extra/tui { Key, Style }
+import extra/tui { Frame, Key, Style }
 import ./app { App }
 import ./camera { Screen }
+import ./hunt { Hunt }
 import ./scene
 import ./wording { millimeters }
 
@@ -27,7 +28,7 @@ pub fn show(edit state: App, has_color: Bool) {
 
   status_bar(state)
   ui.label(cursor_line(state))
-  ui.label(connection_line(state))
+  connection_line(state)
   ui.label(wording.advice(state), style: Style { bold: true })
   if state.query is some(query) { return find_prompt(edit state, query) }
 
@@ -77,12 +78,44 @@ fn cursor_line(state: App) -> Text {
   wording.describe(state.board(), state.piece(at))
 }
 
-fn connection_line(state: App) -> Text {
-  if state.lit.is_empty() {
-    return "Space lights everything that's connected to the copper at the cursor."
+// Shows the route, unless another connection has been lit since it was traced.
+fn connection_line(state: App) {
+  if state.hunt is some(search) and (state.lit.is_empty() or state.lit.has(search.from)) {
+    ui.row(gap: 1, () => {
+      ui.label("Route: {wording.pad_name(state, search.from)}")
+      ui.canvas(height: :fixed(1), (edit frame) => draw_route_strip(edit frame, search))
+      ui.label("{wording.pad_name(state, search.to)}, {millimeters(search.route.length, 1)} mm")
+    })
+  } else if state.lit.is_empty() {
+    ui.label("Space lights everything that's connected to the copper at the cursor.")
+  } else {
+    ui.label(wording.describe_connection(state.board(), state.lit))
+  }
+}
+
+// The route pulled straight, with its exposed pads, and a heavy line where the break may be.
+fn draw_route_strip(edit frame: Frame, search: Hunt) {
+  (good, bad) = search.suspect_stretch()
+  frame.put(0, 0, "─".repeat(frame.columns), Style { color: :cyan })
+  for column in strip_column(frame, search, good)..=strip_column(frame, search, bad) {
+    frame.put(column, 0, "━", Style { color: :yellow })
   }
 
-  wording.describe_connection(state.board(), state.lit)
+  for stop in search.stops {
+    frame.put(strip_column(frame, search, stop), 0, "●", Style {})
+  }
+
+  if search.suggestion() is some(at) {
+    frame.put(strip_column(frame, search, search.stops[at]), 0, "◆", Style {
+      color: :red,
+      bold: true,
+    })
+  }
+}
+
+fn strip_column(frame: Frame, search: Hunt, stop: hunt.Stop) -> Int {
+  stop.distance.mul_div(frame.columns, search.route.length + 1, :floor)
+    else panic("a stop is within the route")
 }
 
 fn is_typed(key: Char) -> Bool { ui.is_pressed(:char(key)) }

@@ -149,3 +149,45 @@ test "only a pad can be marked, and only once" {
   expect screen_after("a", crossing).contains("Only a pad can be marked.")
   expect screen_after("/TP1\rab").contains("That pad is already marked.")
 }
+
+test "flags point to the marks and the probe, even from off the screen" {
+  (keys, flag) = each(
+    ("", "▼A"),
+    ("", "▼B"),
+    ("", "▼probe (flip)"),
+    ("p+++++", "▼probe"),
+    ("p+++++", "A→"),
+    ("p+++++", "←B"),
+  )
+  expect screen_after(data_line + keys).contains(flag)
+}
+
+test "the suspect stretch stands out from a branch, and from what a reading has cleared" {
+  text = """
+    pad L top rect 0 0 1 1
+    pad M top rect 18 0 1 1
+    pad R top rect 36 0 1 1
+    track top 0.2 0 0 36 0
+    track top 0.2 27 0 27 4
+    """
+  (_, screen) = after("/L\ra/R\rby", text, (40, 11))
+  expect screen.lines()[1..5] == [
+    "   ▼A                                ▼B",
+    "   █▓▓▓▓▓▓▓▓▓▓▓▓▓▓▓▓█################+",
+    "                             ▓",
+    "                             ▓",
+  ]
+}
+
+test "no keys make it panic, on any board or screen" (
+  seed: u64,
+  choices: List<u8>,
+  columns: u8,
+  rows: u8,
+) {
+  keys = "hjklHJKL+-0fx \t\t\taabbcpynu/\r\x1b?".char_list()
+  var typed = ""
+  for choice in choices { typed.push_char(keys[choice % keys.size]) }
+  (state, _) = after(typed, fixtures.random_board(seed), (columns % 50, rows % 16))
+  expect state.camera.screen.has(state.camera.cursor_cell())
+}
