@@ -26,6 +26,7 @@ pub type App {
   visited: Int? = none,             // the pad that the cursor last jumped to
   pub query: Text? = none,          // a name that's being typed
   pub notice: Text? = none,         // why the last key did nothing
+  pub shows_help: Bool = false,
 }
   claim if @hunt is some(search) {
     every stop in search.stops { is_probe_point(@circuit.value, search.route, stop.pad) }

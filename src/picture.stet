@@ -1,7 +1,7 @@
 // Draws shapes as pixels, and pixels as cells. A picture is only for looking at: copper that's
 // thinner than a pixel is drawn a pixel wide, so pieces may merge here that don't touch.
 import extra/tui { Frame, Style }
-import ./camera { Camera, pixels_per_row }
+import ./camera { Camera, Cell, pixels_per_row }
 import ./geometry { Rect, Segment, Shape }
 
 // An ink covers those above it in this table, whichever is drawn first. `color` is one of the
@@ -38,7 +38,7 @@ fn Picture.width(self) -> Int { @view.screen.columns }
 
 fn Picture.height(self) -> Int { @view.screen.rows * pixels_per_row }
 
-pub fn Picture.ink_at(self, x: Int, y: Int) -> Ink { @pixels[y * @width() + x] }
+fn Picture.ink_at(self, x: Int, y: Int) -> Ink { @pixels[y * @width() + x] }
 
 fn Picture.paint(edit self, x: Int, y: Int, ink: Ink) {
   @pixels[y * @width() + x] = stronger(ink, @ink_at(x, y))
@@ -97,11 +97,15 @@ fn squared_gap(x: F64, y: F64, across: F64, down: F64) -> F64 {
   (x - across * share).powi(2) + (y - down * share).powi(2)
 }
 
+fn Picture.inks_in(self, cell: Cell) -> (Ink, Ink) {
+  y = cell.row * pixels_per_row
+  (@ink_at(cell.column, y), @ink_at(cell.column, y + 1))
+}
+
 pub fn Picture.put_on(self, edit frame: Frame, has_color: Bool) {
   for row in 0..@view.screen.rows {
     for column in 0..@view.screen.columns {
-      upper = @ink_at(column, row * pixels_per_row)
-      lower = @ink_at(column, row * pixels_per_row + 1)
+      (upper, lower) = @inks_in(Cell { column, row })
       if has_color {
         style = Style { color: :numbered(upper.color), background: :numbered(lower.color) }
         frame.put(column, row, if upper == lower { " " } else { "▀" }, style)
@@ -110,4 +114,17 @@ pub fn Picture.put_on(self, edit frame: Frame, has_color: Bool) {
       }
     }
   }
+}
+
+// Writes a name in the middle of its area, if the zoom leaves room for it there.
+pub fn Picture.put_name(self, edit frame: Frame, name: Str, area: Rect, has_color: Bool) {
+  if tui.display_width(name) >= @view.pixels_in(area.width()) { return }
+  cell = @view.cell_of(area.center())
+  if not @view.screen.has(cell) { return }
+
+  (upper, lower) = @inks_in(cell)
+  ground = stronger(upper, lower)
+  color: tui.Color = if ground is :body { :numbered(250) } else { :numbered(16) }
+  style = if has_color { Style { color, background: :numbered(ground.color) } } else { Style {} }
+  frame.put(cell.column - tui.display_width(name) / 2, cell.row, name, style)
 }

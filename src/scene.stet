@@ -9,7 +9,9 @@ const mark_style = Style { color: :numbered(231), background: :numbered(21), bol
 const probe_style = Style { color: :numbered(231), background: :numbered(161), bold: true }
 
 pub fn draw(edit frame: Frame, state: App, has_color: Bool) {
-  painted(state).put_on(edit frame, has_color)
+  canvas = painted(state)
+  canvas.put_on(edit frame, has_color)
+  put_names(edit frame, state, canvas, has_color)
   put_flags(edit frame, state)
   cursor = state.camera.cursor_cell()
   frame.put(cursor.column, cursor.row, "+", cursor_style)
@@ -58,6 +60,20 @@ fn copper_ink(piece: Piece, front_layer: Int) -> Ink {
 fn lit_ink(piece: Piece, front_layer: Int) -> Ink {
   if not piece.layers.has(front_layer) { return :far_lit }
   if piece.kind is :track { :lit } else { :lit_pad }
+}
+
+fn put_names(edit frame: Frame, state: App, canvas: Picture, has_color: Bool) {
+  for part in state.board().parts {
+    if part.side == state.camera.side {
+      canvas.put_name(edit frame, part.name, part.body, has_color)
+    }
+  }
+
+  for piece in state.board().pieces {
+    if piece.layers.has(state.layer) and piece.pad_name() is some(name) {
+      canvas.put_name(edit frame, name, piece.shape.bounds(), has_color)
+    }
+  }
 }
 
 fn put_flags(edit frame: Frame, state: App) {

@@ -7,8 +7,27 @@ import ./hunt { Hunt }
 import ./scene
 import ./wording { millimeters }
 
-const browsing_keys = "+/- zoom  f flip  Space light  Tab pad  / find  a/b mark  q quit"
-const hunting_keys = "p go to probe  u undo reading  c clear  +/- zoom  f flip  q quit"
+const browsing_keys = "+/- zoom  f flip  Space light  Tab pad  / find  a/b mark  ? help  q quit"
+const hunting_keys = "p go to probe  u undo reading  c clear  +/- zoom  f flip  ? help  q quit"
+
+const help_text = """
+  Arrows, h j k l   move the cursor, or with Shift, pan
+  + - 0             zoom in, zoom out, show the whole board
+  f                 flip the board
+  x                 bring the next layer to the front
+  Tab, Shift-Tab    go to the next pad, among the lit ones if any
+  /                 find a pad or a part by its name
+  Space             light the connection at the cursor
+  a b               mark two pads that should be connected
+  p                 go to the pad to probe
+  y n               say whether the meter found continuity there
+  u                 take back a reading
+  c                 clear the marks and the light
+  q                 quit
+
+  A lit connection is blue. The stretch with the break is yellow.
+  Both are darker on other layers. Esc closes this page.
+  """
 
 table Direction | arrow: Key | letter: Char | capital: Char | columns: Int | rows: Int {
   left          | :left      | 'h'          | 'H'           | -1           | 0
@@ -37,6 +56,15 @@ pub fn show(edit state: App, has_color: Bool) {
   copper_keys(edit state)
   hunt_keys(edit state)
   if is_typed('q') { ui.quit() }
+  if is_typed('?') { state.shows_help = true }
+  if state.shows_help { help_dialog(edit state) }
+}
+
+fn help_dialog(edit state: App) {
+  ui.dialog("help", "Follow the Copper", width: :fixed(72), () => {
+    for line in help_text.lines() { ui.label(" {line}") }
+    if ui.is_pressed(:escape) or is_typed('?') or is_typed('q') { state.shows_help = false }
+  })
 }
 
 fn find_prompt(edit state: App, take query: Text) {

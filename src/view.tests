@@ -191,3 +191,14 @@ test "no keys make it panic, on any board or screen" (
   (state, _) = after(typed, fixtures.random_board(seed), (columns % 50, rows % 16))
   expect state.camera.screen.has(state.camera.cursor_cell())
 }
+
+test "parts and pads on the side in view are named when there's room" {
+  expect screen_after("").contains("U1") and not screen_after("").contains("C1")
+  expect screen_after("f").contains("C1") and not screen_after("f").contains("U1")
+  expect screen_after("++").contains("TP5") and not screen_after("").contains("TP5")
+}
+
+test "? lists the keys, which do nothing until the list is closed" {
+  expect screen_after("?").contains("flip the board")
+  expect screen_after("?f\x1b") == screen_after("")
+}
