@@ -1,7 +1,7 @@
 // Draws the board as the camera sees it.
 import extra/tui { Frame, Style }
 import ./app { App }
-import ./board { Piece }
+import ./board { Kind }
 import ./picture { Ink, Picture }
 
 const cursor_style = Style { color: :numbered(207), background: :numbered(16), reverse: true }
@@ -25,12 +25,7 @@ fn painted(state: App) -> Picture {
   }
 
   for at, piece in state.board().pieces {
-    ink = if state.lit.has(at) {
-      lit_ink(piece, state.layer)
-    } else {
-      copper_ink(piece, state.layer)
-    }
-
+    ink = copper_ink(piece.kind, piece.layers.has(state.layer), state.lit.has(at))
     canvas.fill(piece.shape, ink)
   }
 
@@ -48,18 +43,16 @@ fn painted(state: App) -> Picture {
   canvas
 }
 
-fn copper_ink(piece: Piece, front_layer: Int) -> Ink {
-  if not piece.layers.has(front_layer) { return :far_copper }
-  match piece.kind {
-    :pad(_, is_covered) => if is_covered { :covered_pad } else { :pad }
-    :track => :track
-    :via => :via
-  }
-}
-
-fn lit_ink(piece: Piece, front_layer: Int) -> Ink {
-  if not piece.layers.has(front_layer) { return :far_lit }
-  if piece.kind is :track { :lit } else { :lit_pad }
+table copper_ink(kind: Kind, is_in_front: Bool, is_lit: Bool) -> Ink {
+  :track         | true  | true  => :lit
+  :track         | false | true  => :far_lit
+  _              | true  | true  => :lit_pad
+  _              | false | true  => :far_lit_pad
+  _              | false | false => :far_copper
+  :track         | true  | false => :track
+  :via           | true  | false => :via
+  :pad(_, true)  | true  | false => :covered_pad
+  :pad(_, false) | true  | false => :pad
 }
 
 fn put_names(edit frame: Frame, state: App, canvas: Picture, has_color: Bool) {

@@ -202,3 +202,7 @@ test "? lists the keys, which do nothing until the list is closed" {
   expect screen_after("?").contains("flip the board")
   expect screen_after("?f\x1b") == screen_after("")
 }
+
+test "a lit pad on the far side stands out from its track" {
+  expect screen_after(data_line).contains("*") and not screen_after("/TP6\r ").contains("*")
+}
