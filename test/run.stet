@@ -1,6 +1,5 @@
-// Types into the built program, PROGRAM, on a terminal of its own, and checks what it draws.
-//
-// Keep this to starting, a key or two and quitting. Test whole screens with a ui.Session.
+// Hunts for a break on a board of 100,000 pieces of copper, by typing into the built program,
+// PROGRAM, on a terminal of its own.
 import exec
 import io
 import net
@@ -16,6 +15,27 @@ fn wait_for(terminal: net.Conn, edit screen: tui.Pane, text: Str) {
   }
 }
 
+// One connection that winds through pads P0 to P19999, in 100 rows, and dives under the board
+// after each. Every fourth pad is under a part.
+fn winding_board() -> Text {
+  var text = ""
+  for number in 0..20_000 {
+    (x, y) = pad_position(number)
+    (next_x, next_y) = pad_position(number + 1)
+    text.add("pad P{number} top round {x} {y} 1\n")
+    text.add("track top 0.2 {x} {y} {x + 1} {y + 1}\nvia {x + 1} {y + 1} 0.5\n")
+    text.add("track bottom 0.2 {x + 1} {y + 1} {next_x} {next_y}\nvia {next_x} {next_y} 0.5\n")
+    if number % 4 == 2 { text.add("part U{number} top {x} {y} 2 2\n") }
+  }
+
+  text
+}
+
+fn pad_position(number: Int) -> (Int, Int) {
+  (row, step) = (number / 200, number % 200)
+  (3 * if row % 2 == 0 { step } else { 199 - step }, 3 * row)
+}
+
 fn main() {
   program = settings.program("PROGRAM") else panic("PROGRAM isn't set")
   options = exec.Start {
@@ -26,11 +46,15 @@ fn main() {
     input_permit: exec.any_input(),
   }
 
-  io.save("a.board", "pad TP1 top round 0 0 1")
+  io.save("a.board", winding_board())
   :started(child) = exec.start("{program} a.board", options) else panic("it didn't start")
   terminal = Exec.stream(child, :input) else panic("it has no terminal")
   var screen = tui.Pane.new(80, 24, 0)
   wait_for(terminal, edit screen, "TOP")
+  terminal.add("/P0\ra/P19200\rb".bytes)
+  wait_for(terminal, edit screen, "Probe P9600 on the top")
+  terminal.add("yn".bytes)
+  wait_for(terminal, edit screen, "Probe P12000 on the top")
   terminal.add("f".bytes)
   wait_for(terminal, edit screen, "BOTTOM")
   terminal.add("q".bytes)
