@@ -12,3 +12,16 @@
 4. A suggested probe point is always an exposed pad on the route, and never one on a side branch.
 5. No other exposed pad on the route is nearer to halfway than the suggested one.
 6. Flipping the board keeps the cursor on the same physical spot, and so does zooming.
+
+## Other rules
+- A part conducts nothing, so there's no route through a resistor or a fuse.
+- A via or a through pad is solid copper on each of its layers. Its hole isn't cut out.
+- Pads' names are unique. A file with a mistake or with nothing in it is refused whole, and a number with more than six decimals is refused and not rounded.
+- The route is the shortest one, measured along the center lines of tracks and through the centers of pads and vias. Changing layers adds no length.
+- A pad is on the route if the route goes through it, or if it touches a via or a stretch of track that the route uses. The marked pads are never suggested.
+- After a reading, "halfway" is along the stretch that's still in doubt. Of two pads that are equally near it, the earlier is suggested.
+- Every reading is taken against pad A, or against B if only B is exposed. Any pad can be marked, even a hidden one. Moving a mark discards the readings.
+- A pad that's exposed on both sides is offered on the side that's in view.
+- A flip turns the board from left to right, and the cursor follows its spot across the screen.
+- The cursor points at any copper in its cell: the front layer's first, then pads before vias before tracks. Copper is drawn at least a pixel wide, so from afar, pieces may look joined that aren't.
+- Tab keeps to the lit pads when there are two or more.
