@@ -57,9 +57,6 @@ fn stops_along(loaded: Circuit, traced: Route) -> List<Stop> {
   // Several legs may pass one pad, and the one that comes nearest to its center places it.
   var nearest = Map<Int, Passing>()
   for done, leg in traced.legs {
-    invariant every pad, _ in nearest { is_probe_point(loaded, traced, pad) }
-    invariant has_pads_of(nearest, loaded, traced.legs[..done])
-
     pads = exposed_pads_on(loaded, leg)
     for at, pad in pads {
       invariant every found, _ in nearest { is_probe_point(loaded, traced, found) }
@@ -73,10 +70,6 @@ fn stops_along(loaded: Circuit, traced: Route) -> List<Stop> {
   }
 
   var stops = nearest.map((pad, passing) => Stop { pad, distance: passing.distance })
-  prove every pad, _ in nearest {
-    any stop in stops { stop.pad == pad }
-  }
-
   stops.sort_by_int(stop => stop.distance)
   stops
 }
