@@ -76,6 +76,13 @@ pub fn Board.is_exposed_on(self, piece: Piece, side: Side) -> Bool {
       }
   }
 
+  // Nothing else hides a pad on an outer layer.
+  claim if not result and piece.kind is :pad(_, false) and piece.layers.has(@outer_layer(side)) {
+    any part in @parts {
+      part.side == side and part.body.contains(piece.shape.center())
+    }
+  }
+
   center = piece.shape.center()
   piece.kind is :pad(_, false)
     and piece.layers.has(@outer_layer(side))
