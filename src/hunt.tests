@@ -73,13 +73,20 @@ test "pads at the two ends of a via come in the route's order" {
 }
 
 test "stops are in order, within the route, and connected to its ends" (seed: u64) {
+  check_stops(seed)
+}
+
+test "rounding doesn't put a stop beyond the end of the route" { check_stops(17206237890333641294) }
+
+fn check_stops(seed: u64) {
   loaded = load(random_board(seed))
   from = pad(loaded, "P0")
   for number in 1..12 {
     begun = Hunt.between(loaded, from, pad(loaded, "P{number}")) else continue
     pads = Set.of(begun.stops.map(stop => stop.pad))
     expect pads.size == begun.stops.size and loaded.connection(from).has_all(pads)
-    expect (begun.stops.map(stop => stop.distance) + [begun.route.length]).is_sorted()
+    distances = begun.stops.map(stop => stop.distance) + [begun.route.length]
+    expect distances == distances.sorted()
   }
 }
 

@@ -105,11 +105,14 @@ fn roads_through(loaded: Circuit, connection: Set<Int>) -> Roads {
 
 fn Route.extend_to(edit self, junction: Junction) {
   if edit @legs.last() is some(leg) {
-    @length += leg.line.end.distance_to(junction.point)
     if leg.piece == junction.piece {
+      // The leg is measured whole, since its rounded steps can add up to less.
       leg.line.end = junction.point
+      @length = leg.distance + leg.line.length()
       return
     }
+
+    @length += leg.line.end.distance_to(junction.point)
   }
 
   line = Segment { start: junction.point, end: junction.point }
