@@ -22,6 +22,13 @@ pub type Hunt {
 }
   claim @doubt.end <= @stops.size
   claim every past in @earlier { past.end <= @stops.size }
+  claim are_in_order(@stops)
+
+spec fn are_in_order(stops: [Stop]) -> Bool {
+  every later in 0..stops.size {
+    every earlier in 0..later { stops[earlier].distance <= stops[later].distance }
+  }
+}
 
 spec fn is_exposed_on_leg(loaded: Circuit, leg: Leg, pad: Int) -> Bool {
   0 <= pad < loaded.board.pieces.size
@@ -47,6 +54,7 @@ fn Passing.of(leg: Leg, center: Point) -> Passing {
 }
 
 fn stops_along(loaded: Circuit, traced: Route) -> List<Stop> {
+  claim are_in_order(result)
   claim every stop in result { is_probe_point(loaded, traced, stop.pad) }
   claim every pad in 0..loaded.board.pieces.size {
     if is_probe_point(loaded, traced, pad) {
@@ -148,6 +156,11 @@ pub fn Hunt.suggestion(self) -> Int? {
     }
   }
 
+  // A tie goes to the earlier stop.
+  claim if result is some(chosen) {
+    every other in @doubt.first..chosen { @worst_remainder(chosen) < @worst_remainder(other) }
+  }
+
   (good, bad) = @suspect_stretch()
   doubtful = @stops[@doubt.first..@doubt.end]
   nearest =
@@ -159,6 +172,8 @@ pub fn Hunt.suggested_pad(self) -> Int? {
   claim if result is some(pad) {
     any stop in @stops { stop.pad == pad }
   }
+
+  claim if @suggestion() is some(at) { result == @stops[at].pad } else { result is none }
 
   @stops[try @suggestion()].pad
 }

@@ -21,6 +21,13 @@ test "halfway is by length of copper, and not by the number of pads" {
   expect suggested(straight + pads) == "X24"
 }
 
+test "of two pads equally near halfway, the one nearer to the start is suggested" {
+  loaded = load(straight + "pad L top round 15 0 1\npad R top round 25 0 1")
+  (from, to, expected) = each(("A", "B", "L"), ("B", "A", "R"))
+  expect Hunt.between(loaded, pad(loaded, from), pad(loaded, to)) is some(begun)
+    and begun.suggested_pad() == pad(loaded, expected)
+}
+
 test "the marked pads are never suggested" { expect suggested(straight) is none }
 
 test "a pad at the middle loses to one near the end, unless it's exposed and on the route" {
