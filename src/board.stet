@@ -90,6 +90,8 @@ pub fn Board.is_exposed_on(self, piece: Piece, side: Side) -> Bool {
 }
 
 pub fn Board.is_exposed(self, piece: Piece) -> Bool {
+  claim result == any side: Side { @is_exposed_on(piece, side) }
+
   @is_exposed_on(piece, :top) or @is_exposed_on(piece, :bottom)
 }
 

@@ -31,9 +31,7 @@ spec fn are_in_order(stops: [Stop]) -> Bool {
 }
 
 spec fn is_exposed_on_leg(loaded: Circuit, leg: Leg, pad: Int) -> Bool {
-  0 <= pad < loaded.board.pieces.size
-    and 0 <= leg.piece < loaded.board.pieces.size
-    and leg.passes(loaded, pad)
+  route.is_on_leg(loaded.board.pieces, leg, pad)
     and loaded.board.is_exposed(loaded.board.pieces[pad])
 }
 

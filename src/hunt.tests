@@ -61,6 +61,24 @@ test "a pad beyond where the route leaves a track isn't on the route" {
   expect suggested(corner + "pad M top round 22 0 1") is none
 }
 
+test "the stretch that's used has the track's width, and a round end" {
+  expect suggested(corner + "pad M top round 20.36 -0.48 1") == "M"
+  expect suggested(corner + "pad M top round 20.360001 -0.48 1") is none
+}
+
+test "a pad that touches a via on the route is on it, and one that touches only a pad isn't" {
+  dive = """
+    pad A top round 0 0 1
+    track top 0.2 0 0 5 0
+    via 5 0 1
+    track bottom 0.2 5 0 9 0
+    pad B bottom round 9 0 1
+
+    """
+  expect suggested(dive + "pad M top round 5 1 1") == "M"
+  expect suggested(dive + "pad M top round 0 1 1") is none
+}
+
 test "a pad where two tracks meet is on the route, though they touch each other too" {
   expect suggested(corner + "pad M top round 20 0 1") == "M"
 }

@@ -2,7 +2,7 @@
 import graph
 import ./board { Piece }
 import ./circuit { Circuit }
-import ./geometry { Point, Segment, units_per_mm }
+import ./geometry { Point, Segment, Shape, units_per_mm }
 
 // The search counts in micrometers, so that the longest step fits in a u32.
 const units_per_cost = units_per_mm / 1000
@@ -20,8 +20,21 @@ pub fn Leg.copper(self, loaded: Circuit) -> Piece {
   Piece { ..piece, shape: :stroke(@line, radius) }
 }
 
+// What "on the route" means to the claims. It mustn't call `passes` or `copper`, which it judges.
+pub spec fn is_on_leg(pieces: [Piece], leg: Leg, pad: Int) -> Bool {
+  if not (0 <= pad < pieces.size and 0 <= leg.piece < pieces.size) { return false }
+  (used, target) = (pieces[leg.piece], pieces[pad])
+  match (used.kind, used.shape) {
+    (:pad(_, _), _) => pad == leg.piece
+    (:track, :stroke(_, radius)) =>
+      used.joins(target) and Shape.stroke(leg.line, radius).touches(target.shape)
+    else => used.joins(target)
+  }
+}
+
 // Whether the leg goes through the pad, or is a via or a stretch of track that the pad sits on.
 pub fn Leg.passes(self, loaded: Circuit, pad: Int) -> Bool {
+  claim result == is_on_leg(loaded.board.pieces, self, pad)
   claim if result { pad == @piece or loaded.are_joined(@piece, pad) }
 
   pieces = loaded.board.pieces
