@@ -1,7 +1,7 @@
 // The viewer's state, and what the user can do to it. This module draws nothing.
 import ./board { Board, Kind, Piece, Side }
 import ./camera { Camera, Screen }
-import ./circuit { Circuit }
+import ./circuit { Circuit, is_connection }
 import ./geometry { Point, Rect }
 import ./hunt { Hunt, is_probe_point }
 
@@ -28,6 +28,9 @@ pub type App {
   pub notice: Text? = none,         // why the last key did nothing
   pub shows_help: Bool = false,
 }
+  // The light is out, or it's on one whole connection.
+  claim @lit.is_empty() or any start in @lit { is_connection(@circuit.board.pieces, @lit, start) }
+
   claim if @hunt is some(search) {
     every stop in search.stops { is_probe_point(@circuit.value, search.route, stop.pad) }
   }
@@ -92,6 +95,12 @@ pub fn App.piece_at_cursor(self) -> Int? {
 
 // Lights the connection at the cursor. Over bare board, it puts the light out.
 pub fn App.light(edit self) {
+  claim if (old self).piece_at_cursor() is some(start) {
+    is_connection(@circuit.board.pieces, @lit, start)
+  } else {
+    @lit.is_empty()
+  }
+
   @lit = if @piece_at_cursor() is some(at) { @circuit.connection(at) } else { Set() }
 }
 
@@ -155,6 +164,12 @@ fn App.pad_at_cursor(self) -> Int? {
 
 // Marks the pad at the cursor and lights its connection. With both marks set, the hunt begins.
 pub fn App.mark(edit self, mark: Mark) {
+  claim if (old self).pad_at_cursor() is some(chosen) and not (old @marks).values().has(chosen) {
+    @marks.get(mark) == chosen and is_connection(@circuit.board.pieces, @lit, chosen)
+  } else {
+    identical(self, App { ..old self, notice: @notice })
+  }
+
   pad = @pad_at_cursor() else {
     @notice = "Only a pad can be marked. Tab goes to the next one."
     return

@@ -76,23 +76,33 @@ pub fn Circuit.new(take listed: Board) -> Circuit {
 
 pub fn Circuit.are_joined(self, a: Int, b: Int) -> Bool { @board.pieces[a].joins(@board.pieces[b]) }
 
-// All the copper that's connected to `start`, on every layer.
-pub fn Circuit.connection(self, start: Int) -> Set<Int> {
-  require 0 <= start < @board.pieces.size
-  claim result.has(start)
-  claim every member in result { 0 <= member < @board.pieces.size }
+// Whether `members` is all the copper that's connected to `start`, and no more.
+pub spec fn is_connection(pieces: [Piece], members: Set<Int>, start: Int) -> Bool {
+  if not members.has(start) { return false }
+  if not every member in members { 0 <= member < pieces.size } { return false }
 
   // Nothing is left out: whatever joins a member is a member.
-  claim every member in result {
-    every other in 0..@board.pieces.size {
-      if @are_joined(member, other) { result.has(other) }
+  is_whole = every member in members {
+    every other in 0..pieces.size {
+      if pieces[member].joins(pieces[other]) { members.has(other) }
     }
   }
 
   // Nothing is added: each member joins an earlier one, and so on back to the start.
-  claim every at, member in result.keys() {
-    member == start or any earlier in 0..at { @are_joined(result.keys()[earlier], member) }
+  is_whole and every at, member in members.keys() {
+    member == start
+      or any earlier in 0..at { pieces[members.keys()[earlier]].joins(pieces[member]) }
   }
+}
 
-  graph.reachable([start], piece => @contacts[piece])
+// All the copper that's connected to `start`, on every layer.
+pub fn Circuit.connection(self, start: Int) -> Set<Int> {
+  require 0 <= start < @board.pieces.size
+  claim is_connection(@board.pieces, result, start)
+
+  members = graph.reachable([start], piece => @contacts[piece])
+
+  // Without this step, the proof takes over a minute.
+  prove every at in 0..members.size { 0 <= members.keys()[at] < @board.pieces.size }
+  members
 }

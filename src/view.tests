@@ -135,6 +135,11 @@ test "moving a mark starts the hunt again, and c ends it" {
   expect screen_after(data_line + "yc0") == screen_after("/U1.2\r0")
 }
 
+test "a mark takes the light from another connection" {
+  keys = each("/TP6\r ", "/TP6\ra", "/TP6\rb") + "/TP1\r" + each("a", "b")
+  expect after(keys).0.lit == after("/TP1\r ").0.lit
+}
+
 test "there's no route through a part" {
   screen = screen_after(data_line + "/J1.3\ra/U1.3\rb")
   expect screen.contains("No copper connects J1.3 and U1.3") and not screen.contains("Probe")
