@@ -31,9 +31,40 @@ pub type App {
   // The light is out, or it's on one whole connection.
   claim @lit.is_empty() or any start in @lit { is_connection(@circuit.board.pieces, @lit, start) }
 
+  // The marks are on two different pads.
+  claim every _, pad in @marks { @circuit.board.pieces.get(pad)?.kind is some(:pad(_, _)) }
+  claim @marks.get(:a) is none or @marks.get(:a) != @marks.get(:b)
+
+  claim if @hunt is some(search) { search.follows_copper(@circuit.value) }
   claim if @hunt is some(search) {
-    every stop in search.stops { is_probe_point(@circuit.value, search.route, stop.pad) }
+    @marks.get(:a) is some(a)
+      and @marks.get(:b) is some(b)
+      and runs_between(search, @circuit.board, a, b)
   }
+
+  // Two marks are left with no hunt only if the connection of one lacks the other.
+  claim if @hunt is none and @marks.get(:a) is some(a) and @marks.get(:b) is some(b) {
+    are_apart(@circuit.board.pieces, a, b) or are_apart(@circuit.board.pieces, b, a)
+  }
+
+spec fn are_apart(pieces: [Piece], start: Int, other: Int) -> Bool {
+  any members: Set<Int> {
+    is_connection(pieces, members, start) and not members.has(other)
+  }
+}
+
+// A hunt starts at A, unless B alone is exposed.
+spec fn runs_between(search: Hunt, listed: Board, a: Int, b: Int) -> Bool {
+  if is_exposed_pad(listed, a) or not is_exposed_pad(listed, b) {
+    search.from == a and search.to == b
+  } else {
+    search.from == b and search.to == a
+  }
+}
+
+spec fn is_exposed_pad(listed: Board, pad: Int) -> Bool {
+  listed.pieces.get(pad) is some(piece) and listed.is_exposed(piece)
+}
 
 // Returns none for a board with nothing on it.
 pub fn App.of(take loaded: Circuit) -> App? {
@@ -165,9 +196,15 @@ fn App.pad_at_cursor(self) -> Int? {
 // Marks the pad at the cursor and lights its connection. With both marks set, the hunt begins.
 pub fn App.mark(edit self, mark: Mark) {
   claim if (old self).pad_at_cursor() is some(chosen) and not (old @marks).values().has(chosen) {
-    @marks.get(mark) == chosen and is_connection(@circuit.board.pieces, @lit, chosen)
+    @marks.get(mark) == chosen
+      and is_connection(@circuit.board.pieces, @lit, chosen)
+      and if @hunt is some(search) { search.is_fresh() }
   } else {
     identical(self, App { ..old self, notice: @notice })
+  }
+
+  claim every other: Mark {
+    other == mark or @marks.get(other) == (old @marks).get(other)
   }
 
   pad = @pad_at_cursor() else {
@@ -182,14 +219,18 @@ pub fn App.mark(edit self, mark: Mark) {
 
   @marks[mark] = pad
   @lit = @circuit.connection(pad)
-  if @marks.get(:a) is some(a) and @marks.get(:b) is some(b) { @begin_hunt(a, b) }
+  if @marks.get(:a) is some(a) and @marks.get(:b) is some(b) {
+    @hunt = begin_hunt(@circuit.value, a, b)
+  }
 }
 
-fn App.begin_hunt(edit self, a: Int, b: Int) {
+fn begin_hunt(loaded: Circuit, a: Int, b: Int) -> Hunt? {
+  listed = loaded.board
+
   // The meter's other lead stays on the start of the route, so that should be exposed too.
-  starts_at_b = @board().is_exposed(@piece(b)) and not @board().is_exposed(@piece(a))
+  starts_at_b = listed.is_exposed(listed.pieces[b]) and not listed.is_exposed(listed.pieces[a])
   (from, to) = if starts_at_b { (b, a) } else { (a, b) }
-  @hunt = Hunt.between(@circuit.value, from, to)
+  Hunt.between(loaded, from, to)
 }
 
 pub fn App.clear(edit self) { (@marks, @hunt, @lit) = (Map(), none, Set()) }

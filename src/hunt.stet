@@ -100,26 +100,33 @@ fn exposed_pads_on(loaded: Circuit, leg: Leg) -> List<Int> {
   )
 }
 
+// Whether the route joins the hunt's two pads, and the stops are just its other exposed pads.
+pub spec fn Hunt.follows_copper(self, loaded: Circuit) -> Bool {
+  has_only_probe_points = every stop in @stops {
+    is_probe_point(loaded, @route, stop.pad) and stop.pad != @from and stop.pad != @to
+  }
+
+  has_all_probe_points = every pad in 0..loaded.board.pieces.size {
+    if is_probe_point(loaded, @route, pad) and pad != @from and pad != @to {
+      any stop in @stops { stop.pad == pad }
+    }
+  }
+
+  @route.is_unbroken(loaded, @from, @to) and has_only_probe_points and has_all_probe_points
+}
+
+pub spec fn Hunt.is_fresh(self) -> Bool {
+  @doubt.first == 0 and @doubt.end == @stops.size and @earlier.is_empty()
+}
+
 // Returns none if no copper connects the two pads.
 pub fn Hunt.between(loaded: Circuit, from: Int, to: Int) -> Hunt? {
   claim (result is not none) == loaded.connection(from).has(to)
   claim if result is some(begun) {
-    begun.route.is_unbroken(loaded, from, to) and every stop in begun.stops {
-      is_probe_point(loaded, begun.route, stop.pad) and stop.pad != from and stop.pad != to
-    }
+    begun.from == from and begun.to == to and begun.follows_copper(loaded)
   }
 
-  claim if result is some(begun) {
-    every pad in 0..loaded.board.pieces.size {
-      if is_probe_point(loaded, begun.route, pad) and pad != from and pad != to {
-        any stop in begun.stops { stop.pad == pad }
-      }
-    }
-  }
-
-  claim if result is some(begun) {
-    begun.doubt.first == 0 and begun.doubt.end == begun.stops.size
-  }
+  claim if result is some(begun) { begun.is_fresh() }
 
   traced = try route.between(loaded, from, to)
   stops = stops_along(loaded, traced).filter(stop => stop.pad != from and stop.pad != to)

@@ -56,6 +56,7 @@ pub fn Route.legs_between(self, near: Size, far: Size) -> List<Leg> {
 pub fn Route.is_unbroken(self, loaded: Circuit, from: Int, to: Int) -> Bool {
   @legs.first()?.piece == from
     and @legs.last()?.piece == to
+    and @legs.all(leg => 0 <= leg.piece < loaded.board.pieces.size)
     and every at in 1..@legs.size { loaded.are_joined(@legs[at - 1].piece, @legs[at].piece) }
 }
 

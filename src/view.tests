@@ -150,6 +150,17 @@ test "readings are taken from B if only it is exposed" {
     .contains("Probe TP2 on the bottom. Is there continuity to TP1?")
 }
 
+test "readings are taken from A in every other case" {
+  (a_cover, b_cover) = each(("", ""), ("", "covered"), ("covered", "covered"))
+  text = """
+    pad L top round 0 0 1 {a_cover}
+    pad M top round 5 0 1
+    pad R top round 9 0 1 {b_cover}
+    track top 0.2 0 0 9 0
+    """
+  expect screen_after(each("/L\ra/R\rb", "/R\rb/L\ra"), text).contains("continuity to L?")
+}
+
 test "only a pad can be marked, and only once" {
   expect screen_after("a", crossing).contains("Only a pad can be marked.")
   expect screen_after("/TP1\rab").contains("That pad is already marked.")
