@@ -245,15 +245,35 @@ pub fn App.probe(self) -> Probe? {
       and is_probe_point(@circuit.value, search.route, next.pad)
   }
 
+  // It's the one nearest to halfway.
+  claim if @hunt is some(search) { result?.pad == search.suggested_pad() }
+
+  // The user is never made to flip the board for a pad that she can reach from this side.
+  claim if result is some(next) and @board().is_exposed_on(@piece(next.pad), @camera.side) {
+    next.side == @camera.side
+  }
+
   pad = try (try @hunt).suggested_pad()
   Probe { pad, side: @board().best_side(@piece(pad), @camera.side) }
 }
 
 pub fn App.go_to_probe(edit self) {
+  claim if (old self).probe() is some(offered) {
+    @camera.side == offered.side
+      and @camera.cursor == @piece(offered.pad).shape.center()
+      and @piece(offered.pad).layers.has(@layer)
+  }
+
   if @probe() is some(next) { @turn_to(next.pad) } else { @notice = no_probe }
 }
 
 pub fn App.record_reading(edit self, has_continuity: Bool) {
+  claim if old @hunt is some(before) and before.suggestion() is some(probed) {
+    @hunt is some(search) and search.is_after_reading(before, probed, has_continuity)
+  } else {
+    @hunt == old @hunt
+  }
+
   if edit @hunt is some(search) and search.suggestion() is not none {
     search.record(has_continuity)
   } else {

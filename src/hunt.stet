@@ -183,6 +183,14 @@ pub fn Hunt.suggested_pad(self) -> Int? {
   @stops[try @suggestion()].pad
 }
 
+// Continuity clears the probed stop and those before it. No continuity puts the break before it.
+pub spec fn Hunt.is_after_reading(self, before: Hunt, probed: Int, has_continuity: Bool) -> Bool {
+  @stops == before.stops
+    and @earlier == before.earlier + [before.doubt]
+    and @doubt.first == (if has_continuity { probed + 1 } else { before.doubt.first })
+    and @doubt.end == (if has_continuity { before.doubt.end } else { probed })
+}
+
 // Records whether the meter found continuity from the start of the route to the suggested pad.
 pub fn Hunt.record(edit self, has_continuity: Bool) {
   require @doubt.first < @doubt.end

@@ -130,6 +130,15 @@ test "p goes to the suggested pad, on the side where it's exposed" {
   expect screen.contains("BOTTOM side") and screen.contains("Pad TP2 on bottom")
 }
 
+test "a pad that's exposed on both sides is offered on the one in view" {
+  text =
+    "pad L top round 0 0 1\npad M through round 5 0 1\npad R top round 9 0 1\ntrack top 0.2 0 0 9 0"
+  (keys, side) = each(("", "top"), ("f", "bottom"))
+  screen = screen_after("/L\ra/R\rb{keys}{each("", "p")}", text)
+  expect screen.contains("Probe M on the {side}.") and screen.contains("{side.upper_ascii()} side")
+  expect not screen.contains("(flip)")
+}
+
 test "moving a mark starts the hunt again, and c ends it" {
   expect screen_after(data_line + "yy/TP2\rb").contains("Probe TP1 on the top.")
   expect screen_after(data_line + "yc0") == screen_after("/U1.2\r0")
