@@ -1,0 +1,161 @@
+// Reads the colors of the finished screen, and compares each pixel with the copper at that spot.
+import ./camera { Camera, Screen }
+import ./fixtures { load, pad, random_board }
+import ./geometry { Point, Segment, Shape }
+
+// The inks of a light and of a suspect stretch. Each may cover those before it.
+const highlights: List<Ink> = [:far_lit, :far_suspect, :far_lit_pad, :lit, :suspect, :lit_pad]
+
+data Highlight { shape: Shape, ink: Ink }
+
+fn expected_light(state: App, start: Int) -> List<Highlight> {
+  state.circuit.connection(start).map(at => {
+    piece = state.piece(at)
+    (near, far): (Ink, Ink) = if piece.kind is :track {
+      (:lit, :far_lit)
+    } else {
+      (:lit_pad, :far_lit_pad)
+    }
+
+    Highlight { shape: piece.shape, ink: if piece.layers.has(state.layer) { near } else { far } }
+  })
+}
+
+fn expected_stretch(state: App) -> List<Highlight> {
+  search = state.hunt else return []
+  (good, bad) = search.suspect_stretch()
+  search.route.legs.filter_map(leg => {
+    first = max(good.distance - leg.distance, 0)
+    last = min(bad.distance - leg.distance, leg.line.length())
+    if first > last { return none }
+
+    piece = state.piece(leg.piece)
+    used = Segment { start: point_along(leg.line, first), end: point_along(leg.line, last) }
+    Highlight {
+      shape: if piece.track() is some((_, radius)) { :stroke(used, radius) } else { piece.shape },
+      ink: if piece.layers.has(state.layer) { :suspect } else { :far_suspect },
+    }
+  })
+}
+
+fn point_along(line: Segment, distance: Int) -> Point {
+  if distance == 0 { return line.start }
+  line.start.moved(
+    (line.end.x - line.start.x) * distance / line.length(),
+    (line.end.y - line.start.y) * distance / line.length(),
+  )
+}
+
+// The spot on the board at a pixel's center. It counts from the cursor, as drawing doesn't.
+fn spot_at(view: Camera, x: Int, y: Int) -> Point {
+  (cursor, scale) = (view.cursor_cell(), view.scale())
+  columns = if view.side is :top { x - cursor.column } else { cursor.column - x }
+  view.under_cursor().low
+    .moved(columns * scale + scale / 2, (y - 2 * cursor.row) * scale + scale / 2)
+}
+
+// Each pixel's spot and highlight, but for those under a name, a flag or the cursor.
+fn shown(state: App) -> List<(Point, Ink?)> {
+  var frame = Frame.new((state.camera.screen.columns, state.camera.screen.rows))
+  draw(edit frame, state, true)
+  var pixels = List<(Point, Ink?)>()
+  for row, runs in frame.runs() {
+    cells = runs.flat_map(run => run.text.char_list().map(char => (char, run.style)))
+    for column, (char, style) in cells {
+      if char is not ' ' | '▀' or style.bold { continue }
+      upper = if char == '▀' { style.color } else { style.background }
+      for half, color in [upper, style.background] {
+        ink: Ink? = highlights.first_where(known => color == :numbered(known.color))
+        pixels.push((spot_at(state.camera, column, 2 * row + half), ink))
+      }
+    }
+  }
+
+  pixels
+}
+
+// Floats may put a spot that's on the very edge on either side of it.
+fn is_well_inside(spot: Point, shape: Shape) -> Bool {
+  [(-1, 0), (1, 0), (0, -1), (0, 1)].all(
+    ((x, y)) => shape.touches(geometry.disc(spot.moved(x, y), 0))
+  )
+}
+
+fn strength(ink: Ink?) -> Int { highlights.find_where(known => ink == known) else -1 }
+
+fn check_screen(state: App, expected: [Highlight]) {
+  for (spot, ink) in shown(state) {
+    nearby = expected.filter(near => near.shape.touches(geometry.disc(spot, state.camera.scale())))
+    expect ink is none or nearby.any(near => ink == near.ink)
+    for near in nearby {
+      if strength(ink) < strength(near.ink) { expect not is_well_inside(spot, near.shape) }
+    }
+  }
+}
+
+fn viewer(text: Str) -> App {
+  var state = App.of(load(text)) else panic("the board is empty")
+  state.camera.resize(Screen { columns: 40, rows: 16 }, state.outline)
+  state
+}
+
+fn App.mark_named(edit self, mark: app.Mark, name: Str) {
+  @find(name)
+  @mark(mark)
+}
+
+data Look { is_flipped: Bool, layer_steps: u8, zoom: u8 }
+
+fn App.look(edit self, look: Look) {
+  if look.is_flipped { @flip() }
+  for _ in 0..look.layer_steps % 3 { @next_layer() }
+  @camera.zoom(Int(look.zoom % 4) - 1)
+}
+
+test "the screen lights all of a connection, on every layer, and nothing else" (
+  seed: u64,
+  look: Look,
+) {
+  var state = viewer(random_board(seed))
+  state.find("P0")
+  state.light()
+  state.look(look)
+  check_screen(state, expected_light(state, pad(state.circuit.value, "P0")))
+}
+
+test "the screen shows all of the suspect stretch, on every layer, and nothing else" (
+  seed: u64,
+  reading: Bool?,
+  look: Look,
+) {
+  var state = viewer(random_board(seed))
+  start = pad(state.circuit.value, "P0")
+  pads = state.circuit.connection(start).filter_map(at => state.piece(at).pad_name())
+  farthest: Text = pads[pads.size - 1]
+  state.mark_named(:a, "P0")
+  state.mark_named(:b, farthest)
+  if reading is some(has_continuity) { state.record_reading(has_continuity) }
+  state.look(look)
+  check_screen(state, expected_light(state, start) + expected_stretch(state))
+}
+
+test "a route and its branch on an inner layer show, whichever layer is in front" {
+  var state = viewer("""
+    inner middle
+    pad A through round 0 0 1
+    pad B through round 20 0 1
+    track middle 1 0 0 20 0
+    track middle 1 10 0 10 8
+    """)
+  state.mark_named(:a, "A")
+  state.mark_named(:b, "B")
+  state.look(Look { is_flipped: each(false, true), layer_steps: each(0, 1, 2), zoom: 1 })
+  inks = Set.of(shown(state).filter_map(((_, ink)) => ink))
+  tracks: List<Ink> = if state.layer == 1 { [:lit, :suspect] } else { [:far_lit, :far_suspect] }
+  expect inks == Set.of(tracks + [:lit_pad])
+}
+
+test "each highlight has a color and a shade of its own" {
+  ink = each(highlights)
+  expect Ink.all.filter(other => other.color == ink.color or other.shade == ink.shade) == [ink]
+}
