@@ -17,7 +17,31 @@ pub fn draw(edit frame: Frame, state: App, has_color: Bool) {
   frame.put(cursor.column, cursor.row, "+", cursor_style)
 }
 
+spec fn is_light(ink: Ink) -> Bool { ink is :lit | :far_lit | :lit_pad | :far_lit_pad }
+
 fn painted(state: App) -> Picture {
+  // Every lit piece is painted with light, whatever its layers, and nothing else is.
+  claim every at, piece in state.board().pieces {
+    if state.lit.has(at) {
+      any Picture.fill(_, shape, ink) returned _ { shape == piece.shape and is_light(ink) }
+    }
+  }
+
+  claim before Picture.fill(_, shape, ink) {
+    if is_light(ink) {
+      any at in state.lit { state.piece(at).shape == shape }
+    }
+  }
+
+  // Every leg of the suspect stretch is painted as suspect, whatever its layers.
+  claim if state.hunt is some(search) and search.suspect_stretch() is (good, bad) {
+    every leg in search.route.legs_between(good.distance, bad.distance) {
+      any Picture.fill(_, shape, ink) returned _ {
+        shape == leg.copper(state.circuit.value).shape and ink is :suspect | :far_suspect
+      }
+    }
+  }
+
   var canvas = Picture.new(state.camera)
   canvas.fill(:rect(state.outline), :substrate)
   for part in state.board().parts {
