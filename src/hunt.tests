@@ -79,6 +79,18 @@ test "a pad that touches a via on the route is on it, and one that touches only 
   expect suggested(dive + "pad M top round 0 1 1") is none
 }
 
+test "a pad before a crossing is on the route, and one beyond it isn't" {
+  expect suggested("""
+    pad A top round 0 0 1
+    pad B top round 20 20 1
+    track top 0.2 {each("0 0 30 0", "30 0 0 0")}
+    track top 0.2 {each("20 -5 20 20", "20 20 20 -5")}
+    pad Before top round 5 0 1
+    pad Beyond top round 28 0 1
+    """)
+    == "Before"
+}
+
 test "a pad where two tracks meet is on the route, though they touch each other too" {
   expect suggested(corner + "pad M top round 20 0 1") == "M"
 }

@@ -34,8 +34,8 @@ pub fn Segment.distance_to(self, point: Point) -> Size { @nearest_to(point).dist
 
 pub fn Segment.nearest_to_line(self, other: Segment) -> Point {
   if @crosses(other) {
-    before = cross(other.start, other.end, @start)
-    return @point_at(before, before - cross(other.start, other.end, @end))
+    before = cross(other.start, other.end, @start).abs()
+    return @point_at(before, before + cross(other.start, other.end, @end).abs())
   }
 
   candidates = [@start, @end, @nearest_to(other.start), @nearest_to(other.end)]

@@ -29,6 +29,12 @@ test "only the stretch of a track between its junctions counts" {
   expect length_of(ends + copper) == 22_000
 }
 
+test "a route turns where two tracks cross, whichever way they're listed" {
+  rising = each("0 0 9 12", "9 12 0 0")
+  falling = each("12 0 3 12", "3 12 12 0")
+  expect length_of("{ends}track top 0.2 {rising}\ntrack top 0.2 {falling}") == 20_000
+}
+
 test "tracks that overlap aren't counted twice" {
   expect length_of(ends + "track top 0.2 0 0 8 0\ntrack top 0.2 12 0 4 0") == 12_000
 }
