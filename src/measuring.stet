@@ -43,7 +43,8 @@ pub fn Segment.nearest_to_line(self, other: Segment) -> Point {
 }
 
 // Where a track along this line meets a pad or a via. That's beside the pad's center, unless the
-// track only catches a corner or the tip of a long pad.
+// track only catches a corner or the tip of a long pad. Then it's where the line comes nearest, and
+// of several such places, the one nearest to the center.
 pub fn Segment.meeting_point(self, radius: Radius, pad: Shape) -> Point {
   beside = @nearest_to(pad.center())
   if disc(beside, radius).touches(pad) { return beside }
@@ -51,7 +52,11 @@ pub fn Segment.meeting_point(self, radius: Radius, pad: Shape) -> Point {
     :stroke(line, _) => @nearest_to_line(line)
     :rect(rect) => {
       edges = rect.edges()
-      nearest = edges.min_by(edge => edge.distance_to(@nearest_to_line(edge)))
+      nearest = edges.min_by(edge => {
+        point = @nearest_to_line(edge)
+        (edge.distance_to(point), point.distance_to(beside))
+      })
+
       @nearest_to_line(nearest else panic("there are four edges"))
     }
   }

@@ -50,6 +50,13 @@ test "a slanting track meets a long pad at the tip that it touches" {
   expect length_of(text) is some(length) and 14_700 <= length <= 15_300
 }
 
+test "a track that cuts through a pad's tip gives the same length on a mirrored board" {
+  // It crosses both long edges, and meets the pad at the crossing that's nearer to the center.
+  y = each(1, -1)
+  text = "pad A top rect 0 0 22 2\npad B top round 4 {5 * y} 1\ntrack top 0.2 12 {-3 * y} 4 {5 * y}"
+  expect length_of(text) == 13_719
+}
+
 test "a route stays on its tracks, and is about as long in both directions" (seed: u64) {
   loaded = load(random_board(seed))
   pieces = loaded.board.pieces
