@@ -61,6 +61,17 @@ test "a pad beyond where the route leaves a track isn't on the route" {
   expect suggested(corner + "pad M top round 22 0 1") is none
 }
 
+test "a pad further along two tracks that lie side by side isn't on the route" {
+  expect suggested("""
+    pad A top round 50 -0.6 1
+    pad B top round 52 0.8 1
+    track top 0.2 0 0 100 0
+    track top 0.2 0 0.2 100 0.2
+    pad M top round {each(25, 75)} -0.6 1
+    """)
+    is none
+}
+
 test "the stretch that's used has the track's width, and a round end" {
   expect suggested(corner + "pad M top round 20.36 -0.48 1") == "M"
   expect suggested(corner + "pad M top round 20.360001 -0.48 1") is none

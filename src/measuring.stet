@@ -32,7 +32,7 @@ pub fn Segment.nearest_to(self, point: Point) -> Point {
 
 pub fn Segment.distance_to(self, point: Point) -> Size { @nearest_to(point).distance_to(point) }
 
-pub fn Segment.nearest_to_line(self, other: Segment) -> Point {
+fn Segment.nearest_to_line(self, other: Segment) -> Point {
   if @crosses(other) {
     before = cross(other.start, other.end, @start).abs()
     return @point_at(before, before + cross(other.start, other.end, @end).abs())
@@ -40,6 +40,21 @@ pub fn Segment.nearest_to_line(self, other: Segment) -> Point {
 
   candidates = [@start, @end, @nearest_to(other.start), @nearest_to(other.end)]
   candidates.min_by(point => other.distance_to(point)) else panic("there are four candidates")
+}
+
+pub fn Segment.is_parallel_to(self, other: Segment) -> Bool {
+  cross(@start, @end, other.start) == cross(@start, @end, other.end)
+}
+
+// Where to leave this line for the other, coming from `entry`. That's where they're nearest.
+// Parallel lines are equally near all along the stretch that they share, so it's the first such
+// place.
+pub fn Segment.exit_to(self, other: Segment, entry: Point) -> Point {
+  if @is_parallel_to(other) {
+    @nearest_to(other.nearest_to(entry))
+  } else {
+    @nearest_to_line(other)
+  }
 }
 
 // Where a track along this line meets a pad or a via. That's beside the pad's center, unless the

@@ -1,4 +1,5 @@
 import ./fixtures { load, pad, random_board }
+import ./geometry { units_per_mm }
 
 // The length of the route from A to B, in micrometers.
 fn length_of(text: Str) -> Int? {
@@ -37,6 +38,19 @@ test "a route turns where two tracks cross, whichever way they're listed" {
 
 test "tracks that overlap aren't counted twice" {
   expect length_of(ends + "track top 0.2 0 0 8 0\ntrack top 0.2 12 0 4 0") == 12_000
+}
+
+test "a route steps straight across to a track that runs alongside" {
+  other = each("0 0.2 100 0.2", "100 0.2 0 0.2", "51 0.2 100 0.2")
+  pads = "pad A top round 50 -0.6 1\npad B top round 52 0.8 1\n"
+  expect length_of("{pads}track top 0.2 0 0 100 0\ntrack top 0.2 {other}") == 3400
+}
+
+test "a way of 1,200 pieces is taken over one of two that's 6 micrometers longer" {
+  var text = "pad A top round 0 0 0.001\npad B top round 12 0 0.001\n"
+  text.add("track top 0.0001 0 0 6 0.2 12 0\ntrack top 0.0001")
+  for step in 0..=1200 { text.add(" {step / 100}.{(step % 100).zero_pad(2)} 0") }
+  expect length_of(text) == 12_000
 }
 
 test "pads that touch need no track" {

@@ -1,0 +1,163 @@
+// Dijkstra's search along the copper. It works out its roads as it goes, since where a route should
+// leave a track for a parallel one depends on where it came in.
+part of route
+
+// A way that saves no more than these 10 nm may owe that to rounding, and isn't followed.
+const rounding_slack = 20
+
+// A way into a piece at `entry`, which is `position` along it. It comes from the arrival with the
+// number `previous`, and leaves that one's piece at `exit`.
+data Arrival { piece: Int, entry: Point, position: Int, cost: Cost, previous: Int?, exit: Point }
+
+// Hops settle a tie, so that a route doesn't stray through pieces that it needn't.
+data Cost { length: Int, hops: Int }
+
+Cost is Ordered
+
+// A place where a route can leave a piece for `next`. A track has one for each contact, since a
+// branch can leave it anywhere, and what lies beyond that isn't on the route.
+data Junction { position: Int, next: Int, is_passed: Bool = false }
+
+// The search has come into a piece at `position`, by a way of this length.
+data Entry { position: Int, length: Int }
+
+// What the search knows of a piece. `junctions` and `entries` are in order along it. The tracks in
+// `parallels` have no junction, since they have no one place of contact.
+data Road { junctions: List<Junction> = [], parallels: List<Int> = [], entries: List<Entry> = [] }
+
+type Move = enter(Arrival) | pass(arrival: Int, junction: Int)
+data Step { cost: Cost, move: Move }
+
+type Search {
+  roads: Map<Int, Road> = Map(),
+  arrivals: List<Arrival> = [],
+  waiting: Heap<Step> = Heap(),
+}
+
+fn is_cheaper(a: Step, b: Step) -> Bool { a.cost < b.cost }
+
+// How far along a track a point is. A pad or a via has just one position, its center.
+fn position_on(piece: Piece, point: Point) -> Int {
+  (line, _) = piece.track() else return 0
+  line.start.distance_to(point)
+}
+
+// Where a route that came into `a` at `entry` leaves it, and where it enters `b`, which it joins.
+fn contact_points(a: Piece, entry: Point, b: Piece) -> (Point, Point) {
+  match (a.track(), b.track()) {
+    (some((a_line, _)), some((b_line, _))) => {
+      exit = a_line.exit_to(b_line, entry)
+      (exit, b_line.nearest_to(exit))
+    }
+    (some((line, radius)), none) => (line.meeting_point(radius, b.shape), b.shape.center())
+    (none, some((line, radius))) => (a.shape.center(), line.meeting_point(radius, a.shape))
+    (none, none) => (a.shape.center(), b.shape.center())
+  }
+}
+
+fn are_parallel(a: Piece, b: Piece) -> Bool {
+  a.track() is some((one, _)) and b.track() is some((other, _)) and one.is_parallel_to(other)
+}
+
+fn Road.of(loaded: Circuit, first: Arrival) -> Road {
+  piece = loaded.board.pieces[first.piece]
+  var road = Road {}
+  for next in loaded.contacts[first.piece] {
+    other = loaded.board.pieces[next]
+    if are_parallel(piece, other) {
+      road.parallels.push(next)
+    } else {
+      (exit, _) = contact_points(piece, first.entry, other)
+      road.junctions.push(Junction { position: position_on(piece, exit), next })
+    }
+  }
+
+  road.junctions.sort_by_int(junction => junction.position)
+  road
+}
+
+// Returns false if it's no further to come in by an earlier entry, and go along the piece.
+fn Road.admit(edit self, new: Entry) -> Bool {
+  at = @entries.partition_point(entry => entry.position < new.position)
+  for entry in @entries[max(at - 1, 0)..min(at + 1, @entries.size)] {
+    along = (entry.position - new.position).abs()
+    if entry.length + along <= new.length + rounding_slack { return false }
+  }
+
+  @entries.insert(at, new)
+  true
+}
+
+fn Search.enter(edit self, loaded: Circuit, arrival: Arrival) {
+  pieces = loaded.board.pieces
+  position = arrival.position
+  edit road = @roads.get_or_insert_by(arrival.piece, () => Road.of(loaded, arrival))
+  if not road.admit(Entry { position, length: arrival.cost.length }) { return }
+
+  parallels = road.parallels
+  ahead = road.junctions.partition_point(junction => junction.position < position)
+  number = @arrivals.size
+  @arrivals.push(arrival)
+  for next in parallels { @hop(pieces, number, next) }
+  for at in [ahead - 1, ahead] { @head_for(number, at) }
+}
+
+// Plans to go from an arrival to a junction of its piece, if there's one still to be passed.
+fn Search.head_for(edit self, number: Int, at: Int) {
+  arrival = @arrivals[number]
+  junction = @roads[arrival.piece].junctions.get(at) else return
+  if junction.is_passed { return }
+
+  along = (junction.position - arrival.position).abs()
+  cost = Cost { ..arrival.cost, length: arrival.cost.length + along }
+  @waiting.push(Step { cost, move: :pass(number, at) }, is_cheaper)
+}
+
+fn Search.pass(edit self, pieces: [Piece], number: Int, at: Int) {
+  arrival = @arrivals[number]
+  edit junction = @roads[arrival.piece].junctions[at]
+  if junction.is_passed { return }
+
+  junction.is_passed = true
+  @hop(pieces, number, junction.next)
+  for beyond in [at - 1, at + 1] { @head_for(number, beyond) }
+}
+
+// Plans to go from an arrival into the piece `next`, unless that's where it came from.
+fn Search.hop(edit self, pieces: [Piece], number: Int, next: Int) {
+  arrival = @arrivals[number]
+  if arrival.previous is some(before) and @arrivals[before].piece == next { return }
+
+  piece = pieces[arrival.piece]
+  (exit, entry) = contact_points(piece, arrival.entry, pieces[next])
+  along = (position_on(piece, exit) - arrival.position).abs()
+  length = arrival.cost.length + along + exit.distance_to(entry)
+  cost = Cost { length, hops: arrival.cost.hops + 1 }
+  position = position_on(pieces[next], entry)
+  onward = Arrival { piece: next, entry, position, cost, previous: number, exit }
+  @waiting.push(Step { cost, move: :enter(onward) }, is_cheaper)
+}
+
+// The arrivals that lead from the start to `last`.
+fn Search.way_to(self, last: Arrival) -> List<Arrival> {
+  var way: List<Arrival> = [last]
+  while way[way.size - 1].previous is some(number) { way.push(@arrivals[number]) }
+  way.reverse()
+  way
+}
+
+fn shortest_way(loaded: Circuit, from: Int, to: Int) -> List<Arrival>? {
+  center = loaded.board.pieces[from].shape.center()
+  position = position_on(loaded.board.pieces[from], center)
+  cost = Cost { length: 0, hops: 0 }
+  start = Arrival { piece: from, entry: center, position, cost, previous: none, exit: center }
+  var search = Search {}
+  search.waiting.push(Step { cost, move: :enter(start) }, is_cheaper)
+  loop {
+    match (try search.waiting.pop(is_cheaper)).move {
+      :enter(arrival) if arrival.piece == to => return search.way_to(arrival)
+      :enter(arrival) => search.enter(loaded, arrival)
+      :pass(number, at) => search.pass(loaded.board.pieces, number, at)
+    }
+  }
+}
