@@ -39,4 +39,23 @@ pub fn random_board(seed: u64) -> Text {
   text
 }
 
+// Pads P0 to P11 on something like a pour: parallel tracks that touch or overlap, level or
+// slanting, and one track across them.
+pub fn striped_board(seed: u64) -> Text {
+  var rng = random.new(seed), text = ""
+  (run, rise) = [(1, 0), (1, 1), (2, 1)][rng.below(3)]
+  for _ in 0..9 {
+    shift = rng.below(7) - 3
+    ends = [rng.below(17) - 8, rng.below(17) - 8].map(at => "{at * run} {at * rise + shift}")
+    text.add("track top {1 + rng.below(2)} {ends.join(" ")}\n")
+  }
+
+  for number in 0..12 {
+    at = rng.below(17) - 8
+    text.add("pad P{number} top round {at * run} {at * rise + rng.below(9) - 4} 1\n")
+  }
+
+  text + "track top 1 {spot(edit rng)} {spot(edit rng)}"
+}
+
 fn spot(edit rng: random.Rng) -> Text { "{rng.below(17) - 8} {rng.below(17) - 8}" }

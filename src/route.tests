@@ -1,5 +1,6 @@
-import ./fixtures { load, pad, random_board }
+import ./fixtures { load, pad, random_board, striped_board }
 import ./geometry { units_per_mm }
+import ./route_model
 
 // The length of the route from A to B, in micrometers.
 fn length_of(text: Str) -> Int? {
@@ -95,4 +96,45 @@ test "the check refuses a route that jumps a gap or stops short" {
   var found = between(loaded, from, to) else panic("there's a track")
   _ = found.legs.remove(each(0..3))
   expect not found.is_unbroken(loaded, from, to)
+}
+
+// Rounding, and the search's slack for it, add up to less than these 50 nm on a small board.
+const rounding = 100.0
+
+fn check_against_model(text: Str) {
+  loaded = load(text)
+  from = pad(loaded, "P0")
+  shortest = route_model.lengths_from(loaded.board.pieces, from)
+  for number in 1..12 {
+    to = pad(loaded, "P{number}")
+    found = between(loaded, from, to)
+    expect (found is not none) == shortest.has(to)
+    if found is some(traced) and shortest.get(to) is some(length) {
+      expect (F64(traced.length) - length).abs() < rounding
+    }
+  }
+}
+
+test "a route is as short as the model's" (seed: u64) { check_against_model(random_board(seed)) }
+
+test "so is a route over tracks that lie side by side or overlap" (seed: u64) {
+  check_against_model(striped_board(seed))
+}
+
+test "the board on which the model first found a longer route" {
+  check_against_model(random_board(50))
+}
+
+test "generated boards have routes of many pieces" {
+  is_striped = each(false, true)
+  var long_routes = 0
+  for seed in 0..40 {
+    loaded = load(if is_striped { striped_board(u64(seed)) } else { random_board(u64(seed)) })
+    for number in 1..12 {
+      found = between(loaded, pad(loaded, "P0"), pad(loaded, "P{number}")) else continue
+      if found.legs.size >= 5 { long_routes += 1 }
+    }
+  }
+
+  expect long_routes >= 15
 }
