@@ -52,6 +52,16 @@ pub fn Route.legs_between(self, near: Size, far: Size) -> List<Leg> {
 
 // Whether the route leads from one piece to the other, and each of its pieces joins the next.
 pub fn Route.is_unbroken(self, loaded: Circuit, from: Int, to: Int) -> Bool {
+  // The claims on routes and hunts rest on this check, so it's held to what it should mean.
+  claim if result {
+    @legs.size > 0
+      and @legs[0].piece == from
+      and @legs[@legs.size - 1].piece == to
+      and every at in 0..@legs.size - 1 {
+        loaded.board.pieces[@legs[at].piece].joins(loaded.board.pieces[@legs[at + 1].piece])
+      }
+  }
+
   @legs.first()?.piece == from
     and @legs.last()?.piece == to
     and @legs.all(leg => 0 <= leg.piece < loaded.board.pieces.size)

@@ -90,6 +90,47 @@ test "a route stays on its tracks, and is about as long in both directions" (see
   }
 }
 
+test "each leg begins where the distances so far put it" (seed: u64) {
+  loaded = load(random_board(seed))
+  from = pad(loaded, "P0")
+  for number in 1..12 {
+    found = between(loaded, from, pad(loaded, "P{number}")) else continue
+    var here = loaded.board.pieces[from].shape.center(), walked = 0
+    for leg in found.legs {
+      expect leg.distance == walked + here.distance_to(leg.line.start)
+      (here, walked) = (leg.line.end, leg.distance + leg.line.length())
+    }
+
+    expect found.length == walked
+  }
+}
+
+test "of two ways that are equally long, the one with fewer pieces is taken" {
+  (plain, broken) = each(("top", "bottom"), ("bottom", "top"))
+  loaded = load("""
+    pad A through round 0 0 1
+    pad B through round 12 0 1
+    track {plain} 0.2 0 0 9 4 12 0
+    track {broken} 0.2 0 0 1.5 -2 3 -4 12 0
+    """)
+  (from, to) = each(("A", "B"), ("B", "A"))
+  expect between(loaded, pad(loaded, from), pad(loaded, to))?.legs.size == 4
+}
+
+test "part of a route is cut at both distances, and keeps a via at either" {
+  loaded = load(
+    ends
+      + "track top 0.2 0 0 3 0\nvia 3 0 1\ntrack bottom 0.2 3 0 9 0\nvia 9 0 1\ntrack top 0.2 9 0 12 0"
+  )
+  found = between(loaded, pad(loaded, "A"), pad(loaded, "B")) else panic("they're connected")
+  middle = found.legs_between(4 * units_per_mm, 7 * units_per_mm)
+  expect middle.map(leg => (leg.line.start.x, leg.line.end.x))
+    == [(4 * units_per_mm, 7 * units_per_mm)]
+
+  dive = found.legs_between(3 * units_per_mm, 9 * units_per_mm)
+  expect dive.count(leg => loaded.board.pieces[leg.piece].kind is :via) == 2
+}
+
 test "the check refuses a route that jumps a gap or stops short" {
   loaded = load(ends + "track top 0.2 0 0 12 0")
   (from, to) = (pad(loaded, "A"), pad(loaded, "B"))
