@@ -83,7 +83,7 @@ pub fn App.piece(self, at: Int) -> read Piece { @circuit.board.pieces[at] }
 pub fn App.flip(edit self) {
   claim @camera.side != old @camera.side
   claim @camera.cursor == old @camera.cursor
-  claim @lit == old @lit
+  claim @lit == old @lit and @marks == old @marks and @hunt == old @hunt
 
   @camera.flip()
   @layer = @board().outer_layer(@camera.side)

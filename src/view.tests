@@ -21,6 +21,12 @@ test "the cursor points at the copper on the side that's in view" {
   expect screen_after("jjlll", crossing).contains("No copper here")
 }
 
+test "the cursor points at a pad before a via, and at a via before a track" {
+  under = "track top 1 -20 0 20 0\nvia 1 0 4\n"
+  expect screen_after("", under).contains("Via from top")
+  expect screen_after("", under + "pad P top round 2 0 6").contains("Pad P on top")
+}
+
 test "x steps through the layers from the side that's in view" {
   expect screen_after("x").contains("TOP side, layer ground")
   expect screen_after("xfx").contains("BOTTOM side, layer power")
@@ -79,6 +85,12 @@ test "/ finds a pad or a part, and turns the board over if it has to" {
   expect screen.contains(side) and screen.contains(described)
 }
 
+test "/ brings a hidden pad's layer to the front" {
+  text = "inner middle\npad I middle round 0 0 1\npad C bottom round 5 0 1 covered"
+  expect screen_after("/I\r", text).contains("TOP side, layer middle")
+  expect screen_after("/C\r", text).contains("BOTTOM side, layer bottom")
+}
+
 test "an exact name wins, even if another pad lies over it" {
   name = each("v", "V")
   expect screen_after("/{name}\r", "pad v top round 0 0 1\npad V top round 0 0 1")
@@ -100,6 +112,12 @@ test "Tab goes right on the screen, and keeps to the lit pads" {
   expect pad_after("/TP4\r\t") == "TP6" and pad_after("/TP4\r \t") == "TP2"
   expect pad_after("/TP4\r\x1b[Z") == "TP1" and pad_after("/TP4\rf\t") == "TP1"
   expect pad_after("/U1.2\r \t") == "J1.2"
+}
+
+test "Tab keeps to two lit pads, but leaves a lone one" {
+  text =
+    "pad L top round 0 0 1\npad M top round 5 3 1\npad R top round 9 0 1\ntrack top 0.2 0 0 9 0"
+  expect pad_after("/L\r \t", text) == "R" and pad_after("/M\r \t", text) == "R"
 }
 
 test "Tab reaches each of several pads at one spot" {
@@ -185,6 +203,35 @@ test "flags point to the marks and the probe, even from off the screen" {
     ("p+++++", "←B"),
   )
   expect screen_after(data_line + keys).contains(flag)
+}
+
+test "the probe's flag stands over its pad" {
+  (state, screen) = after(data_line + each("", "y", "n") + "p++++")
+  cell = state.camera.cursor_cell()
+  above = screen.lines()[cell.row - 1].char_list()
+  expect above[cell.column..].first_items(6) == "▼probe".char_list()
+}
+
+test "the strip shows the stops, the probe and the suspect stretch" {
+  text = "track top 0.2 0 0 40 0\n"
+    + [0, 10, 20, 30, 40].map(x => "pad X{x} top round {x} 0 1").join("\n")
+  (readings, strip) = each(("", "━━●━━◆━━●━━━"), ("y", "──●──●━━◆━━━"), ("n", "━━◆━━●──●───"))
+  expect after("/X0\ra/X40\rb{readings}", text, (35, 11)).1
+    .contains("Route: X0 {strip} X40, 40.0 mm")
+}
+
+test "lighting another connection names it in place of the route" {
+  screen = screen_after(data_line + "/TP6\r ")
+  expect screen.contains("Lit: 3 pads") and not screen.contains("Route:")
+}
+
+test "looking around changes neither the light, nor the marks, nor the readings" (
+  choices: List<u8>,
+) {
+  looks: List<Str> = ["h", "K", "+", "-", "0", "f", "x", "\t", "p", "/C1\r", "/TP6\r", "??"]
+  (before, _) = after(data_line + "y")
+  (state, _) = after(data_line + "y" + choices.map(choice => looks[choice % looks.size]).join(""))
+  expect state.lit == before.lit and state.marks == before.marks and state.hunt == before.hunt
 }
 
 test "the suspect stretch stands out from a branch, and from what a reading has cleared" {
