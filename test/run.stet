@@ -1,5 +1,5 @@
-// Hunts for a break on a board of 100,000 pieces of copper, by typing into the built program,
-// PROGRAM, on a terminal of its own.
+// Hunts for a break on a board of 100,000 pieces of copper, and on a large pour, by typing into the
+// built program, PROGRAM, on a terminal of its own.
 import exec
 import io
 import net
@@ -36,7 +36,34 @@ fn pad_position(number: Int) -> (Int, Int) {
   (3 * if row % 2 == 0 { step } else { 199 - step }, 3 * row)
 }
 
+// Both sides are poured with 1,000 overlapping tracks, and stitched by 4,900 vias. Pad M is on the
+// way from A to B, and pad Edge is where the tracks begin.
+fn poured_board() -> Text {
+  var text = "pad A top round 500 0 1\npad B top round 500 999 1\n"
+  text.add("pad M top round 500 300 1\npad Edge top round 0 500 1\n")
+  for y in 0..1000 {
+    for side in ["top", "bottom"] { text.add("track {side} 1.25 0 {y} 1000 {y}\n") }
+  }
+
+  for number in 0..4900 {
+    text.add("via {14 * (number % 70)} {14 * (number / 70)} 3\n")
+  }
+
+  text
+}
+
 fn main() {
+  play(winding_board(), [
+    ("/P0\ra/P19200\rb", "Probe P9600 on the top"),
+    ("yn", "Probe P12000 on the top"),
+    ("f", "BOTTOM"),
+  ])
+
+  play(poured_board(), [("/A\ra/B\rb", "Probe M on the top"), ("p", "B, 999.0 mm")])
+}
+
+// Each step has some keys to type, and a text that the screen then has to show.
+fn play(board: Str, steps: [(Str, Str)]) {
   program = settings.program("PROGRAM") else panic("PROGRAM isn't set")
   options = exec.Start {
     input: :terminal,
@@ -46,17 +73,16 @@ fn main() {
     input_permit: exec.any_input(),
   }
 
-  io.save("a.board", winding_board())
+  io.save("a.board", board)
   :started(child) = exec.start("{program} a.board", options) else panic("it didn't start")
   terminal = Exec.stream(child, :input) else panic("it has no terminal")
   var screen = tui.Pane.new(80, 24, 0)
   wait_for(terminal, edit screen, "TOP")
-  terminal.add("/P0\ra/P19200\rb".bytes)
-  wait_for(terminal, edit screen, "Probe P9600 on the top")
-  terminal.add("yn".bytes)
-  wait_for(terminal, edit screen, "Probe P12000 on the top")
-  terminal.add("f".bytes)
-  wait_for(terminal, edit screen, "BOTTOM")
+  for (keys, shown) in steps {
+    terminal.add(keys.bytes)
+    wait_for(terminal, edit screen, shown)
+  }
+
   terminal.add("q".bytes)
 
   // Read to the end, since it can't end while the terminal's buffer is full.
