@@ -119,8 +119,13 @@ test "of two ways that are equally long, the one with fewer pieces is taken" {
 
 test "part of a route is cut at both distances, and keeps a via at either" {
   loaded = load(
-    ends
-      + "track top 0.2 0 0 3 0\nvia 3 0 1\ntrack bottom 0.2 3 0 9 0\nvia 9 0 1\ntrack top 0.2 9 0 12 0"
+    ends + """
+      track top 0.2 0 0 3 0
+      via 3 0 1
+      track bottom 0.2 3 0 9 0
+      via 9 0 1
+      track top 0.2 9 0 12 0
+      """
   )
   found = between(loaded, pad(loaded, "A"), pad(loaded, "B")) else panic("they're connected")
   middle = found.legs_between(4 * units_per_mm, 7 * units_per_mm)

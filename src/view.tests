@@ -213,8 +213,8 @@ test "the probe's flag stands over its pad" {
 }
 
 test "the strip shows the stops, the probe and the suspect stretch" {
-  text = "track top 0.2 0 0 40 0\n"
-    + [0, 10, 20, 30, 40].map(x => "pad X{x} top round {x} 0 1").join("\n")
+  pads = [0, 10, 20, 30, 40].map(x => "pad X{x} top round {x} 0 1").join("\n")
+  text = "track top 0.2 0 0 40 0\n{pads}"
   (readings, strip) = each(("", "━━●━━◆━━●━━━"), ("y", "──●──●━━◆━━━"), ("n", "━━◆━━●──●───"))
   expect after("/X0\ra/X40\rb{readings}", text, (35, 11)).1
     .contains("Route: X0 {strip} X40, 40.0 mm")
