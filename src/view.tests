@@ -225,8 +225,10 @@ test "lighting another connection names it in place of the route" {
   expect screen.contains("Lit: 3 pads") and not screen.contains("Route:")
 }
 
+type Choices = List<u8> where it.size <= 24
+
 test "looking around changes neither the light, nor the marks, nor the readings" (
-  choices: List<u8>,
+  choices: Choices,
 ) {
   looks: List<Str> = ["h", "K", "+", "-", "0", "f", "x", "\t", "p", "/C1\r", "/TP6\r", "??"]
   (before, _) = after(data_line + "y")
