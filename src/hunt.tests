@@ -120,6 +120,17 @@ test "pads at the two ends of a via come in the route's order" {
   expect hunt_on(loaded).stops.map(stop => name_of(loaded, stop.pad)) == [near, far]
 }
 
+test "a long pad comes where the track touches its tip, and not beside its center" {
+  loaded = load("""
+    pad A top round 0 0 1
+    pad B top round 20 20 1
+    track top 0.2 0 0 20 20
+    pad Small top round 10.5 10.5 0.5
+    pad Long top {each("rect", "oval")} 7 12 10 1
+    """)
+  expect hunt_on(loaded).stops.map(stop => name_of(loaded, stop.pad)) == ["Small", "Long"]
+}
+
 test "stops are in order, within the route, and connected to its ends" (seed: u64) {
   check_stops(seed)
 }
