@@ -1,3 +1,4 @@
+import ./chains { Chain, Damage }
 import ./fixtures { load, pad, random_board }
 
 const straight = "pad A top round 0 0 1\npad B top round 40 0 1\ntrack top 0.2 0 0 40 0\n"
@@ -184,4 +185,39 @@ test "readings can be taken back, the latest first" {
   expect search == after_one
   search.undo_reading()
   expect search == begun and not search.has_readings()
+}
+
+// Plays a hunt with the readings that a meter would give on `damaged`, whose break is at `site`.
+// Returns false if a pad bridges the break.
+fn check_hunt(sound: Circuit, damaged: Circuit, site: geometry.Shape) -> Bool {
+  live = damaged.connection(pad(damaged, "A"))
+  if live.has(pad(damaged, "B")) { return false }
+
+  var search = hunt_on(sound)
+  readings = search.stops.map(stop => live.has(pad(damaged, name_of(sound, stop.pad))))
+  while search.suggestion() is some(at) { search.record(readings[at]) }
+
+  (good, bad) = search.suspect_stretch()
+  suspect = search.route.legs_between(good.distance, bad.distance)
+  expect suspect.any(leg => leg.copper(sound).shape.touches(site))
+
+  // No pad that was passed over had more to tell.
+  for at, has_continuity in readings { expect has_continuity == (at < search.doubt.first) }
+  true
+}
+
+test "wherever a track is cut, true readings lead to the cut" {
+  var hunts = 0
+  for seed in 0..60 {
+    chain = Chain.random(u64(seed))
+    sound = load(chain.text())
+    for span in 0..chains.span_count {
+      for step in 1..chains.steps_per_span - 1 {
+        damage = Damage.cut(span, step)
+        if check_hunt(sound, load(chain.text(damage)), chain.site_of(damage)) { hunts += 1 }
+      }
+    }
+  }
+
+  expect hunts > 2000
 }
