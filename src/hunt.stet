@@ -1,6 +1,6 @@
 // The search for a break between two pads: where to put the probe next.
 import ./circuit { Circuit }
-import ./geometry { Point }
+import ./geometry { Shape }
 import ./route { Leg, Route }
 
 // A pad, and how far along the route it is.
@@ -43,11 +43,16 @@ pub spec fn is_probe_point(loaded: Circuit, traced: Route, pad: Int) -> Bool {
 // A leg passes a pad `distance` along the route, and `offset` away from the pad's center.
 data Passing { distance: Size, offset: Size }
 
-fn Passing.of(leg: Leg, center: Point) -> Passing {
-  beside = leg.line.nearest_to(center)
+// A reading at a pad tells of the place where it meets the route, which may be far from its center.
+fn Passing.of(loaded: Circuit, leg: Leg, pad: Shape) -> Passing {
+  meeting = match leg.copper(loaded).track() {
+    some((line, radius)) => line.meeting_point(radius, pad)
+    none => leg.line.start
+  }
+
   Passing {
-    distance: leg.distance + leg.line.start.distance_to(beside),
-    offset: beside.distance_to(center),
+    distance: leg.distance + leg.line.start.distance_to(meeting),
+    offset: meeting.distance_to(pad.center()),
   }
 }
 
@@ -69,7 +74,7 @@ fn stops_along(loaded: Circuit, traced: Route) -> List<Stop> {
       invariant has_pads_of(nearest, loaded, traced.legs[..done])
       invariant every found in pads[..at] { nearest.has(found) }
 
-      passing = Passing.of(leg, loaded.board.pieces[pad].shape.center())
+      passing = Passing.of(loaded, leg, loaded.board.pieces[pad].shape)
       if nearest.get(pad) is some(earlier) and earlier.offset <= passing.offset { continue }
       nearest[pad] = passing
     }
