@@ -121,6 +121,20 @@ test "pads at the two ends of a via come in the route's order" {
   expect hunt_on(loaded).stops.map(stop => name_of(loaded, stop.pad)) == [near, far]
 }
 
+test "so do two that touch nothing but the via" {
+  (near, far) = each(("top", "bottom"), ("bottom", "top"))
+  loaded = load("""
+    pad A {near} round 0 0 1
+    track {near} 0.2 0 0 5 0
+    pad top top round 5 0.9 1
+    via 5 0 1
+    pad bottom bottom round 5 -0.9 1
+    track {far} 0.2 5 0 9 0
+    pad B {far} round 9 0 1
+    """)
+  expect hunt_on(loaded).stops.map(stop => name_of(loaded, stop.pad)) == [near, far]
+}
+
 test "a long pad comes where the track touches its tip, and not beside its center" {
   loaded = load("""
     pad A top round 0 0 1
