@@ -5,8 +5,8 @@ import ./geometry { Point, Segment, Shape, units_per_mm }
 pub const span_count = 4
 pub const steps_per_span = 20
 
-// A cut takes one step out of a span.
-pub type Damage = cut(span: Int, step: Int)
+// A cut takes one step out of a span. A crack parts the two ends of the via at a span's start.
+pub type Damage = cut(span: Int, step: Int) | crack(span: Int)
 
 // A thin track zigzags to the right, 10 mm with each span, and each corner has a via. Pads of all
 // shapes are strewn along it. `heights` has the y of each corner, and `sides` the layer of each
@@ -46,12 +46,18 @@ fn Chain.track(self, span: Int, first: Int, last: Int) -> Text {
   "track {@sides[span]} 0.02 {words(@place(span, first))} {words(@place(span, last))}\n"
 }
 
+fn Chain.via(self, span: Int, is_cracked: Bool) -> Text {
+  disc = "{words(@place(span, 0))} 0.8"
+  if not is_cracked { return "via {disc}\n" }
+  "pad Upper top round {disc} covered\npad Lower bottom round {disc} covered\n"
+}
+
 pub fn Chain.text(self, damage: Damage? = none) -> Text {
   last = span_count - 1
   var text = "{@pads}pad A {@sides[0]} round {words(@place(0, 0))} 0.5\n"
   text.add("pad B {@sides[last]} round {words(@place(last, steps_per_span))} 0.5\n")
   for span in 0..span_count {
-    if span > 0 { text.add("via {words(@place(span, 0))} 0.8\n") }
+    if span > 0 { text.add(@via(span, is_cracked: damage == :crack(span))) }
     if damage is some(:cut(cut_span, step)) and cut_span == span {
       text.add(@track(span, 0, step) + @track(span, step + 1, steps_per_span))
     } else {
@@ -65,6 +71,7 @@ pub fn Chain.text(self, damage: Damage? = none) -> Text {
 // The center line of the copper that's lost.
 pub fn Chain.site_of(self, damage: Damage) -> Shape {
   match damage {
+    :crack(span) => geometry.disc(@point(span, 0), 0)
     :cut(span, step) =>
       :stroke(Segment { start: @point(span, step), end: @point(span, step + 1) }, 0)
   }

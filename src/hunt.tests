@@ -235,3 +235,17 @@ test "wherever a track is cut, true readings lead to the cut" {
 
   expect hunts > 2000
 }
+
+test "whichever via is cracked, true readings lead to it" {
+  var hunts = 0
+  for seed in 0..1000 {
+    chain = Chain.random(u64(seed))
+    sound = load(chain.text())
+    for span in 1..chains.span_count {
+      damage = Damage.crack(span)
+      if check_hunt(sound, load(chain.text(damage)), chain.site_of(damage)) { hunts += 1 }
+    }
+  }
+
+  expect hunts > 1000
+}
