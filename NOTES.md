@@ -21,7 +21,7 @@
 - The route is the shortest one, measured along the center lines of tracks and through the centers of pads and vias. Changing layers adds no length. Lengths are compared to within about 10 nm for each piece.
 - A route leaves a track for a pad or a via beside its center. If the track doesn't touch it there, it's where the track comes nearest, and of several such places, the one nearest to the center. That's also the place along the route of a pad that a track only passes.
 - A pad is on the route if the route goes through it, or if it touches a via or a stretch of track that the route uses. The marked pads are never suggested.
-- After a reading, "halfway" is along the stretch that's still in doubt. Of two pads that are equally near it, the earlier is suggested.
+- After a reading, "halfway" is along the stretch that's still in doubt. Of two pads that are equally near it, the earlier is suggested. Pads at a via come in the order in which the route meets their layers.
 - Every reading is taken against pad A, or against B if only B is exposed. Any pad can be marked, even a hidden one. Moving a mark discards the readings.
 - A pad that's exposed on both sides is offered on the side that's in view.
 - A flip turns the board from left to right, and the cursor follows its spot across the screen.

@@ -25,6 +25,9 @@ pub fn Layers.only(layer: Size) -> Layers { Layers { first: layer, last: layer }
 
 pub fn Layers.has(self, layer: Int) -> Bool { @first <= layer <= @last }
 
+// Orders runs of layers by their middles, from the top down.
+pub fn Layers.depth(self) -> Int { @first + @last }
+
 pub fn Piece.pad_name(self) -> Str? {
   if @kind is :pad(name, _) { name } else { none }
 }

@@ -68,7 +68,10 @@ fn stops_along(loaded: Circuit, traced: Route) -> List<Stop> {
   // Several legs may pass one pad, and the one that comes nearest to its center places it.
   var nearest = Map<Int, Passing>()
   for done, leg in traced.legs {
+    // A via has no length, so its pads are put in the order in which the route meets their layers.
+    descent = traced.descent_at(loaded, done)
     pads = exposed_pads_on(loaded, leg)
+      .sorted_by(pad => descent * loaded.board.pieces[pad].layers.depth())
     for at, pad in pads {
       invariant every found, _ in nearest { is_probe_point(loaded, traced, found) }
       invariant has_pads_of(nearest, loaded, traced.legs[..done])

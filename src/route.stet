@@ -40,6 +40,13 @@ pub fn Leg.passes(self, loaded: Circuit, pad: Int) -> Bool {
   loaded.are_joined(@piece, pad) and @copper(loaded).joins(pieces[pad])
 }
 
+// This is 1 if a leg takes the route down through the board, -1 if up, and otherwise 0.
+pub fn Route.descent_at(self, loaded: Circuit, at: Int) -> Int {
+  (some(before), some(after)) = (@legs.get(at - 1), @legs.get(at + 1)) else return 0
+  pieces = loaded.board.pieces
+  (pieces[after.piece].layers.depth() - pieces[before.piece].layers.depth()).sign()
+}
+
 // The part of the route between two distances along it.
 pub fn Route.legs_between(self, near: Size, far: Size) -> List<Leg> {
   @legs.filter_map(leg => {
