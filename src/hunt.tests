@@ -50,6 +50,16 @@ test "a pad counts if the route only grazes it, or if it's exposed only on the o
   expect suggested("{straight}pad E top round 3 0 1\n{middle}") == "M"
 }
 
+test "a pad counts if it touches a slanting track at a single point" {
+  expect suggested("""
+    pad A top round 0.000001 0 1
+    pad B top round 30 39.999997 1
+    track top 1 0 0 30 40
+    pad M top round {each("15.8 19.4", "14.2 20.6")} 1
+    """)
+    == "M"
+}
+
 const corner = """
   pad A top round 0 0 1
   pad B top round 20 20 1
