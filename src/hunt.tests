@@ -60,6 +60,20 @@ test "a pad counts if it touches a slanting track at a single point" {
     == "M"
 }
 
+test "a pad beside the route is a stop just when it's connected, at any slant" (nudges: [i8; 4]) {
+  // The track is 100 mm long. These are its run and rise in tenths, and `spare` is in nanometers.
+  (run, rise) = each((600, 800), (-280, 960), (936, -352), (0, 1000))
+  (side, spare) = (each(-1, 1), each(-1, 0, 1))
+  loaded = load("""
+    track top 1 0 0 {run}e-1 {rise}e-1
+    pad A top round {nudges[0]}e-6 {nudges[1]}e-6 1
+    pad B top round {run * 100_000 + nudges[2]}e-6 {rise * 100_000 + nudges[3]}e-6 1
+    pad M top round {50 * run + side * rise}e-3 {50 * rise - side * run}e-3 {1_000_000 + spare}e-6
+    """)
+  expect loaded.connection(pad(loaded, "A")).has(pad(loaded, "M")) == (spare >= 0)
+  expect hunt_on(loaded).stops.is_empty() == (spare < 0)
+}
+
 const corner = """
   pad A top round 0 0 1
   pad B top round 20 20 1
