@@ -1,7 +1,7 @@
 // The shortest way through the copper from one pad to another.
 import ./board { Piece }
 import ./circuit { Circuit }
-import ./geometry { Point, Segment, Shape }
+import ./geometry { Point, Segment, Shape, max_coordinate }
 
 part shortest
 
@@ -11,11 +11,12 @@ pub data Leg { piece: Int, line: Segment, distance: Size }
 
 pub data Route { legs: List<Leg>, length: Size }
 
-// The part of its piece that the leg runs over.
+// The part of its piece that the leg runs over. A stretch of track is made a unit wider, since its
+// ends are rounded, and it could otherwise miss a pad that the track only just touches.
 pub fn Leg.copper(self, loaded: Circuit) -> Piece {
   piece = loaded.board.pieces[@piece]
   (_, radius) = piece.track() else return piece
-  Piece { ..piece, shape: :stroke(@line, radius) }
+  Piece { ..piece, shape: :stroke(@line, min(radius + 1, max_coordinate)) }
 }
 
 // What "on the route" means to the claims. It mustn't call `passes` or `copper`, which it judges.
@@ -24,8 +25,8 @@ pub spec fn is_on_leg(pieces: [Piece], leg: Leg, pad: Int) -> Bool {
   (used, target) = (pieces[leg.piece], pieces[pad])
   match (used.kind, used.shape) {
     (:pad(_, _), _) => pad == leg.piece
-    (:track, :stroke(_, radius)) =>
-      used.joins(target) and Shape.stroke(leg.line, radius).touches(target.shape)
+    (:track, :stroke(_, radius)) => used.joins(target)
+      and Shape.stroke(leg.line, min(radius + 1, max_coordinate)).touches(target.shape)
     else => used.joins(target)
   }
 }
