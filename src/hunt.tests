@@ -74,6 +74,16 @@ test "a pad beside the route is a stop just when it's connected, at any slant" (
   expect hunt_on(loaded).stops.is_empty() == (spare < 0)
 }
 
+test "a pad counts if it's on a piece of track that's shorter than it's wide" {
+  expect suggested("""
+    pad A top round 0 0 1
+    pad B top round 22 0 1
+    track top 2.2 0 0 10 0 12 0 22 0
+    pad M top round 11 1.1 0.6
+    """)
+    == "M"
+}
+
 const corner = """
   pad A top round 0 0 1
   pad B top round 20 20 1
