@@ -33,7 +33,8 @@ pub fn Chain.random(seed: u64) -> Chain {
 
 fn any_side(edit rng: random.Rng) -> Text { ["top", "bottom"][rng.below(2)] }
 
-fn words(place: (F64, F64)) -> Text { "{place.0.to_fixed(3)} {place.1.to_fixed(3)}" }
+// A place in millimeters, as a board file has it.
+pub fn words(place: (F64, F64)) -> Text { "{place.0.to_fixed(3)} {place.1.to_fixed(3)}" }
 
 // The point that's so many steps along a span, in millimeters.
 fn Chain.place(self, span: Int, step: Int) -> (F64, F64) {

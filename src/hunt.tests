@@ -1,4 +1,5 @@
-import ./chains { Chain, Damage }
+import random
+import ./chains { Chain, Damage, words }
 import ./fixtures { load, pad, random_board }
 
 const straight = "pad A top round 0 0 1\npad B top round 40 0 1\ntrack top 0.2 0 0 40 0\n"
@@ -82,6 +83,27 @@ test "a pad counts if it's on a piece of track that's shorter than it's wide" {
     pad M top round 11 1.1 0.6
     """)
     == "M"
+}
+
+test "each pad on the edge of a lone track is a stop, however finely it's drawn" (seed: u64) {
+  var rng = random.new(seed), x = 0.0, y = 0.0
+  var heading = 6.0 * rng.float(), track = "track top 1 0 0", pads = ""
+  bend = F64(rng.below(3) - 1) * 0.1
+  for number in 0..40 {
+    length = if number is 0 | 39 { 3.0 } else { 0.05 + rng.float() }
+    (across, down) = (heading.cos(), heading.sin())
+    edge = F64(rng.below(2)) - 0.5
+    center =
+      words((x + across * length / 2.0 + down * edge, y + down * length / 2.0 - across * edge))
+    pads.add("pad P{number} top round {center} 0.01\n")
+    (x, y) = (x + across * length, y + down * length)
+    track.add(" {words((x, y))}")
+    heading += bend * length
+  }
+
+  loaded = load("{track}\n{pads}pad A top round 0 0 1\npad B top round {words((x, y))} 1")
+  expect hunt_on(loaded).stops.map(stop => name_of(loaded, stop.pad))
+    == List.filled_by(40, number => "P{number}")
 }
 
 const corner = """
