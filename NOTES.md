@@ -19,6 +19,7 @@
 - A via or a through pad is solid copper on each of its layers. Its hole isn't cut out.
 - Pads' names are unique. A file with a mistake or with nothing in it is refused whole, and a number with more than six decimals is refused and not rounded.
 - The route is the shortest one, measured along the center lines of tracks and through the centers of pads and vias. Changing layers adds no length. Lengths are compared to within about 10 nm for each piece.
+- A route doesn't leap from a track's end to another track if a piece that carries on from that end brings it nearer. So it follows every piece of a finely drawn curve.
 - A route leaves a track for a pad or a via beside its center. If the track doesn't touch it there, it's where the track comes nearest, and of several such places, the one nearest to the center. That's also the place along the route of a pad that a track only passes.
 - A pad is on the route if the route goes through it, or if it touches a via or a stretch of track that the route uses. The marked pads are never suggested.
 - After a reading, "halfway" is along the stretch that's still in doubt. Of two pads that are equally near it, the earlier is suggested. Pads at a via come in the order in which the route meets their layers.

@@ -70,6 +70,21 @@ fn are_parallel(a: Segment, b: Segment) -> Bool {
   (a.end.x - a.start.x) * (b.end.y - b.start.y) == (a.end.y - a.start.y) * (b.end.x - b.start.x)
 }
 
+// Whether `exit` is an end of the track `from`, and another track goes on from there toward
+// `entry`, and joins the track `to`.
+fn skips_a_track(pieces: [Piece], from: Int, exit: Point, to: Int, entry: Point) -> Bool {
+  own = center_line(pieces[from]) else return false
+  if center_line(pieces[to]) is none or not [own.start, own.end].has(exit) { return false }
+  for at, piece in pieces {
+    line = center_line(piece) else continue
+    ends = [line.start, line.end]
+    gains = ends.any(end => apart(spot(end), spot(entry)) + 20.0 < apart(spot(exit), spot(entry)))
+    if at != from and ends.has(exit) and gains and piece.joins(pieces[to]) { return true }
+  }
+
+  false
+}
+
 fn all_hops(pieces: [Piece]) -> List<Hop> {
   var hops = Set<Hop>(), landmarks = Set<Point>(), parallels = List<(Int, Segment, Int, Segment)>()
   for from, a in pieces {
@@ -95,7 +110,10 @@ fn all_hops(pieces: [Piece]) -> List<Hop> {
     }
   }
 
-  hops.keys()
+  hops.keys().filter(
+    hop => not skips_a_track(pieces, hop.from, hop.exit, hop.to, hop.entry)
+      and not skips_a_track(pieces, hop.to, hop.entry, hop.from, hop.exit)
+  )
 }
 
 // The length of the shortest route from the pad `start` to each pad that it reaches, in board

@@ -21,9 +21,17 @@ data Junction { position: Int, next: Int, is_passed: Bool = false }
 // The search has come into a piece at `position`, by a way of this length.
 data Entry { position: Int, length: Int }
 
+// A track that carries on from an end of another. `line` starts at that end.
+data Sequel { piece: Int, line: Segment }
+
 // What the search knows of a piece. `junctions` and `entries` are in order along it. The tracks in
 // `parallels` have no junction, since they have no one place of contact.
-data Road { junctions: List<Junction> = [], parallels: List<Int> = [], entries: List<Entry> = [] }
+data Road {
+  junctions: List<Junction> = [],
+  parallels: List<Int> = [],
+  sequels: List<Sequel> = [],
+  entries: List<Entry> = [],
+}
 
 type Move = enter(Arrival) | pass(arrival: Int, junction: Int)
 data Step { cost: Cost, move: Move }
@@ -59,11 +67,22 @@ fn are_parallel(a: Piece, b: Piece) -> Bool {
   a.track() is some((one, _)) and b.track() is some((other, _)) and one.is_parallel_to(other)
 }
 
+// If two tracks have an end in common, this is the line of `b` from there.
+fn line_onward(a: Piece, b: Piece) -> Segment? {
+  ((one, _), (other, _)) = (try a.track(), try b.track())
+  for line in [other, Segment { start: other.end, end: other.start }] {
+    if line.start == one.start or line.start == one.end { return line }
+  }
+
+  none
+}
+
 fn Road.of(loaded: Circuit, first: Arrival) -> Road {
   piece = loaded.board.pieces[first.piece]
   var road = Road {}
   for next in loaded.contacts[first.piece] {
     other = loaded.board.pieces[next]
+    if line_onward(piece, other) is some(line) { road.sequels.push(Sequel { piece: next, line }) }
     if are_parallel(piece, other) {
       road.parallels.push(next)
     } else {
@@ -88,10 +107,35 @@ fn Road.admit(edit self, new: Entry) -> Bool {
   true
 }
 
+// Whether the track carries on from `end` to a point nearer to `goal`, and joins `other` there.
+fn Road.carries_on(self, loaded: Circuit, end: Point, goal: Point, other: Int) -> Bool {
+  limit = end.distance_to(goal) - rounding_slack
+  if limit <= 0 { return false }
+  @sequels.any(sequel => {
+    sequel.line.start == end
+      and sequel.line.end.distance_to(goal) < limit
+      and loaded.are_joined(sequel.piece, other)
+  })
+}
+
+// Where a track's pieces are shorter than it's wide, each touches more than its neighbors. A route
+// that leapt over some would leave out their copper and pads. Refusing a leap never cuts a piece
+// off, since the way through the sequel has only smaller gaps.
+fn Search.is_leap(self, loaded: Circuit, arrival: Arrival) -> Bool {
+  from = @arrivals[arrival.previous else return false].piece
+  to = arrival.piece
+  [from, to].all(at => loaded.board.pieces[at].kind is :track)
+    and (@roads[from].carries_on(loaded, arrival.exit, arrival.entry, to)
+      or @roads[to].carries_on(loaded, arrival.entry, arrival.exit, from))
+}
+
 fn Search.enter(edit self, loaded: Circuit, arrival: Arrival) {
   pieces = loaded.board.pieces
   position = arrival.position
-  edit road = @roads.get_or_insert_by(arrival.piece, () => Road.of(loaded, arrival))
+  if not @roads.has(arrival.piece) { @roads[arrival.piece] = Road.of(loaded, arrival) }
+  if @is_leap(loaded, arrival) { return }
+
+  edit road = @roads[arrival.piece]
   if not road.admit(Entry { position, length: arrival.cost.length }) { return }
 
   parallels = road.parallels
