@@ -129,6 +129,17 @@ test "a pad further along two tracks that lie side by side isn't on the route" {
     is none
 }
 
+test "nor is it if they're not quite parallel" {
+  expect suggested("""
+    pad A top round 50 -0.5 1
+    pad B top round 52 0.7 1
+    track top 0.2 0 0 100 0
+    track top 0.2 {each("0 0.19 100 0.190001", "0 0.1 100 0.2", "0 0 100 0.45")}
+    pad M top round 25 -0.5 1
+    """)
+    is none
+}
+
 test "the stretch that's used has the track's width, and a round end" {
   expect suggested(corner + "pad M top round 20.36 -0.48 1") == "M"
   expect suggested(corner + "pad M top round 20.360001 -0.48 1") is none
