@@ -1,3 +1,4 @@
+import random
 import ./fixtures { load, pad, random_board, striped_board }
 import ./geometry { units_per_mm }
 import ./route_model
@@ -45,6 +46,28 @@ test "a route steps straight across to a track that runs alongside" {
   other = each("0 0.2 100 0.2", "100 0.2 0 0.2", "51 0.2 100 0.2")
   pads = "pad A top round 50 -0.6 1\npad B top round 52 0.8 1\n"
   expect length_of("{pads}track top 0.2 0 0 100 0\ntrack top 0.2 {other}") == 3400
+}
+
+test "a route across a pour keeps to the copper between its pads, however its tracks are skewed" (
+  seed: u64,
+) {
+  // Each track touches the next all along, and its ends are out of line by up to 0.1 mm.
+  var rng = random.new(seed), text = ""
+  for row in 0..6 {
+    var points = [0, 100].map(x => "{x} {row * 1_000_000 + rng.below(10.pow(rng.below(6)))}e-6")
+    rng.shuffle(edit points)
+    text.add("track top 1.25 {points.join(" ")}\n")
+  }
+
+  (a, b) = (rng.below(101), rng.below(101))
+  loaded = load("{text}pad A top round {a} 0 0.5\npad B top round {b} 5 0.5")
+  found = between(loaded, pad(loaded, "A"), pad(loaded, "B")) else panic("the pour joins them")
+  margin = units_per_mm / 10
+  for leg in found.legs {
+    expect min(a, b) * units_per_mm - margin <= leg.line.end.x <= max(a, b) * units_per_mm + margin
+  }
+
+  expect found.length <= ((a - b).abs() + 5) * units_per_mm + 3 * margin
 }
 
 test "a way of 1,200 pieces is taken over one of two that's 6 micrometers longer" {
