@@ -4,7 +4,6 @@
 - **Does a through-hole pad join layers?** The spec says that only vias do, and calls them "the plated holes that join layers". A pad listed as `through` is taken to be a pad with a via in it. Pads that merely lie on opposite faces don't connect.
 - **What is "exposed"?** Here, a pad is exposed on a face of the board if it has copper on that face, isn't listed as `covered`, and its center isn't under a part on that face, or on the part's edge. A pad whose tip alone sticks out from under a part isn't suggested.
 - **May a via be probed?** The spec points to "an exposed pad", so vias and tracks are never suggested. List a bare via as a `through` pad to have it offered.
-- **Where does a route change between tracks that touch along some length?** Here, it's where their center lines are nearest. Parallel tracks can be changed anywhere along the stretch that they share. Tracks that are only nearly parallel meet at one place, so a route may double back to reach it, and pads on that detour count as on the route. Tracks that stand in for a pour should be exactly parallel.
 
 ## Rules that must always hold
 1. Two pieces of copper connect only if their shapes touch on a layer that both are on. The smallest gap is a gap, a single shared point is a contact, and the zoom makes no difference.
@@ -19,6 +18,7 @@
 - A via or a through pad is solid copper on each of its layers. Its hole isn't cut out.
 - Pads' names are unique. A file with a mistake or with nothing in it is refused whole, and a number with more than six decimals is refused and not rounded.
 - The route is the shortest one, measured along the center lines of tracks and through the centers of pads and vias. Changing layers adds no length. Lengths are compared to within about 10 nm for each piece.
+- A route changes tracks where their center lines are nearest. If they draw apart by less than 1 in 2, it may also step straight across at the first place where they touch. That needn't be the best place, so unless they're parallel, such a step can make the route about a track's width longer than the shortest, and than the route back.
 - A route doesn't leap from a track's end to another track if a piece that carries on from that end brings it nearer. So it follows every piece of a finely drawn curve.
 - A route leaves a track for a pad or a via beside its center. If the track doesn't touch it there, it's where the track comes nearest, and of several such places, the one nearest to the center. That's also the place along the route of a pad that a track only passes.
 - A pad is on the route if the route goes through it, or if it touches a via or a stretch of track that the route uses. The marked pads are never suggested.

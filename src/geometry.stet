@@ -10,7 +10,7 @@ pub const max_coordinate = 1_000_000_000_000
 
 pub type Coordinate = Int where -max_coordinate <= it <= max_coordinate
 pub type Radius = Int where 0 <= it <= max_coordinate
-type Reach = Int where 0 <= it <= 2 * max_coordinate
+pub type Reach = Int where 0 <= it <= 2 * max_coordinate
 
 // Seen from the top of the board, x grows to the right and y grows downward.
 pub data Point { x: Coordinate, y: Coordinate }

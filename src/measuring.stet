@@ -23,6 +23,8 @@ fn Segment.point_at(self, share: i128, whole: i128) -> Point {
 
 pub fn Segment.length(self) -> Size { @start.distance_to(@end) }
 
+pub fn Segment.reversed(self) -> Segment { Segment { start: @end, end: @start } }
+
 // The point that's `distance` from the start. It stops at the segment's ends.
 pub fn Segment.point_after(self, distance: Int) -> Point { @point_at(distance, @length()) }
 
@@ -32,7 +34,7 @@ pub fn Segment.nearest_to(self, point: Point) -> Point {
 
 pub fn Segment.distance_to(self, point: Point) -> Size { @nearest_to(point).distance_to(point) }
 
-fn Segment.nearest_to_line(self, other: Segment) -> Point {
+pub fn Segment.nearest_to_line(self, other: Segment) -> Point {
   if @crosses(other) {
     before = cross(other.start, other.end, @start).abs()
     return @point_at(before, before + cross(other.start, other.end, @end).abs())
@@ -46,15 +48,36 @@ pub fn Segment.is_parallel_to(self, other: Segment) -> Bool {
   cross(@start, @end, other.start) == cross(@start, @end, other.end)
 }
 
-// Where to leave this line for the other, coming from `entry`. That's where they're nearest.
-// Parallel lines are equally near all along the stretch that they share, so it's the first such
-// place.
-pub fn Segment.exit_to(self, other: Segment, entry: Point) -> Point {
-  if @is_parallel_to(other) {
-    @nearest_to(other.nearest_to(entry))
-  } else {
-    @nearest_to_line(other)
-  }
+// Whether the lines draw apart by less than 1 in 2, which is about 27 degrees.
+fn Segment.runs_alongside(self, other: Segment) -> Bool {
+  aside = cross(@start, @end, other.end) - cross(@start, @end, other.start)
+  along = dot(@start, @end, other.end) - dot(@start, @end, other.start)
+  2 * aside.abs() < along.abs()
+}
+
+// Cuts off the ends where `measure`, which changes evenly along the line, is below `low` or above
+// `high`. If it doesn't change, nothing is cut.
+fn Segment.trimmed(self, low: i128, high: i128, measure: fn(Point) -> i128) -> Segment {
+  rising = if measure(@start) <= measure(@end) { self } else { @reversed() }
+  first = measure(rising.start)
+  rise = measure(rising.end) - first
+  if rise == 0 { return self }
+  Segment { start: rising.point_at(low - first, rise), end: rising.point_at(high - first, rise) }
+}
+
+// If two lines that come within `reach` run alongside each other, this is the part of the first
+// from which the other is no further than that, straight across.
+pub fn Segment.stretch_beside(self, other: Segment, reach: Reach) -> Segment? {
+  if not @runs_alongside(other) { return none }
+
+  (from, to) = (other.start, other.end)
+  spread = i128(reach) * other.length()
+  near = @trimmed(-spread, spread, point => cross(from, to, point))
+  opposite = near.trimmed(0, squared_distance(from, to), point => dot(from, to, point))
+  if opposite.start == opposite.end { return none }
+
+  // These were rounded twice, so they're put back on the line.
+  Segment { start: @nearest_to(opposite.start), end: @nearest_to(opposite.end) }
 }
 
 // Where a track along this line meets a pad or a via. That's beside the pad's center, unless the

@@ -48,6 +48,12 @@ test "a route steps straight across to a track that runs alongside" {
   expect length_of("{pads}track top 0.2 0 0 100 0\ntrack top 0.2 {other}") == 3400
 }
 
+test "a route crosses a narrow fork where its two tracks begin to touch" {
+  // The tracks touch up to x = 5, where their center lines are 1.4 apart.
+  text = "pad A top round 24 0 1\npad B top round 24 7 1\ntrack top 1.4 24 0 0 0 24 7"
+  expect length_of(text) == 19_000 + 1400 + 20_200
+}
+
 test "a route across a pour keeps to the copper between its pads, however its tracks are skewed" (
   seed: u64,
 ) {
@@ -95,7 +101,27 @@ test "a track that cuts through a pad's tip gives the same length on a mirrored 
   expect length_of(text) == 13_719
 }
 
+// Between tracks at a shallow angle, a route steps across at its first chance, and not where the
+// gap is least. This adds up the widths of those tracks, which is the most that it can lose that
+// way.
+fn leeway(loaded: Circuit, found: Route) -> Int {
+  var total = 0
+  for at in 1..found.legs.size {
+    (a, a_radius) = loaded.board.pieces[found.legs[at - 1].piece].track() else continue
+    (b, b_radius) = loaded.board.pieces[found.legs[at].piece].track() else continue
+    if route_model.meet_at_shallow_angle(a, b) { total += 2 * (a_radius + b_radius) }
+  }
+
+  total
+}
+
 test "a route stays on its tracks, and is about as long in both directions" (seed: u64) {
+  check_both_ways(seed)
+}
+
+test "a step across doesn't overshoot the end of a track" { check_both_ways(10816798957063790720) }
+
+fn check_both_ways(seed: u64) {
   loaded = load(random_board(seed))
   pieces = loaded.board.pieces
   from = pad(loaded, "P0")
@@ -107,9 +133,16 @@ test "a route stays on its tracks, and is about as long in both directions" (see
       expect line.distance_to(leg.line.start) <= 1 and line.distance_to(leg.line.end) <= 1
     }
 
-    // The search rounds each step to a micrometer.
+    for at in 1..found.legs.size {
+      (before, after) = (found.legs[at - 1], found.legs[at])
+      (_, one) = pieces[before.piece].track() else continue
+      (_, other) = pieces[after.piece].track() else continue
+      expect F64(before.line.end.distance_to(after.line.start) - one - other) < rounding
+    }
+
     expect between(loaded, to, from) is some(back)
-      and (back.length - found.length).abs() < units_per_mm / 20
+      and (back.length - found.length).abs()
+        < units_per_mm / 20 + max(leeway(loaded, found), leeway(loaded, back))
   }
 }
 
@@ -179,7 +212,10 @@ fn check_against_model(text: Str) {
     found = between(loaded, from, to)
     expect (found is not none) == shortest.has(to)
     if found is some(traced) and shortest.get(to) is some(length) {
-      expect (F64(traced.length) - length).abs() < rounding
+      expect F64(traced.length) < length + rounding
+
+      // The model has no steps between tracks at a shallow angle, so a route with one may beat it.
+      if leeway(loaded, traced) == 0 { expect F64(traced.length) > length - rounding }
     }
   }
 }

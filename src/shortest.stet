@@ -1,5 +1,5 @@
 // Dijkstra's search along the copper. It works out its roads as it goes, since where a route should
-// leave a track for a parallel one depends on where it came in.
+// leave a track for one alongside depends on where it came in.
 part of route
 
 // A way that saves no more than these 10 nm may owe that to rounding, and isn't followed.
@@ -16,7 +16,12 @@ Cost is Ordered
 
 // A place where a route can leave a piece for `next`. A track has one for each contact, since a
 // branch can leave it anywhere, and what lies beyond that isn't on the route.
-data Junction { position: Int, next: Int, is_passed: Bool = false }
+data Junction { exit: Point, position: Int, next: Int, is_passed: Bool = false }
+
+// The track `next` runs alongside between these positions. A route that comes in there can step
+// across at once, and any other finds a junction at each end. A later way in steps across only if
+// it saves more than `slack`.
+data Seam { first: Int, last: Int, next: Int, slack: Int }
 
 // The search has come into a piece at `position`, by a way of this length.
 data Entry { position: Int, length: Int }
@@ -24,11 +29,10 @@ data Entry { position: Int, length: Int }
 // A track that carries on from an end of another. `line` starts at that end.
 data Sequel { piece: Int, line: Segment }
 
-// What the search knows of a piece. `junctions` and `entries` are in order along it. The tracks in
-// `parallels` have no junction, since they have no one place of contact.
+// What the search knows of a piece. `junctions` and `entries` are in order along it.
 data Road {
   junctions: List<Junction> = [],
-  parallels: List<Int> = [],
+  seams: List<Seam> = [],
   sequels: List<Sequel> = [],
   entries: List<Entry> = [],
 }
@@ -50,61 +54,76 @@ fn position_on(piece: Piece, point: Point) -> Int {
   line.start.distance_to(point)
 }
 
-// Where a route that came into `a` at `entry` leaves it, and where it enters `b`, which it joins.
-fn contact_points(a: Piece, entry: Point, b: Piece) -> (Point, Point) {
-  match (a.track(), b.track()) {
-    (some((a_line, _)), some((b_line, _))) => {
-      exit = a_line.exit_to(b_line, entry)
-      (exit, b_line.nearest_to(exit))
-    }
-    (some((line, radius)), none) => (line.meeting_point(radius, b.shape), b.shape.center())
-    (none, some((line, radius))) => (a.shape.center(), line.meeting_point(radius, a.shape))
-    (none, none) => (a.shape.center(), b.shape.center())
-  }
+// Where `a` meets `b`, which it joins. That's on a track's center line, or at the center of a pad
+// or a via.
+fn contact_on(a: Piece, b: Piece) -> Point {
+  (line, radius) = a.track() else return a.shape.center()
+  (other, _) = b.track() else return line.meeting_point(radius, b.shape)
+  line.nearest_to_line(other)
 }
 
-fn are_parallel(a: Piece, b: Piece) -> Bool {
-  a.track() is some((one, _)) and b.track() is some((other, _)) and one.is_parallel_to(other)
+// Where a route that leaves `a` at `exit` enters `b`.
+fn entry_to(a: Piece, exit: Point, b: Piece) -> Point {
+  if a.kind is :track and b.track() is some((line, _)) {
+    line.nearest_to(exit)
+  } else {
+    contact_on(b, a)
+  }
 }
 
 // If two tracks have an end in common, this is the line of `b` from there.
 fn line_onward(a: Piece, b: Piece) -> Segment? {
   ((one, _), (other, _)) = (try a.track(), try b.track())
-  for line in [other, Segment { start: other.end, end: other.start }] {
+  for line in [other, other.reversed()] {
     if line.start == one.start or line.start == one.end { return line }
   }
 
   none
 }
 
-fn Road.of(loaded: Circuit, first: Arrival) -> Road {
-  piece = loaded.board.pieces[first.piece]
+fn Junction.at(piece: Piece, exit: Point, next: Int) -> Junction {
+  Junction { exit, position: position_on(piece, exit), next }
+}
+
+fn Road.of(loaded: Circuit, at: Int) -> Road {
+  piece = loaded.board.pieces[at]
   var road = Road {}
-  for next in loaded.contacts[first.piece] {
+  for next in loaded.contacts[at] {
     other = loaded.board.pieces[next]
     if line_onward(piece, other) is some(line) { road.sequels.push(Sequel { piece: next, line }) }
-    if are_parallel(piece, other) {
-      road.parallels.push(next)
-    } else {
-      (exit, _) = contact_points(piece, first.entry, other)
-      road.junctions.push(Junction { position: position_on(piece, exit), next })
-    }
+    road.junctions.push(Junction.at(piece, contact_on(piece, other), next))
+    road.add_any_seam(piece, other, next)
   }
 
   road.junctions.sort_by_int(junction => junction.position)
   road
 }
 
-// Returns false if it's no further to come in by an earlier entry, and go along the piece.
-fn Road.admit(edit self, new: Entry) -> Bool {
+fn Road.add_any_seam(edit self, piece: Piece, other: Piece, next: Int) {
+  (line, radius) = piece.track() else return
+  (other_line, other_radius) = other.track() else return
+  stretch = line.stretch_beside(other_line, radius + other_radius) else return
+  (one, two) = (Junction.at(piece, stretch.start, next), Junction.at(piece, stretch.end, next))
+  @junctions.extend([one, two])
+
+  // In a fan of tracks, each step leads to many more that save a little, so the search is coarser.
+  slack = if line.is_parallel_to(other_line) { rounding_slack } else { radius }
+  (first, last) = (min(one.position, two.position), max(one.position, two.position))
+  @seams.push(Seam { first, last, next, slack })
+}
+
+// Returns what the entry saves over coming in by an earlier one and going along the piece, or none
+// if it saves nothing.
+fn Road.admit(edit self, new: Entry) -> Int? {
   at = @entries.partition_point(entry => entry.position < new.position)
+  var saving = Int.max_value()
   for entry in @entries[max(at - 1, 0)..min(at + 1, @entries.size)] {
-    along = (entry.position - new.position).abs()
-    if entry.length + along <= new.length + rounding_slack { return false }
+    saving = min(saving, entry.length + (entry.position - new.position).abs() - new.length)
   }
 
+  if saving <= rounding_slack { return none }
   @entries.insert(at, new)
-  true
+  saving
 }
 
 // Whether the track carries on from `end` to a point nearer to `goal`, and joins `other` there.
@@ -132,17 +151,17 @@ fn Search.is_leap(self, loaded: Circuit, arrival: Arrival) -> Bool {
 fn Search.enter(edit self, loaded: Circuit, arrival: Arrival) {
   pieces = loaded.board.pieces
   position = arrival.position
-  if not @roads.has(arrival.piece) { @roads[arrival.piece] = Road.of(loaded, arrival) }
+  if not @roads.has(arrival.piece) { @roads[arrival.piece] = Road.of(loaded, arrival.piece) }
   if @is_leap(loaded, arrival) { return }
 
   edit road = @roads[arrival.piece]
-  if not road.admit(Entry { position, length: arrival.cost.length }) { return }
+  saving = road.admit(Entry { position, length: arrival.cost.length }) else return
 
-  parallels = road.parallels
+  alongside = road.seams.filter(seam => seam.first < position < seam.last and saving > seam.slack)
   ahead = road.junctions.partition_point(junction => junction.position < position)
   number = @arrivals.size
   @arrivals.push(arrival)
-  for next in parallels { @hop(pieces, number, next) }
+  for seam in alongside { @hop(pieces, number, arrival.entry, seam.next) }
   for at in [ahead - 1, ahead] { @head_for(number, at) }
 }
 
@@ -163,17 +182,17 @@ fn Search.pass(edit self, pieces: [Piece], number: Int, at: Int) {
   if junction.is_passed { return }
 
   junction.is_passed = true
-  @hop(pieces, number, junction.next)
+  @hop(pieces, number, junction.exit, junction.next)
   for beyond in [at - 1, at + 1] { @head_for(number, beyond) }
 }
 
 // Plans to go from an arrival into the piece `next`, unless that's where it came from.
-fn Search.hop(edit self, pieces: [Piece], number: Int, next: Int) {
+fn Search.hop(edit self, pieces: [Piece], number: Int, exit: Point, next: Int) {
   arrival = @arrivals[number]
   if arrival.previous is some(before) and @arrivals[before].piece == next { return }
 
   piece = pieces[arrival.piece]
-  (exit, entry) = contact_points(piece, arrival.entry, pieces[next])
+  entry = entry_to(piece, exit, pieces[next])
   along = (position_on(piece, exit) - arrival.position).abs()
   length = arrival.cost.length + along + exit.distance_to(entry)
   cost = Cost { length, hops: arrival.cost.hops + 1 }

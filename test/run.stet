@@ -1,4 +1,4 @@
-// Hunts for a break on a board of 100,000 pieces of copper, and on a large pour, by typing into the
+// Hunts for a break on a board of 100,000 pieces of copper, and on large pours, by typing into the
 // built program, PROGRAM, on a terminal of its own.
 import exec
 import io
@@ -52,6 +52,13 @@ fn poured_board() -> Text {
   text
 }
 
+// A pour of 400 tracks that fan out from one point, with a pad at each outer corner.
+fn fanned_board() -> Text {
+  var text = "pad A top round 100 -200 1\npad B top round 100 199 1\n"
+  for y in -200..200 { text.add("track top 1 0 0 100 {y}\n") }
+  text
+}
+
 fn main() {
   play(winding_board(), [
     ("/P0\ra/P19200\rb", "Probe P9600 on the top"),
@@ -60,6 +67,7 @@ fn main() {
   ])
 
   play(poured_board(), [("/A\ra/B\rb", "Probe M on the top"), ("p", "B, 999.0 mm")])
+  play(fanned_board(), [("/A\ra/B\rb", "The break is between A and B")])
 }
 
 // Each step has some keys to type, and a text that the screen then has to show.
