@@ -39,8 +39,9 @@ pub fn Piece.track(self) -> (Segment, Radius)? {
 
 pub fn Piece.joins(self, other: Piece) -> Bool {
   claim result
-    == (@shape.touches(other.shape)
-      and any layer: Size { @layers.has(layer) and other.layers.has(layer) })
+    == (@shape.touches(other.shape) and any layer: Size {
+      @layers.first <= layer <= @layers.last and other.layers.first <= layer <= other.layers.last
+    })
 
   shared = max(@layers.first, other.layers.first)
   @layers.has(shared) and other.layers.has(shared) and @shape.touches(other.shape)
@@ -80,7 +81,9 @@ pub fn Board.is_exposed_on(self, piece: Piece, side: Side) -> Bool {
   }
 
   // Nothing else hides a pad on an outer layer.
-  claim if not result and piece.kind is :pad(_, false) and piece.layers.has(@outer_layer(side)) {
+  claim if not result
+      and piece.kind is :pad(_, false)
+      and piece.layers.first <= @outer_layer(side) <= piece.layers.last {
     any part in @parts {
       part.side == side and part.body.contains(piece.shape.center())
     }
