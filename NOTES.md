@@ -4,6 +4,8 @@
 - **Does a through-hole pad join layers?** The spec says that only vias do, and calls them "the plated holes that join layers". A pad listed as `through` is taken to be a pad with a via in it. Pads that merely lie on opposite faces don't connect.
 - **What is "exposed"?** Here, a pad is exposed on a face of the board if it has copper on that face, isn't listed as `covered`, and its center isn't under a part on that face, or on the part's edge. A pad whose tip alone sticks out from under a part isn't suggested.
 - **May a via be probed?** The spec points to "an exposed pad", so vias and tracks are never suggested. List a bare via as a `through` pad to have it offered.
+- **Should a route cut across a large pad?** Here it goes through the pad's center. So it follows a track along a long pad's edge as far as the middle, and pads on that stretch count as on the route, though the long pad bypasses them. The alternative is to enter a pad where it's first touched.
+- **Should a suspect via be yellow?** Lit pads and vias keep their own color, even in the suspect stretch. If readings narrow the break to one via, the viewer names the pads at its ends and says "0.0 mm", and nothing need be yellow. The alternative is to paint and name the via.
 
 ## Rules that must always hold
 1. Two pieces of copper connect only if their shapes touch on a layer that both are on. The smallest gap is a gap, a single shared point is a contact, and the zoom makes no difference.
@@ -11,12 +13,13 @@
 3. A route runs from one marked pad to the other over copper that connects, and there is one whenever the pads are connected.
 4. A suggested probe point is always an exposed pad on the route, and never one on a side branch.
 5. No other exposed pad on the route is nearer to halfway than the suggested one.
-6. Flipping the board keeps the cursor on the same physical spot, and so does zooming.
+6. With one break on the route, true readings leave it inside the suspect stretch.
+7. Flipping the board keeps the cursor on the same physical spot, and so does zooming.
 
 ## Other rules
 - A part conducts nothing, so there's no route through a resistor or a fuse.
 - A via or a through pad is solid copper on each of its layers. Its hole isn't cut out.
-- Pads' names are unique. A file with a mistake or with nothing in it is refused whole, and a number with more than six decimals is refused and not rounded.
+- Pads' names are unique. A file with a mistake or with nothing in it is refused whole, and a number that needs more than six decimals is refused and not rounded.
 - The route is the shortest one, measured along the center lines of tracks and through the centers of pads and vias. Changing layers adds no length. Lengths are compared to within about 10 nm for each piece.
 - A route changes tracks where their center lines are nearest. If they draw apart by less than 1 in 2, it may also step straight across at the first place where they touch. That needn't be the best place, so unless they're parallel, such a step can make the route about a track's width longer than the shortest, and than the route back.
 - A route doesn't leap from a track's end to another track if a piece that carries on from that end brings it nearer. So it follows every piece of a finely drawn curve.

@@ -1,6 +1,7 @@
 // A slow model of the shortest route's length, from the rules in NOTES.md. It lists every hop from
 // one piece to another, and tries them all until nothing improves. It mustn't call route.stet or
-// measuring.stet, which it judges.
+// measuring.stet, which it judges. It steps across only between parallel tracks, so where others
+// meet at a shallow angle, a route may beat it.
 import arrays
 import ./board { Piece }
 import ./geometry { Point, Segment, Shape }
