@@ -34,6 +34,13 @@ test "a part hides pads on its own side, up to its edge" {
   expect exposed_sides(piece_at(0, 0, 3)) == [:bottom]
 }
 
+test "that holds at each of its four edges" {
+  (x, y) = each((1, 0), (-1, 0), (0, 1), (0, -1))
+  distance = each(10, 11)
+  shape = geometry.disc(Point { x: x * distance, y: y * distance }, 5)
+  expect exposed_sides(Piece { ..piece_at(0, 0, 0), shape }).is_empty() == (distance == 10)
+}
+
 test "covered pads, tracks and vias are never exposed" {
   kind: Kind = each(:pad("P", true), :track, :via)
   expect exposed_sides(piece_at(50, 0, 3, kind)) == []

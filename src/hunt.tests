@@ -85,6 +85,18 @@ test "a pad counts if it's on a piece of track that's shorter than it's wide" {
     == "M"
 }
 
+test "so does one on a short piece that ends at the side of another track" {
+  (one, other) = each(("A", "B"), ("B", "A"))
+  expect suggested("""
+    pad {one} top round 0 0 1
+    pad {other} top round 12 5 1
+    track top 2.2 0 0 10 0 12 0
+    track top 2.2 12 -5 12 5
+    pad M top round 11 -1.1 0.6
+    """)
+    == "M"
+}
+
 test "each pad on the edge of a lone track is a stop, however finely it's drawn" (seed: u64) {
   var rng = random.new(seed), x = 0.0, y = 0.0
   var heading = 6.0 * rng.float(), track = "track top 1 0 0", pads = ""

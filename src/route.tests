@@ -54,6 +54,17 @@ test "a route crosses a narrow fork where its two tracks begin to touch" {
   expect length_of(text) == 19_000 + 1400 + 20_200
 }
 
+test "a fork is narrow if its tracks draw apart by less than 1 in 2" {
+  (y, length) = each((10, 21_400 + 1000 + 23_600), (12, 24_000 + 26_832))
+  expect length_of("pad A top round 24 0 1\npad B top round 24 {y} 1\ntrack top 1 24 0 0 0 24 {y}")
+    == length
+}
+
+test "two wide tracks meet at their ends, though a thin one between them stops short" {
+  expect length_of(ends + "track top 2 0 0 5 0\ntrack top 0.1 5 0 5.5 0\ntrack top 2 7 0 12 0")
+    == 12_000
+}
+
 test "a route across a pour keeps to the copper between its pads, however its tracks are skewed" (
   seed: u64,
 ) {
