@@ -2,7 +2,6 @@
 // one piece to another, and tries them all until nothing improves. It mustn't call route.stet or
 // measuring.stet, which it judges. It steps across only between parallel tracks, so where others
 // meet at a shallow angle, a route may beat it.
-import arrays
 import ./board { Piece }
 import ./geometry { Point, Segment, Shape }
 
@@ -72,10 +71,12 @@ fn are_parallel(a: Segment, b: Segment) -> Bool {
   (a.end.x - a.start.x) * (b.end.y - b.start.y) == (a.end.y - a.start.y) * (b.end.x - b.start.x)
 }
 
+fn heading(line: Segment) -> F64 {
+  F64(line.end.y - line.start.y).atan2(F64(line.end.x - line.start.x))
+}
+
 pub fn meet_at_shallow_angle(a: Segment, b: Segment) -> Bool {
-  [one, other] =
-    arrays.map([a, b], line => F64(line.end.y - line.start.y).atan2(F64(line.end.x - line.start.x)))
-  not are_parallel(a, b) and (one - other).tan().abs() < 0.5
+  not are_parallel(a, b) and (heading(a) - heading(b)).tan().abs() < 0.5
 }
 
 // Whether `exit` is an end of the track `from`, and another track goes on from there toward
