@@ -1,11 +1,7 @@
 # Notes
 
 ## Open questions
-- **Does a through-hole pad join layers?** The spec says that only vias do, and calls them "the plated holes that join layers". A pad listed as `through` is taken to be a pad with a via in it. Pads that merely lie on opposite faces don't connect.
-- **What is "exposed"?** Here, a pad is exposed on a face of the board if it has copper on that face, isn't listed as `covered`, and its center isn't under a part on that face, or on the part's edge. A pad whose tip alone sticks out from under a part isn't suggested.
-- **May a via be probed?** The spec points to "an exposed pad", so vias and tracks are never suggested. List a bare via as a `through` pad to have it offered.
-- **Should a route cut across a large pad?** Here it goes through the pad's center. So it follows a track along a long pad's edge as far as the middle, and pads on that stretch count as on the route, though the long pad bypasses them. The alternative is to enter a pad where it's first touched.
-- **Should a suspect via be yellow?** Lit pads and vias keep their own color, even in the suspect stretch. If readings narrow the break to one via, the viewer names the pads at its ends and says "0.0 mm", and nothing need be yellow. The alternative is to paint and name the via.
+None.
 
 ## Rules that must always hold
 1. Two pieces of copper connect only if their shapes touch on a layer that both are on. The smallest gap is a gap, a single shared point is a contact, and the zoom makes no difference.
@@ -18,9 +14,13 @@
 
 ## Other rules
 - A part conducts nothing, so there's no route through a resistor or a fuse.
+- A `through` pad joins layers, as a pad with a via in it would. Pads that merely lie on opposite faces don't connect.
+- A pad is exposed on a face of the board if it has copper on that face, isn't listed as `covered`, and its center isn't under a part on that face, or on the part's edge. A tip that sticks out from under a part doesn't count.
+- Only pads are suggested, and never vias or tracks. List a bare via as a `through` pad to have it offered.
 - A via or a through pad is solid copper on each of its layers. Its hole isn't cut out.
 - Pads' names are unique. A file with a mistake or with nothing in it is refused whole, and a number that needs more than six decimals is refused and not rounded.
 - The route is the shortest one, measured along the center lines of tracks and through the centers of pads and vias. Changing layers adds no length. Lengths are compared to within about 10 nm for each piece.
+- A route goes through a large pad's center, and doesn't cut across it. So it follows a track along a long pad's edge as far as the middle, and pads on that stretch are on the route, though the long pad bypasses them.
 - A route changes tracks where their center lines are nearest. If they draw apart by less than 1 in 2, it may also step straight across at the first place where they touch. That needn't be the best place, so unless they're parallel, such a step can make the route about a track's width longer than the shortest, and than the route back.
 - A route doesn't leap from a track's end to another track if a piece that carries on from that end brings it nearer. So it follows every piece of a finely drawn curve.
 - A route leaves a track for a pad or a via beside its center. If the track doesn't touch it there, it's where the track comes nearest, and of several such places, the one nearest to the center. That's also the place along the route of a pad that a track only passes.
