@@ -1,7 +1,7 @@
 // Reads the colors of the finished screen, and compares each pixel with the copper at that spot.
 import ./camera { Camera, Screen }
 import ./fixtures { load, pad, random_board }
-import ./geometry { Point, Segment, Shape }
+import ./geometry { Point, Segment, Shape, units_per_mm }
 
 // The inks of a light and of a suspect stretch. Each may cover those before it.
 const highlights: List<Ink> = [:far_lit, :far_suspect, :far_lit_pad, :lit, :suspect, :lit_pad]
@@ -153,6 +153,37 @@ test "a route and its branch on an inner layer show, whichever layer is in front
   inks = Set.of(shown(state).filter_map(((_, ink)) => ink))
   tracks: List<Ink> = if state.layer == 1 { [:lit, :suspect] } else { [:far_lit, :far_suspect] }
   expect inks == Set.of(tracks + [:lit_pad])
+}
+
+const dive_under_branch = """
+  pad A top round 0 0 1
+  pad B top round 20 0 1
+  via 2 0 0.6
+  via 18 0 0.6
+  track top 0.2 0 0 2 0
+  track bottom 0.2 2 0 18 0
+  track top 0.2 18 0 20 0
+  track top 1 2 0 16 0
+  """
+
+fn hunting(text: Str, a: Str = "A", b: Str = "B") -> App {
+  var state = viewer(text)
+  state.mark_named(:a, a)
+  state.mark_named(:b, b)
+  state
+}
+
+// The runs of highlight along y = 0, between two places in millimeters.
+fn inks_between(state: App, left: Int, right: Int) -> List<Ink?> {
+  var inks = shown(state)
+    .filter(((spot, _)) => spot.y == 0 and left * units_per_mm <= spot.x <= right * units_per_mm)
+    .map(((_, ink)) => ink)
+  inks.dedup()
+  inks
+}
+
+test "the yellow shows through a lit branch that lies in front of it" {
+  expect inks_between(hunting(dive_under_branch), 3, 17) == [:far_suspect]
 }
 
 test "each highlight has a color and a shade of its own" {
