@@ -54,12 +54,16 @@ fn spot_at(view: Camera, x: Int, y: Int) -> Point {
     .moved(columns * scale + scale / 2, (y - 2 * cursor.row) * scale + scale / 2)
 }
 
+fn drawn(state: App, has_color: Bool) -> Frame {
+  var frame = Frame.new((state.camera.screen.columns, state.camera.screen.rows))
+  draw(edit frame, state, has_color)
+  frame
+}
+
 // Each pixel's spot and highlight, but for those under a name, a flag or the cursor.
 fn shown(state: App) -> List<(Point, Ink?)> {
-  var frame = Frame.new((state.camera.screen.columns, state.camera.screen.rows))
-  draw(edit frame, state, true)
   var pixels = List<(Point, Ink?)>()
-  for row, runs in frame.runs() {
+  for row, runs in drawn(state, has_color: true).runs() {
     cells = runs.flat_map(run => run.text.char_list().map(char => (char, run.style)))
     for column, (char, style) in cells {
       if char is not ' ' | '▀' or style.bold { continue }
@@ -123,11 +127,7 @@ test "the screen lights all of a connection, on every layer, and nothing else" (
   check_screen(state, expected_light(state, pad(state.circuit.value, "P0")))
 }
 
-test "the screen shows all of the suspect stretch, on every layer, and nothing else" (
-  seed: u64,
-  reading: Bool?,
-  look: Look,
-) {
+fn random_hunt(seed: u64, reading: Bool?, look: Look) -> App {
   var state = viewer(random_board(seed))
   start = pad(state.circuit.value, "P0")
   pads = state.circuit.connection(start).filter_map(at => state.piece(at).pad_name())
@@ -136,7 +136,47 @@ test "the screen shows all of the suspect stretch, on every layer, and nothing e
   state.mark_named(:b, farthest)
   if reading is some(has_continuity) { state.record_reading(has_continuity) }
   state.look(look)
+  state
+}
+
+test "the screen shows all of the suspect stretch, on every layer, and nothing else" (
+  seed: u64,
+  reading: Bool?,
+  look: Look,
+) {
+  state = random_hunt(seed, reading, look)
+  start = pad(state.circuit.value, "P0")
   check_screen(state, expected_light(state, start) + expected_stretch(state))
+}
+
+fn unlit(state: App) -> App {
+  var dark = copy state
+  dark.camera.pan(100, 0)
+  dark.light()
+  dark.camera = state.camera
+  expect dark.lit.is_empty()
+  dark
+}
+
+test "the light changes none of the yellow, but for what its pads and vias cover" (
+  seed: u64,
+  look: Look,
+) {
+  state = random_hunt(seed, none, look)
+  dark = unlit(state)
+  pixels = shown(state)
+  for at, (_, ink) in shown(dark) {
+    if ink is some(:suspect | :far_suspect) {
+      expect pixels[at].1 == ink or pixels[at].1 is some(:lit_pad | :far_lit_pad)
+    }
+  }
+
+  rows = drawn(state, has_color: false).text().lines().map(line => line.char_list())
+  for row, line in drawn(dark, has_color: false).text().lines() {
+    for column, shade in line.char_list() {
+      if shade is '#' | '=' { expect [shade, '█', '*'].has(rows[row][column]) }
+    }
+  }
 }
 
 test "a route and its branch on an inner layer show, whichever layer is in front" {
