@@ -11,6 +11,7 @@ None.
 5. No other exposed pad on the route is nearer to halfway than the suggested one.
 6. With one break on the route, true readings leave it inside the suspect stretch.
 7. Flipping the board keeps the cursor on the same physical spot, and so does zooming.
+8. No lit track hides any of the yellow, whichever is in front. Lit pads and vias may.
 
 ## Other rules
 - A part conducts nothing, so there's no route through a resistor or a fuse.

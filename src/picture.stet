@@ -4,8 +4,8 @@ import extra/tui { Frame, Style }
 import ./camera { Camera, Cell, pixels_per_row }
 import ./geometry { Rect, Segment, Shape }
 
-// An ink covers those above it in this table, whichever is drawn first. `color` is one of the
-// terminal's 256, and `shade` is for a terminal without them.
+// An ink covers those above it in this table, whichever is drawn first, with one exception in
+// `Inks.visible`. `color` is one of the terminal's 256, and `shade` is for a terminal without them.
 pub table Ink | color: u8 | shade: Str {
   bench       | 232       | " "
   substrate   | 22        | " "
@@ -23,25 +23,42 @@ pub table Ink | color: u8 | shade: Str {
   lit_pad     | 231       | "█"
 }
 
-fn stronger(a: Ink, b: Ink) -> Ink {
-  if Int(a) > Int(b) { a } else { b }
+// All that has been painted on a pixel or a cell, with a bit for each ink.
+data Inks { bits: u16 }
+
+fn Inks.only(ink: Ink) -> Inks { Inks { bits: 1 << Int(ink) } }
+
+fn Inks.has(self, ink: Ink) -> Bool { (@bits & Inks.only(ink).bits) != 0 }
+
+fn Inks.union(self, other: Inks) -> Inks { Inks { bits: @bits | other.bits } }
+
+fn Inks.without(self, ink: Ink) -> Inks { Inks { bits: @bits & ~Inks.only(ink).bits } }
+
+// A lit track gives way to the yellow behind it. No order of the inks could say so, since that
+// track covers a far pad, and a far pad covers that yellow.
+fn Inks.visible(self) -> Ink {
+  // No lit track hides any of the yellow.
+  claim if @has(:suspect) or @has(:far_suspect) { result is not :lit | :far_lit }
+
+  showing = if @has(:far_suspect) { @without(:lit) } else { self }
+  Ink.all[showing.bits.bit_width() - 1]
 }
 
-pub type Picture { view: Camera, pixels: List<Ink> }
+pub type Picture { view: Camera, pixels: List<Inks> }
 
 pub fn Picture.new(view: Camera) -> Picture {
   count = view.screen.columns * view.screen.rows * pixels_per_row
-  Picture { view, pixels: List.filled(count, Ink.bench) }
+  Picture { view, pixels: List.filled(count, Inks.only(:bench)) }
 }
 
 fn Picture.width(self) -> Int { @view.screen.columns }
 
 fn Picture.height(self) -> Int { @view.screen.rows * pixels_per_row }
 
-fn Picture.ink_at(self, x: Int, y: Int) -> Ink { @pixels[y * @width() + x] }
+fn Picture.inks_at(self, x: Int, y: Int) -> Inks { @pixels[y * @width() + x] }
 
 fn Picture.paint(edit self, x: Int, y: Int, ink: Ink) {
-  @pixels[y * @width() + x] = stronger(ink, @ink_at(x, y))
+  @pixels[y * @width() + x] = @inks_at(x, y).union(Inks.only(ink))
 }
 
 // The pixels of `0..count` whose centers are between two positions, give or take `margin`, as a
@@ -97,9 +114,9 @@ fn squared_gap(x: F64, y: F64, across: F64, down: F64) -> F64 {
   (x - across * share).powi(2) + (y - down * share).powi(2)
 }
 
-fn Picture.inks_in(self, cell: Cell) -> (Ink, Ink) {
+fn Picture.inks_in(self, cell: Cell) -> (Inks, Inks) {
   y = cell.row * pixels_per_row
-  (@ink_at(cell.column, y), @ink_at(cell.column, y + 1))
+  (@inks_at(cell.column, y), @inks_at(cell.column, y + 1))
 }
 
 pub fn Picture.put_on(self, edit frame: Frame, has_color: Bool) {
@@ -107,10 +124,11 @@ pub fn Picture.put_on(self, edit frame: Frame, has_color: Bool) {
     for column in 0..@view.screen.columns {
       (upper, lower) = @inks_in(Cell { column, row })
       if has_color {
-        style = Style { color: :numbered(upper.color), background: :numbered(lower.color) }
-        frame.put(column, row, if upper == lower { " " } else { "▀" }, style)
+        (above, below) = (upper.visible(), lower.visible())
+        style = Style { color: :numbered(above.color), background: :numbered(below.color) }
+        frame.put(column, row, if above == below { " " } else { "▀" }, style)
       } else {
-        frame.put(column, row, stronger(upper, lower).shade, Style {})
+        frame.put(column, row, upper.union(lower).visible().shade, Style {})
       }
     }
   }
@@ -123,7 +141,7 @@ pub fn Picture.put_name(self, edit frame: Frame, name: Str, area: Rect, has_colo
   if not @view.screen.has(cell) { return }
 
   (upper, lower) = @inks_in(cell)
-  ground = stronger(upper, lower)
+  ground = upper.union(lower).visible()
   color: tui.Color = if ground is :body { :numbered(250) } else { :numbered(16) }
   style = if has_color { Style { color, background: :numbered(ground.color) } } else { Style {} }
   frame.put(cell.column - tui.display_width(name) / 2, cell.row, name, style)

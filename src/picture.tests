@@ -31,8 +31,13 @@ test "a stroke has the pixels whose centers it covers, on either side" (
         geometry.disc(Point { x: 8 * if is_flipped { 4 - x } else { x - 4 }, y: 8 * (y - 4) }, 0)
 
       // Floats may put a center that's on the very edge on either side of it.
-      if center.touches(:stroke(line, radius - 1)) { expect picture.ink_at(x, y) == :pad }
-      if not center.touches(:stroke(line, radius)) { expect picture.ink_at(x, y) == :bench }
+      if center.touches(:stroke(line, radius - 1)) {
+        expect picture.inks_at(x, y).visible() == :pad
+      }
+
+      if not center.touches(:stroke(line, radius)) {
+        expect picture.inks_at(x, y).visible() == :bench
+      }
     }
   }
 }
@@ -52,4 +57,9 @@ test "in color, a cell shows its two pixels separately" {
   drawn(small_view(), :rect(bar)).put_on(edit frame, true)
   style = Style { color: :numbered(Ink.pad.color), background: :numbered(Ink.bench.color) }
   expect frame.runs()[2][1].text == "▀▀▀" and frame.runs()[2][1].style == style
+}
+
+test "a far pad still shows over its yellow, and not over a lit track" {
+  (under, shown): (Ink, Ink) = each((:far_suspect, :far_lit_pad), (:lit, :lit))
+  expect Inks.only(:far_lit_pad).union(Inks.only(under)).visible() == shown
 }

@@ -3,7 +3,8 @@ import ./camera { Camera, Screen }
 import ./fixtures { load, pad, random_board }
 import ./geometry { Point, Segment, Shape, units_per_mm }
 
-// The inks of a light and of a suspect stretch. Each may cover those before it.
+// The inks of a light and of a suspect stretch. Each may cover those before it, except that a
+// lit track gives way wherever there's yellow behind it.
 const highlights: List<Ink> = [:far_lit, :far_suspect, :far_lit_pad, :lit, :suspect, :lit_pad]
 
 data Highlight { shape: Shape, ink: Ink }
@@ -87,12 +88,23 @@ fn is_well_inside(spot: Point, shape: Shape) -> Bool {
 
 fn strength(ink: Ink?) -> Int { highlights.find_where(known => ink == known) else -1 }
 
+fn may_cover(ink: Ink?, under: Ink, is_near_yellow: Bool) -> Bool {
+  match (ink, under) {
+    (some(:lit), :far_suspect) => false
+    (some(:far_suspect | :far_lit_pad), :lit) => is_near_yellow
+    else => strength(ink) >= strength(under)
+  }
+}
+
 fn check_screen(state: App, expected: [Highlight]) {
   for (spot, ink) in shown(state) {
     nearby = expected.filter(near => near.shape.touches(geometry.disc(spot, state.camera.scale())))
     expect ink is none or nearby.any(near => ink == near.ink)
+    is_near_yellow = nearby.any(near => near.ink is :far_suspect)
     for near in nearby {
-      if strength(ink) < strength(near.ink) { expect not is_well_inside(spot, near.shape) }
+      if not may_cover(ink, near.ink, is_near_yellow) {
+        expect not is_well_inside(spot, near.shape)
+      }
     }
   }
 }
