@@ -280,3 +280,40 @@ test "? lists the keys, which do nothing until the list is closed" {
 test "a lit pad on the far side stands out from its track" {
   expect screen_after(data_line).contains("*") and not screen_after("/TP6\r ").contains("*")
 }
+
+// Three pads on a track, and the keys that mark the first and go to the last.
+fn three_pads(first: Str, middle: Str, last: Str) -> (Text, Text) {
+  text = """
+    pad {first} top round 0 0 1
+    pad {middle} top round 10 0 1
+    pad {last} top round 20 0 1
+    track top 0.2 0 0 20 0
+    """
+  (text, "/{first}\ra/{last}\r")
+}
+
+fn status_in(screen: Str) -> Text {
+  screen.lines().first_where(line => line.contains("mm across")) else panic("there's no status bar")
+}
+
+// The lines between the route and the keys.
+fn advice_in(screen: Str) -> List<Text> {
+  lines = screen.lines()
+  route = lines.find_where(line => line.starts_with("Route:")) else panic("there's no route")
+  keys = lines.find_where(line => line.starts_with("p go to")) else panic("there are no keys")
+  lines[route + 1..keys].filter(line => not line.is_blank()).map(line => "{line}")
+}
+
+test "advice with long names goes on to a second line" {
+  (text, keys) = three_pads("CONNECTOR_MAIN_J1.12", "TP_VBUS_SENSE_DIV_01", "U_POWER_MANAGER.A12")
+  screen = screen_after(keys + "b", text)
+  expect advice_in(screen) == [
+    "Probe TP_VBUS_SENSE_DIV_01 on the top. Is there continuity to",
+    "CONNECTOR_MAIN_J1.12? (y/n)",
+  ]
+  expect status_in(screen) == status_in(screen_after(keys, text))
+  expect advice_in(screen_after(keys + "bn", text)) == [
+    "The break is between CONNECTOR_MAIN_J1.12 and TP_VBUS_SENSE_DIV_01: 10.0 mm with",
+    "no exposed pad to try.",
+  ]
+}
