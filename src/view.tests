@@ -317,3 +317,35 @@ test "advice with long names goes on to a second line" {
     "no exposed pad to try.",
   ]
 }
+
+type NameLength = Int where 1 <= it <= 30
+type Columns = Int where 60 <= it <= 100
+
+test "any advice is whole as far as two lines go, and moves nothing" (
+  lengths: [NameLength; 3],
+  columns: Columns,
+) {
+  // A name isn't broken, even at a hyphen or between wide characters.
+  letter = each("x", "-", "端")
+  (pads, keys) = three_pads(
+    "L" + letter.repeat(lengths[0]),
+    "M" + letter.repeat(lengths[1]),
+    "R" + letter.repeat(lengths[2]),
+  )
+
+  // The board is tall, so that one row less could change the zoom.
+  text = "{pads}\nvia 0 40 1"
+  (state, screen) = after(keys + each("b", "bn"), text, (columns, 12))
+  expect state.camera == after(keys, text, (columns, 12)).0.camera
+
+  (whole, lines) = (wording.advice(state), advice_in(screen))
+  if tui.display_width(whole) <= columns {
+    expect lines == [whole]
+    return
+  }
+
+  expect whole.starts_with("{lines[0]} ")
+  rest = whole[lines[0].size + 1..]
+  expect lines[1..] == [tui.truncate(rest, columns)]
+  expect tui.display_width("{lines[0]} {rest.cut(' ').0}") > columns
+}
