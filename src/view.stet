@@ -1,6 +1,7 @@
 // What the screen shows, and what each key does.
 import extra/term_ui as ui
 import extra/tui { Frame, Key, Style }
+import unicode/wrapping
 import ./app { App }
 import ./camera { Screen }
 import ./hunt { Hunt }
@@ -48,7 +49,7 @@ pub fn show(edit state: App, has_color: Bool) {
   status_bar(state)
   ui.label(cursor_line(state))
   connection_line(state)
-  ui.label(wording.advice(state), style: Style { bold: true })
+  advice_lines(wording.advice(state))
   if state.query is some(query) { return find_prompt(edit state, query) }
 
   bottom_line(edit state)
@@ -77,6 +78,14 @@ fn find_prompt(edit state: App, take query: Text) {
   if is_entered and not query.is_blank() { state.find(query.trim()) }
   is_canceled = ui.is_pressed(:escape)
   state.query = if is_entered or is_canceled { none } else { query }
+}
+
+// The second line keeps its row even when it's blank, so that it never resizes or covers the board.
+fn advice_lines(advice: Str) {
+  ui.with_size(height: :fixed(2), (columns, _) => {
+    rows = wrapping.at_spaces(advice, F64(columns), word => F64(tui.display_width(word)))
+    for line in [rows[0], rows[1..].join(" ")] { ui.label(line, style: Style { bold: true }) }
+  })
 }
 
 // Lists the main keys, unless there's a notice. That stays until the next key.

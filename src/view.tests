@@ -244,7 +244,7 @@ test "the suspect stretch stands out from a branch, and from what a reading has 
     track top 0.2 0 0 36 0
     track top 0.2 27 0 27 4
     """
-  (_, screen) = after("/L\ra/R\rby", text, (40, 11))
+  (_, screen) = after("/L\ra/R\rby", text, (40, 12))
   expect screen.lines()[1..5] == [
     "   ▼A                                ▼B",
     "   █▓▓▓▓▓▓▓▓▓▓▓▓▓▓▓▓█################+",
