@@ -1,7 +1,8 @@
 // Reads the colors of the finished screen, and compares each pixel with the copper at that spot.
-import ./camera { Camera, Screen }
+import ./camera { Camera, Cell, Screen }
 import ./fixtures { load, pad, random_board }
 import ./geometry { Point, Segment, Shape, units_per_mm }
+import ./wording
 
 // The inks of a light and of a suspect stretch. Each may cover those before it, except that a
 // lit track gives way wherever there's yellow behind it.
@@ -241,4 +242,67 @@ test "the yellow shows through a lit branch that lies in front of it" {
 test "each highlight has a color and a shade of its own" {
   ink = each(highlights)
   expect Ink.all.filter(other => other.color == ink.color or other.shade == ink.shade) == [ink]
+}
+
+// Whether each cell has any red, but for those under a flag or the cursor.
+fn redness(state: App, has_color: Bool) -> Map<Cell, Bool> {
+  var cells = Map<Cell, Bool>()
+  for row, runs in drawn(state, has_color).runs() {
+    chars = runs.flat_map(run => run.text.char_list().map(char => (char, run.style)))
+    for column, (char, style) in chars {
+      if style.bold or style.reverse { continue }
+      cells[Cell { column, row }] =
+        char == '@' or [style.color, style.background].has(:numbered(196))
+    }
+  }
+
+  cells
+}
+
+// Checks that these shapes are red, and nothing else is, both in color and in shades.
+fn check_red(state: App, vias: [Shape]) {
+  view = state.camera
+  for has_color in [true, false] {
+    cells = redness(state, has_color)
+    for via in vias { expect cells.get(view.cell_of(via.center())) != false }
+    for cell, is_red in cells {
+      if not is_red { continue }
+      around = geometry.disc(spot_at(view, cell.column, 2 * cell.row), 2 * view.scale())
+      expect vias.any(via => via.touches(around))
+    }
+  }
+}
+
+// A disc at a place in millimeters, with its diameter in tenths of one.
+fn via_at(x: Int, y: Int, tenths: Int) -> Shape {
+  geometry.disc(Point { x: x * units_per_mm, y: y * units_per_mm }, tenths * units_per_mm / 20)
+}
+
+fn App.give_readings(edit self, keys: Str) {
+  for key in keys.chars {
+    if key == 'u' { @undo_reading() } else { @record_reading(key == 'y') }
+  }
+}
+
+test "a via between two pads is red and counted for as long as it's suspect" {
+  var state = hunting("""
+    pad A top round 0 0 1
+    pad T top round 10 0 1
+    pad U bottom round 10 0 1
+    pad B bottom round 20 0 1
+    via 10 0 0.6
+    track top 0.2 0 0 10 0
+    track bottom 0.2 10 0 20 0
+    """)
+  (readings, is_red, advice) = each(
+    ("yn", true, "The break is between T and U: 0.0 mm and 1 via, with no exposed pad to try."),
+    ("", true, "Probe T on the top. Is there continuity to A? (y/n)"),
+    ("n", false, "The break is between A and T: 10.0 mm with no exposed pad to try."),
+    ("yy", false, "The break is between U and B: 10.0 mm with no exposed pad to try."),
+    ("yyu", true, "Probe U on the bottom. Is there continuity to A? (y/n)"),
+  )
+  state.give_readings(readings)
+  if each(false, true) { state.flip() }
+  expect wording.advice(state) == advice
+  expect redness(state, each(false, true)).values().has(true) == is_red
 }
