@@ -1,4 +1,8 @@
 // Reads the colors of the finished screen, and compares each pixel with the copper at that spot.
+import ./board { Layers, Piece }
+import ./chains { Chain }
+import ./circuit { Circuit }
+import ./stairs { Stairs }
 import ./camera { Camera, Cell, Screen }
 import ./fixtures { load, pad, random_board }
 import ./geometry { Point, Segment, Shape, units_per_mm }
@@ -305,4 +309,92 @@ test "a via between two pads is red and counted for as long as it's suspect" {
   if each(false, true) { state.flip() }
   expect wording.advice(state) == advice
   expect redness(state, each(false, true)).values().has(true) == is_red
+}
+
+// The number of vias that the verdict gives.
+fn counted_vias(state: App) -> Int {
+  verdict = wording.advice(state)
+  expect verdict.starts_with("The break is between")
+  (_, some(count)) = verdict.cut_text(" mm and ") else return 0
+  count.cut(' ').0.to_int() else panic("there's no count in {verdict}")
+}
+
+test "just the vias that change layers between the two pads are red and counted" (
+  seed: u64,
+  readings: [Bool; 12],
+  look: Look,
+) {
+  way = Stairs.random(seed)
+  var state = hunting(way.text)
+  state.camera.jump_to(state.outline.center())
+  state.look(look)
+  for has_continuity in readings {
+    (good, bad) = (state.hunt else panic("A and B are connected")).suspect_stretch()
+    vias = way.vias_between(wording.pad_name(state, good.pad), wording.pad_name(state, bad.pad))
+    check_red(state, vias.map(x => via_at(x, 0, 10)))
+    if state.probe() is none {
+      expect counted_vias(state) == vias.size
+      return
+    }
+
+    state.record_reading(has_continuity)
+  }
+}
+
+// The names of the pads that still reach `start`, with a via or a through pad cracked below a
+// layer.
+fn live_pads(sound: Circuit, via: Int, layer: Size, start: Str) -> List<Text> {
+  var listed = sound.board
+  whole = sound.board.pieces[via]
+  listed.pieces[via].layers = Layers { ..whole.layers, last: layer }
+  listed.pieces.push(Piece {
+    ..whole,
+    kind: :via,
+    layers: Layers { ..whole.layers, first: layer + 1 },
+  })
+
+  damaged = Circuit.new(listed)
+  damaged.connection(pad(damaged, start))
+    .filter_map(at => damaged.board.pieces[at].pad_name())
+    .map(name => "{name}")
+}
+
+// Hunts for each crack that parts the two pads, and returns how many there are.
+fn check_cracks(text: Str, a: Str, b: Str) -> Int {
+  begun = hunting(text, a, b)
+  search = begun.hunt else return 0
+  var hunts = 0
+  for via, piece in begun.board().pieces {
+    if via == search.from or via == search.to { continue }
+    for layer in piece.layers.first..piece.layers.last {
+      live = live_pads(begun.circuit.value, via, layer, wording.pad_name(begun, search.from))
+      if live.has(wording.pad_name(begun, search.to)) { continue }
+
+      var state = copy begun
+      while state.probe() is some(next) {
+        state.record_reading(live.has(wording.pad_name(state, next.pad)))
+      }
+
+      expect counted_vias(state) > 0
+      expect redness(state, has_color: false).get(state.camera.cell_of(piece.shape.center()))
+        != false
+      hunts += 1
+    }
+  }
+
+  hunts
+}
+
+test "whichever via is cracked, true readings leave it red and counted" {
+  kind = each(0..3)
+  var hunts = 0
+  for seed in 0..60 {
+    hunts += match kind {
+      0 => check_cracks(Stairs.random(u64(seed)).text, "A", "B")
+      1 => check_cracks(Chain.random(u64(seed)).text(), "A", "B")
+      else => [1, 2, 3, 4, 5].sum(far => check_cracks(random_board(u64(seed)), "P0", "P{far}"))
+    }
+  }
+
+  expect hunts > 30
 }
