@@ -1,7 +1,7 @@
 # Notes
 
 ## Open questions
-None.
+- **May a pad on a third layer clear a via?** Say that a route goes from the top to an inner layer by a via, and a pad sits on that via's bottom. Here no reading at that pad clears the via, since the joint to the inner layer may be what has failed. The alternative is to count the pad as after the via, which is right only if the barrel itself has cracked.
 
 ## Rules that must always hold
 1. Two pieces of copper connect only if their shapes touch on a layer that both are on. The smallest gap is a gap, a single shared point is a contact, and the zoom makes no difference.
@@ -12,6 +12,8 @@ None.
 6. With one break on the route, true readings leave it inside the suspect stretch.
 7. Flipping the board keeps the cursor on the same physical spot, and so does zooming.
 8. No lit track hides any of the yellow, whichever is in front. Lit pads and vias may.
+9. If the one break is in a via by which the route changes layers, true readings leave that via red and counted.
+10. Nothing but a suspect via is painted as one.
 
 ## Other rules
 - A part conducts nothing, so there's no route through a resistor or a fuse.
@@ -27,7 +29,11 @@ None.
 - A route leaves a track for a pad or a via beside its center. If the track doesn't touch it there, it's where the track comes nearest, and of several such places, the one nearest to the center. That's also the place along the route of a pad that a track only passes.
 - A pad is on the route if the route goes through it, or if it touches a via or a stretch of track that the route uses. The marked pads are never suggested.
 - After a reading, "halfway" is along the stretch that's still in doubt. Of two pads that are equally near it, the earlier is suggested. Pads at a via come in the order in which the route meets their layers.
-- Every reading is taken against pad A, or against B if only B is exposed. Any pad can be marked, even a hidden one. Moving a mark discards the readings.
+- A via is suspect if the route changes layers by it, between the two pads that the break is known to lie between. A pad that touches the via is before it on the layer that the route comes in by, and after it on the layer that the route leaves by. A pad on both, or on neither, leaves it suspect.
+- A through pad by which the route changes layers counts as a via, even when it's one of those two pads. The marked pads never count.
+- A route keeps to one layer for as long as it can. So of several vias that touch, and could each make a change, only the last is suspect.
+- A suspect via shows from both sides, at any zoom, whichever layer is in front, and over any copper or name. Only the cursor and the flags may hide it.
+ taken against pad A, or against B if only B is exposed. Any pad can be marked, even a hidden one. Moving a mark discards the readings.
 - A pad that's exposed on both sides is offered on the side that's in view.
 - A flip turns the board from left to right, and the cursor follows its spot across the screen.
 - The cursor points at any copper in its cell: the front layer's first, then pads before vias before tracks. Copper is drawn at least a pixel wide, so from afar, pieces may look joined that aren't.

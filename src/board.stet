@@ -25,6 +25,13 @@ pub fn Layers.only(layer: Size) -> Layers { Layers { first: layer, last: layer }
 
 pub fn Layers.has(self, layer: Int) -> Bool { @first <= layer <= @last }
 
+pub fn Layers.shared_with(self, other: Layers) -> Layers? {
+  (first, last) = (max(@first, other.first), min(@last, other.last))
+  if first <= last { Layers { first, last } } else { none }
+}
+
+pub fn Layers.overlaps(self, other: Layers) -> Bool { @shared_with(other) is not none }
+
 // Orders runs of layers by their middles, from the top down.
 pub fn Layers.depth(self) -> Int { @first + @last }
 

@@ -1,10 +1,10 @@
 // The search for a break between two pads: where to put the probe next.
 import ./circuit { Circuit }
 import ./geometry { Shape }
-import ./route { Leg, Route }
+import ./route { LayerChange, Leg, Route }
 
-// A pad, and how far along the route it is.
-pub data Stop { pad: Int, distance: Size }
+// A pad, and how far along the route it is, by length and by the number of its leg.
+pub data Stop { pad: Int, distance: Size, leg: Int }
 
 // The stops in `first..end` are in doubt. Those before them still connect to the start of the
 // route, and the break comes before the rest.
@@ -41,16 +41,17 @@ pub spec fn is_probe_point(loaded: Circuit, traced: Route, pad: Int) -> Bool {
 }
 
 // A leg passes a pad `distance` along the route, and `offset` away from the pad's center.
-data Passing { distance: Size, offset: Size }
+data Passing { leg: Int, distance: Size, offset: Size }
 
 // A reading at a pad tells of the place where it meets the route, which may be far from its center.
-fn Passing.of(loaded: Circuit, leg: Leg, pad: Shape) -> Passing {
+fn Passing.of(loaded: Circuit, number: Int, leg: Leg, pad: Shape) -> Passing {
   meeting = match leg.copper(loaded).track() {
     some((line, radius)) => line.meeting_point(radius, pad)
     none => leg.line.start
   }
 
   Passing {
+    leg: number,
     distance: leg.distance + leg.line.start.distance_to(meeting),
     offset: meeting.distance_to(pad.center()),
   }
@@ -77,13 +78,14 @@ fn stops_along(loaded: Circuit, traced: Route) -> List<Stop> {
       invariant has_pads_of(nearest, loaded, traced.legs[..done])
       invariant every found in pads[..at] { nearest.has(found) }
 
-      passing = Passing.of(loaded, leg, loaded.board.pieces[pad].shape)
+      passing = Passing.of(loaded, done, leg, loaded.board.pieces[pad].shape)
       if nearest.get(pad) is some(earlier) and earlier.offset <= passing.offset { continue }
       nearest[pad] = passing
     }
   }
 
-  var stops = nearest.map((pad, passing) => Stop { pad, distance: passing.distance })
+  var stops =
+    nearest.map((pad, passing) => Stop { pad, distance: passing.distance, leg: passing.leg })
   stops.sort_by_int(stop => stop.distance)
   stops
 }
@@ -143,14 +145,51 @@ pub fn Hunt.between(loaded: Circuit, from: Int, to: Int) -> Hunt? {
 
 // The two pads that the break is known to lie between.
 pub fn Hunt.suspect_stretch(self) -> (Stop, Stop) {
-  good = if @doubt.first == 0 { Stop { pad: @from, distance: 0 } } else { @stops[@doubt.first - 1] }
+  good = if @doubt.first == 0 {
+    Stop { pad: @from, distance: 0, leg: 0 }
+  } else {
+    @stops[@doubt.first - 1]
+  }
+
   bad = if @doubt.end == @stops.size {
-    Stop { pad: @to, distance: @route.length }
+    Stop { pad: @to, distance: @route.length, leg: @route.legs.size - 1 }
   } else {
     @stops[@doubt.end]
   }
 
   (good, bad)
+}
+
+type Order = before | after | either
+
+// Where a pad comes, compared with a via. One that sits on the via goes by its layers. If it's on
+// both of the route's, or on neither, no reading there can clear the via.
+fn Hunt.order_of(self, loaded: Circuit, stop: Stop, change: LayerChange) -> Order {
+  if not loaded.are_joined(stop.pad, @route.legs[change.leg].piece) {
+    return if stop.leg < change.leg { :before } else { :after }
+  }
+
+  layers = loaded.board.pieces[stop.pad].layers
+  match (layers.overlaps(change.from), layers.overlaps(change.to)) {
+    (true, false) => :before
+    (false, true) => :after
+    else => :either
+  }
+}
+
+// The vias and through pads by which the route changes layers within the suspect stretch.
+pub fn Hunt.suspect_vias(self, loaded: Circuit) -> List<Int> {
+  @route.layer_changes(loaded).filter_map(change => {
+    if @stops.get(@doubt.first - 1) is some(good) and @order_of(loaded, good, change) is :after {
+      return none
+    }
+
+    if @stops.get(@doubt.end) is some(bad) and @order_of(loaded, bad, change) is :before {
+      return none
+    }
+
+    @route.legs[change.leg].piece
+  })
 }
 
 // The length that's left to search after a reading at this stop, if it goes the worse way.

@@ -21,6 +21,7 @@ pub table Ink | color: u8 | shade: Str {
   lit         | 51        | "▓"
   suspect     | 226       | "#"
   lit_pad     | 231       | "█"
+  suspect_via | 196       | "@"
 }
 
 // All that has been painted on a pixel or a cell, with a bit for each ink.
@@ -119,16 +120,19 @@ fn Picture.inks_in(self, cell: Cell) -> (Inks, Inks) {
   (@inks_at(cell.column, y), @inks_at(cell.column, y + 1))
 }
 
-pub fn Picture.put_on(self, edit frame: Frame, has_color: Bool) {
+// Puts down each cell that has this ink on it. Every cell has the bench.
+pub fn Picture.put_on(self, edit frame: Frame, has_color: Bool, having: Ink = :bench) {
   for row in 0..@view.screen.rows {
     for column in 0..@view.screen.columns {
       (upper, lower) = @inks_in(Cell { column, row })
+      both = upper.union(lower)
+      if not both.has(having) { continue }
       if has_color {
         (above, below) = (upper.visible(), lower.visible())
         style = Style { color: :numbered(above.color), background: :numbered(below.color) }
         frame.put(column, row, if above == below { " " } else { "▀" }, style)
       } else {
-        frame.put(column, row, upper.union(lower).visible().shade, Style {})
+        frame.put(column, row, both.visible().shade, Style {})
       }
     }
   }
@@ -140,8 +144,9 @@ pub fn Picture.put_name(self, edit frame: Frame, name: Str, area: Rect, has_colo
   cell = @view.cell_of(area.center())
   if not @view.screen.has(cell) { return }
 
+  // A name can be wider than a via under it, so it mustn't take the via's red.
   (upper, lower) = @inks_in(cell)
-  ground = upper.union(lower).visible()
+  ground = upper.union(lower).without(:suspect_via).visible()
   color: tui.Color = if ground is :body { :numbered(250) } else { :numbered(16) }
   style = if has_color { Style { color, background: :numbered(ground.color) } } else { Style {} }
   frame.put(cell.column - tui.display_width(name) / 2, cell.row, name, style)

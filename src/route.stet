@@ -1,5 +1,5 @@
 // The shortest way through the copper from one pad to another.
-import ./board { Piece }
+import ./board { Layers, Piece }
 import ./circuit { Circuit }
 import ./geometry { Point, Segment, Shape, max_coordinate }
 
@@ -10,6 +10,10 @@ part shortest
 pub data Leg { piece: Int, line: Segment, distance: Size }
 
 pub data Route { legs: List<Leg>, length: Size }
+
+// The leg with this number is a via or a through pad, which the route comes into by one of the
+// layers `from`, and leaves by one of `to`.
+pub data LayerChange { leg: Int, from: Layers, to: Layers }
 
 // The part of its piece that the leg runs over. A stretch of track is made a unit wider, since its
 // ends are rounded, and it could otherwise miss a pad that the track only just touches.
@@ -46,6 +50,27 @@ pub fn Route.descent_at(self, loaded: Circuit, at: Int) -> Int {
   (some(before), some(after)) = (@legs.get(at - 1), @legs.get(at + 1)) else return 0
   pieces = loaded.board.pieces
   (pieces[after.piece].layers.depth() - pieces[before.piece].layers.depth()).sign()
+}
+
+pub fn Route.layers_at(self, loaded: Circuit, at: Int) -> Layers {
+  loaded.board.pieces[@legs[at].piece].layers
+}
+
+// A route keeps to one layer for as long as it can. So of several vias that touch, and could each
+// make a change, only the last does.
+pub fn Route.layer_changes(self, loaded: Circuit) -> List<LayerChange> {
+  var changes = List<LayerChange>(), usable = @layers_at(loaded, 0)
+  for at in 0..@legs.size - 1 {
+    onward = @layers_at(loaded, at).shared_with(@layers_at(loaded, at + 1))
+      else panic("each piece joins the next")
+    if not usable.overlaps(onward) {
+      changes.push(LayerChange { leg: at, from: usable, to: onward })
+    }
+
+    usable = usable.shared_with(onward) else onward
+  }
+
+  changes
 }
 
 // The part of the route between two distances along it.

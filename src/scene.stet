@@ -12,6 +12,7 @@ pub fn draw(edit frame: Frame, state: App, has_color: Bool) {
   canvas = painted(state)
   canvas.put_on(edit frame, has_color)
   put_names(edit frame, state, canvas, has_color)
+  canvas.put_on(edit frame, has_color, having: :suspect_via)  // No name may hide one.
   put_flags(edit frame, state)
   cursor = state.camera.cursor_cell()
   frame.put(cursor.column, cursor.row, "+", cursor_style)
@@ -61,6 +62,10 @@ fn painted(state: App) -> Picture {
         copper.shape,
         if copper.layers.has(state.layer) { :suspect } else { :far_suspect },
       )
+    }
+
+    for via in search.suspect_vias(state.circuit.value) {
+      canvas.fill(state.piece(via).shape, :suspect_via)
     }
   }
 

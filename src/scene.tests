@@ -10,7 +10,15 @@ import ./wording
 
 // The inks of a light and of a suspect stretch. Each may cover those before it, except that a
 // lit track gives way wherever there's yellow behind it.
-const highlights: List<Ink> = [:far_lit, :far_suspect, :far_lit_pad, :lit, :suspect, :lit_pad]
+const highlights: List<Ink> = [
+  :far_lit,
+  :far_suspect,
+  :far_lit_pad,
+  :lit,
+  :suspect,
+  :lit_pad,
+  :suspect_via,
+]
 
 data Highlight { shape: Shape, ink: Ink }
 
@@ -42,6 +50,12 @@ fn expected_stretch(state: App) -> List<Highlight> {
       ink: if piece.layers.has(state.layer) { :suspect } else { :far_suspect },
     }
   })
+}
+
+fn expected_vias(state: App) -> List<Highlight> {
+  search = state.hunt else return []
+  search.suspect_vias(state.circuit.value)
+    .map(via => Highlight { shape: state.piece(via).shape, ink: :suspect_via })
 }
 
 fn point_along(line: Segment, distance: Int) -> Point {
@@ -163,7 +177,7 @@ test "the screen shows all of the suspect stretch, on every layer, and nothing e
 ) {
   state = random_hunt(seed, reading, look)
   start = pad(state.circuit.value, "P0")
-  check_screen(state, expected_light(state, start) + expected_stretch(state))
+  check_screen(state, expected_light(state, start) + expected_stretch(state) + expected_vias(state))
 }
 
 fn unlit(state: App) -> App {
@@ -240,7 +254,11 @@ fn inks_between(state: App, left: Int, right: Int) -> List<Ink?> {
 }
 
 test "the yellow shows through a lit branch that lies in front of it" {
-  expect inks_between(hunting(dive_under_branch), 3, 17) == [:far_suspect]
+  state = hunting(dive_under_branch)
+  expect inks_between(state, 3, 17) == [:far_suspect]
+  expect inks_between(state, 1, 19)
+    == [:suspect, :suspect_via, :far_suspect, :suspect_via, :suspect]
+  expect wording.advice(state).contains("20.0 mm and 2 vias,")
 }
 
 test "each highlight has a color and a shade of its own" {
@@ -311,6 +329,78 @@ test "a via between two pads is red and counted for as long as it's suspect" {
   expect redness(state, each(false, true)).values().has(true) == is_red
 }
 
+test "on the sensor board, a via is red if the route changes layers by it" {
+  (a, b, readings, words, vias): (Str, Str, Str, Str, List<Shape>) = each(
+    ("J1.2", "U1.2", "", "Probe TP2", [via_at(20, 9, 12), via_at(29, 13, 12)]),
+    ("J1.2", "U1.2", "y", "Probe TP3", [via_at(29, 13, 12)]),
+    ("J1.2", "U1.2", "yn", "TP2 and TP3: 20.0 mm and 1 via,", [via_at(29, 13, 12)]),
+    ("J1.1", "U1.1", "", "54.6 mm and 1 via,", [via_at(46, 4, 14)]),
+    ("C1.1", "D1.2", "", "24.2 mm and 2 vias,", [via_at(46, 4, 14), via_at(34, 4, 14)]),
+  )
+  var state = hunting(fixtures.sensor, a, b)
+  state.give_readings(readings)
+  if each(false, true) { state.flip() }
+  expect wording.advice(state).contains(words)
+  check_red(state, vias)
+}
+
+// A route from A on the top, by the through pad T, to B on this side.
+fn by_through_pad(side: Str) -> Text {
+  """
+    pad A top round 0 0 1
+    pad T through round 10 0 1
+    pad B {side} round 20 0 1
+    track top 0.2 0 0 10 0
+    track {side} 0.2 10 0 20 0
+    """
+}
+
+test "a through pad that changes layers stays suspect, whatever it reads" {
+  (reading, ends) = each(("y", "T and B"), ("n", "A and T"))
+  (side, count) = each(("bottom", " and 1 via,"), ("top", ""))
+  var state = hunting(by_through_pad(side))
+  state.give_readings(reading)
+  expect wording.advice(state).contains("{ends}: 10.0 mm{count} with")
+  expect redness(state, each(false, true)).values().has(true) == (side == "bottom")
+}
+
+test "a marked through pad never counts" {
+  (a, b) = each(("A", "T"), ("T", "B"))
+  state = hunting(by_through_pad("bottom"), a, b)
+  expect counted_vias(state) == 0
+  check_red(state, [])
+}
+
+test "of two vias that touch, the last changes layers, if either has to" {
+  side = each("top", "bottom")
+  state = hunting("""
+    pad A top round 0 0 1
+    track top 0.2 0 0 8 0
+    via 8 0 4
+    via 12 0 4
+    track {side} 0.2 12 0 20 0
+    pad B {side} round 20 0 1
+    """)
+  check_red(state, if side == "top" { [] } else { [via_at(12, 0, 40)] })
+}
+
+test "a via shows over a name at any zoom, and doesn't turn the name red" {
+  var state = hunting("""
+    pad A top round 0 0 1
+    pad B bottom round 20 0 1
+    via 10 0 0.01
+    track top 0.2 0 0 10 0
+    track bottom 0.2 10 0 20 0
+    {each("part REGULATOR_U12 top 10 0 16 4", "pad THERMAL_U12.9 top rect 10 0 16 4 covered")}
+    """)
+  state.camera.jump_to(state.outline.center())
+  state.camera.zoom(each(0, 3, 20))
+  cell = state.camera.cursor_cell()
+  state.camera.move_cursor(0, 3)
+  expect redness(state, each(false, true)).get(cell) == true
+  check_red(state, [geometry.disc(state.outline.center(), units_per_mm / 200)])
+}
+
 // The number of vias that the verdict gives.
 fn counted_vias(state: App) -> Int {
   verdict = wording.advice(state)
@@ -329,8 +419,10 @@ test "just the vias that change layers between the two pads are red and counted"
   state.camera.jump_to(state.outline.center())
   state.look(look)
   for has_continuity in readings {
-    (good, bad) = (state.hunt else panic("A and B are connected")).suspect_stretch()
-    vias = way.vias_between(wording.pad_name(state, good.pad), wording.pad_name(state, bad.pad))
+    search = state.hunt else panic("A and B are connected")
+    (good, bad) = search.suspect_stretch()
+    (near, far) = if state.marks.get(:a) == search.from { (good, bad) } else { (bad, good) }
+    vias = way.vias_between(wording.pad_name(state, near.pad), wording.pad_name(state, far.pad))
     check_red(state, vias.map(x => via_at(x, 0, 10)))
     if state.probe() is none {
       expect counted_vias(state) == vias.size
@@ -388,11 +480,13 @@ fn check_cracks(text: Str, a: Str, b: Str) -> Int {
 test "whichever via is cracked, true readings leave it red and counted" {
   kind = each(0..3)
   var hunts = 0
-  for seed in 0..60 {
+  for seed in 0..200 {
     hunts += match kind {
       0 => check_cracks(Stairs.random(u64(seed)).text, "A", "B")
       1 => check_cracks(Chain.random(u64(seed)).text(), "A", "B")
-      else => [1, 2, 3, 4, 5].sum(far => check_cracks(random_board(u64(seed)), "P0", "P{far}"))
+      else => List
+        .filled_by(11, at => at + 1)
+        .sum(far => check_cracks(random_board(u64(seed)), "P0", "P{far}"))
     }
   }
 

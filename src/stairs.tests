@@ -66,9 +66,9 @@ fn Stairs.add_via(edit self, riser: Riser, first: Int, last: Int) {
   if riser.from != riser.to { @risers.push(riser) }
 }
 
-// The x of each via that's suspect when the break is between these pads.
-pub fn Stairs.vias_between(self, good: Str, bad: Str) -> List<Int> {
-  (near, far) = (@pads[good], @pads[bad])
+// The x of each via that's suspect when the break is between these pads, the one nearer A first.
+pub fn Stairs.vias_between(self, first: Str, second: Str) -> List<Int> {
+  (near, far) = (@pads[first], @pads[second])
   @risers
     .filter(riser => near.x < riser.x or near.x == riser.x and near.layer != riser.to)
     .filter(riser => far.x > riser.x or far.x == riser.x and far.layer != riser.from)

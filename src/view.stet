@@ -27,7 +27,8 @@ const help_text = """
   q                 quit
 
   A lit connection is blue. The stretch with the break is yellow.
-  Both are darker on other layers. Esc closes this page.
+  Both are darker on other layers.
+  A via that may be the break is red. Esc closes this page.
   """
 
 table Direction | arrow: Key | letter: Char | capital: Char | columns: Int | rows: Int {

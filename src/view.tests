@@ -274,6 +274,7 @@ test "parts and pads on the side in view are named when there's room" {
 
 test "? lists the keys, which do nothing until the list is closed" {
   expect screen_after("?").contains("flip the board")
+  expect screen_after("?").contains("A via that may be the break is red.")
   expect screen_after("?f\x1b") == screen_after("")
 }
 

@@ -47,7 +47,9 @@ pub fn advice(state: App) -> Text {
   (good, bad) = search.suspect_stretch()
   ends = "{pad_name(state, good.pad)} and {pad_name(state, bad.pad)}"
   length = millimeters(bad.distance - good.distance, 1)
-  "The break is between {ends}: {length} mm with no exposed pad to try."
+  count = search.suspect_vias(state.circuit.value).size
+  vias = if count == 0 { "" } else { " and {count.with_noun("via", "vias")}," }
+  "The break is between {ends}: {length} mm{vias} with no exposed pad to try."
 }
 
 fn marking_advice(state: App) -> Text {
