@@ -2,6 +2,7 @@
 import ./circuit { Circuit }
 import ./geometry { Shape }
 import ./route { LayerChange, Leg, Route }
+import ./board { Piece }
 
 // A pad, and how far along the route it is, by length and by the number of its leg.
 pub data Stop { pad: Int, distance: Size, leg: Int }
@@ -177,8 +178,38 @@ fn Hunt.order_of(self, loaded: Circuit, stop: Stop, change: LayerChange) -> Orde
   }
 }
 
+// Whether a crack in the via at leg `at` could leave the stop on the side of leg `at - toward`,
+// and part it from leg `at + toward`.
+spec fn Hunt.could_be_parted(self, pieces: [Piece], stop: Stop, at: Int, toward: Int) -> Bool {
+  pieces.get(stop.pad) is some(pad)
+    and @route.piece_at(pieces, at) is some(via)
+    and @route.piece_at(pieces, at + toward) is some(beyond)
+    and if pad.joins(via) {
+      route.share_no_layer(pad.layers, beyond.layers)
+    } else {
+      (at - stop.leg) * toward > 0
+    }
+}
+
 // The vias and through pads by which the route changes layers within the suspect stretch.
 pub fn Hunt.suspect_vias(self, loaded: Circuit) -> List<Int> {
+  claim every via in result {
+    any change: LayerChange {
+      @route.is_real_change(loaded.board.pieces, change) and @route.legs[change.leg].piece == via
+    }
+  }
+
+  // No via is cleared while a crack in it would explain the readings on both sides.
+  claim every at in 1..@route.legs.size - 1 {
+    if @route.must_change_at(loaded.board.pieces, at)
+        and (@doubt.first == 0
+          or @could_be_parted(loaded.board.pieces, @stops[@doubt.first - 1], at, 1))
+        and (@doubt.end == @stops.size
+          or @could_be_parted(loaded.board.pieces, @stops[@doubt.end], at, -1)) {
+      result.has(@route.legs[at].piece)
+    }
+  }
+
   @route.layer_changes(loaded).filter_map(change => {
     if @stops.get(@doubt.first - 1) is some(good) and @order_of(loaded, good, change) is :after {
       return none

@@ -41,6 +41,9 @@ fn Inks.visible(self) -> Ink {
   // No lit track hides any of the yellow.
   claim if @has(:suspect) or @has(:far_suspect) { result is not :lit | :far_lit }
 
+  // Nothing hides a suspect via, or looks like one.
+  claim (result is :suspect_via) == @has(:suspect_via)
+
   showing = if @has(:far_suspect) { @without(:lit) } else { self }
   Ink.all[showing.bits.bit_width() - 1]
 }

@@ -52,15 +52,63 @@ pub fn Route.descent_at(self, loaded: Circuit, at: Int) -> Int {
   (pieces[after.piece].layers.depth() - pieces[before.piece].layers.depth()).sign()
 }
 
-pub fn Route.layers_at(self, loaded: Circuit, at: Int) -> Layers {
+fn Route.layers_at(self, loaded: Circuit, at: Int) -> Layers {
   loaded.board.pieces[@legs[at].piece].layers
+}
+
+pub spec fn share_no_layer(a: Layers, b: Layers) -> Bool { a.last < b.first or b.last < a.first }
+
+spec fn is_within(a: Layers, b: Layers) -> Bool { b.first <= a.first and a.last <= b.last }
+
+pub spec fn Route.piece_at(self, pieces: [Piece], at: Int) -> Piece? {
+  pieces.get((try @legs.get(at)).piece)
+}
+
+// Whether the pieces on the two sides of this leg have no layer in common.
+pub spec fn Route.must_change_at(self, pieces: [Piece], at: Int) -> Bool {
+  @piece_at(pieces, at - 1) is some(before)
+    and @piece_at(pieces, at + 1) is some(after)
+    and share_no_layer(before.layers, after.layers)
+}
+
+// Whether its leg is between two others, and meets them on different layers.
+pub spec fn Route.is_real_change(self, pieces: [Piece], change: LayerChange) -> Bool {
+  @piece_at(pieces, change.leg - 1) is some(before)
+    and @piece_at(pieces, change.leg) is some(via)
+    and @piece_at(pieces, change.leg + 1) is some(after)
+    and is_within(change.from, before.layers)
+    and is_within(change.from, via.layers)
+    and is_within(change.to, via.layers)
+    and is_within(change.to, after.layers)
+    and share_no_layer(change.from, change.to)
 }
 
 // A route keeps to one layer for as long as it can. So of several vias that touch, and could each
 // make a change, only the last does.
 pub fn Route.layer_changes(self, loaded: Circuit) -> List<LayerChange> {
+  claim every change in result { @is_real_change(loaded.board.pieces, change) }
+  claim every at in 1..@legs.size - 1 {
+    if @must_change_at(loaded.board.pieces, at) {
+      any change in result { change.leg == at }
+    }
+  }
+
   var changes = List<LayerChange>(), usable = @layers_at(loaded, 0)
   for at in 0..@legs.size - 1 {
+    invariant is_within(usable, @layers_at(loaded, at))
+    invariant if at == 0 {
+      usable == @layers_at(loaded, 0)
+    } else {
+      is_within(usable, @layers_at(loaded, at - 1))
+    }
+
+    invariant every change in changes { @is_real_change(loaded.board.pieces, change) }
+    invariant every past in 1..at {
+      if @must_change_at(loaded.board.pieces, past) {
+        any change in changes { change.leg == past }
+      }
+    }
+
     onward = @layers_at(loaded, at).shared_with(@layers_at(loaded, at + 1))
       else panic("each piece joins the next")
     if not usable.overlaps(onward) {

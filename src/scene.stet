@@ -43,6 +43,22 @@ fn painted(state: App) -> Picture {
     }
   }
 
+  // Every suspect via is painted as one, and nothing else is.
+  claim if state.hunt is some(search) {
+    every via in search.suspect_vias(state.circuit.value) {
+      any Picture.fill(_, shape, ink) returned _ {
+        shape == state.piece(via).shape and ink is :suspect_via
+      }
+    }
+  }
+
+  claim before Picture.fill(_, shape, ink) {
+    if ink is :suspect_via {
+      state.hunt is some(search)
+        and any via in search.suspect_vias(state.circuit.value) { state.piece(via).shape == shape }
+    }
+  }
+
   var canvas = Picture.new(state.camera)
   canvas.fill(:rect(state.outline), :substrate)
   for part in state.board().parts {
