@@ -58,4 +58,35 @@ pub fn striped_board(seed: u64) -> Text {
   text + "track top 1 {spot(edit rng)} {spot(edit rng)}"
 }
 
+// Pads P0 to P11 on a bundle of long tracks, thin and wide, which overlap, cross or fork at shallow
+// angles. P0 is far off, and has two ways into the bundle, by thin tracks.
+pub fn skewed_board(seed: u64) -> Text {
+  // These are all in micrometers.
+  var rng = random.new(seed), text = "", y = 0, radius = 0
+  var lines = List<(Int, Int)>()
+  for _ in 0..2 + rng.below(3) {
+    next_radius = [100, 200, 500, 1000][rng.below(4)]
+    y += (radius + next_radius) * (50 + rng.below(50)) / 100
+    radius = next_radius
+    rise = (2 * rng.below(2) - 1) * (1 + rng.below([1, 100, 3000, 45_000][rng.below(4)]))
+    start = y - rise * rng.below(101) / 100
+    var ends = [rng.below(10), 100 - rng.below(10)].map(x => "{x} {100 * start + rise * x}e-5")
+    rng.shuffle(edit ends)
+    text.add("track top {2 * radius}e-3 {ends.join(" ")}\n")
+    lines.push((start, rise))
+  }
+
+  for number in 1..12 {
+    ((start, rise), x) = (lines[rng.below(lines.size)], 10 + rng.below(81))
+    text.add("pad P{number} top round {x} {100 * start + rise * x}e-5 0.01\n")
+  }
+
+  (far, (start, rise)) = ("{rng.below(101)} -60", lines[0])
+  for x in [10 + rng.below(40), 50 + rng.below(41)] {
+    text.add("track top 0.01 {far} {x} {100 * start + rise * x}e-5\n")
+  }
+
+  text + "pad P0 top round {far} 1"
+}
+
 fn spot(edit rng: random.Rng) -> Text { "{rng.below(17) - 8} {rng.below(17) - 8}" }

@@ -1,5 +1,5 @@
 import random
-import ./fixtures { load, pad, random_board, striped_board }
+import ./fixtures { load, pad, random_board, skewed_board, striped_board }
 import ./geometry { units_per_mm }
 import ./route_model
 
@@ -214,20 +214,29 @@ test "the check refuses a route that jumps a gap or stops short" {
 // Rounding, and the search's slack for it, add up to less than these 50 nm on a small board.
 const rounding = 100.0
 
+// A step at the first chance loses about a track's width. It can be a quarter more in a fork of
+// nearly 1 in 2, where the step also leads backward.
+const step_loss = 1.25
+
 fn check_against_model(text: Str) {
   loaded = load(text)
   from = pad(loaded, "P0")
-  shortest = route_model.lengths_from(loaded.board.pieces, from)
+  shortest = route_model.ways_from(loaded.board.pieces, from, crosses_forks: true)
+  plain = route_model.ways_from(loaded.board.pieces, from, crosses_forks: false)
+  radii = loaded.board.pieces.filter_map(piece => piece.track()?.1)
+  widest = 2 * (radii.max() else panic("there are tracks"))
   for number in 1..12 {
     to = pad(loaded, "P{number}")
     found = between(loaded, from, to)
-    expect (found is not none) == shortest.has(to)
-    if found is some(traced) and shortest.get(to) is some(length) {
-      expect F64(traced.length) < length + rounding
+    expect (found is not none) == shortest.has(to) and shortest.has(to) == plain.has(to)
+    traced = found else continue
+    (length, best) = (F64(traced.length), shortest[to])
+    loss = step_loss * F64(min(best.widths, widest))
+    expect best.length - rounding < length < best.length + loss + rounding
 
-      // The model has no steps between tracks at a shallow angle, so a route with one may beat it.
-      if leeway(loaded, traced) == 0 { expect F64(traced.length) > length - rounding }
-    }
+    // It steps across a fork only if that's shorter.
+    expect length < plain[to].length + rounding
+    if leeway(loaded, traced) == 0 { expect length > plain[to].length - rounding }
   }
 }
 
@@ -235,6 +244,18 @@ test "a route is as short as the model's" (seed: u64) { check_against_model(rand
 
 test "so is a route over tracks that lie side by side or overlap" (seed: u64) {
   check_against_model(striped_board(seed))
+}
+
+test "a route across skewed tracks is within a track's width of the model's" (seed: u64) {
+  check_against_model(skewed_board(seed))
+}
+
+test "a step across a fork of nearly 1 in 2 loses a little more than a width" {
+  check_against_model(random_board(5806))
+}
+
+test "a run of steps may change between parallel tracks on its way" {
+  check_against_model(skewed_board(each(19907, 27494)))
 }
 
 test "the board on which the model first found a longer route" {
@@ -253,4 +274,15 @@ test "generated boards have routes of many pieces" {
   }
 
   expect long_routes >= 15
+}
+
+test "skewed boards have routes that step across" {
+  var stepping = 0
+  for seed in 0..40 {
+    loaded = load(skewed_board(u64(seed)))
+    found = between(loaded, pad(loaded, "P0"), pad(loaded, "P1")) else continue
+    if leeway(loaded, found) > 0 { stepping += 1 }
+  }
+
+  expect stepping >= 15
 }

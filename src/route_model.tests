@@ -1,12 +1,13 @@
 // A slow model of the shortest route's length, from the rules in NOTES.md. It lists every hop from
 // one piece to another, and tries them all until nothing improves. It mustn't call route.stet or
-// measuring.stet, which it judges. It steps across only between parallel tracks, so where others
-// meet at a shallow angle, a route may beat it.
+// measuring.stet, which it judges.
 import ./board { Piece }
 import ./geometry { Point, Segment, Shape }
 
 data Spot { x: F64, y: F64 }
-data Hop { from: Int, exit: Point, to: Int, entry: Point }
+
+// For a step across a fork, `width` is that of the wider track.
+data Hop { from: Int, exit: Point, to: Int, entry: Point, width: Int = 0 }
 
 fn spot(point: Point) -> Spot { Spot { x: F64(point.x), y: F64(point.y) } }
 
@@ -75,8 +76,11 @@ fn heading(line: Segment) -> F64 {
   F64(line.end.y - line.start.y).atan2(F64(line.end.x - line.start.x))
 }
 
+// This is in whole numbers, since tracks on a grid often draw apart by exactly 1 in 2.
 pub fn meet_at_shallow_angle(a: Segment, b: Segment) -> Bool {
-  not are_parallel(a, b) and (heading(a) - heading(b)).tan().abs() < 0.5
+  (ax, ay) = (a.end.x - a.start.x, a.end.y - a.start.y)
+  (bx, by) = (b.end.x - b.start.x, b.end.y - b.start.y)
+  0 < 2 * (ax * by - ay * bx).abs() < (ax * bx + ay * by).abs()
 }
 
 // Whether `exit` is an end of the track `from`, and another track goes on from there toward
@@ -94,7 +98,7 @@ fn skips_a_track(pieces: [Piece], from: Int, exit: Point, to: Int, entry: Point)
   false
 }
 
-fn all_hops(pieces: [Piece]) -> List<Hop> {
+fn all_hops(pieces: [Piece], forks: [Fork]) -> List<Hop> {
   var hops = Set<Hop>(), landmarks = Set<Point>(), parallels = List<(Int, Segment, Int, Segment)>()
   for from, a in pieces {
     for to, b in pieces {
@@ -111,7 +115,8 @@ fn all_hops(pieces: [Piece]) -> List<Hop> {
     }
   }
 
-  // Parallel tracks can be changed anywhere, so that's tried opposite every end and every door.
+  // Parallel tracks can be changed anywhere, so that's tried opposite every end, door and step.
+  for step in fork_steps(forks, hops.keys()) { landmarks.extend([step.exit, step.entry]) }
   for (from, one, to, other) in parallels {
     for landmark in landmarks {
       entry = foot(other, foot(one, spot(landmark)))
@@ -119,31 +124,130 @@ fn all_hops(pieces: [Piece]) -> List<Hop> {
     }
   }
 
-  hops.keys().filter(
+  allowed = hops.keys().filter(
     hop => not skips_a_track(pieces, hop.from, hop.exit, hop.to, hop.entry)
       and not skips_a_track(pieces, hop.to, hop.entry, hop.from, hop.exit)
   )
+  allowed + fork_steps(forks, allowed)
 }
 
-// The length of the shortest route from the pad `start` to each pad that it reaches, in board
-// units.
-pub fn lengths_from(pieces: [Piece], start: Int) -> Map<Int, F64> {
-  hops = all_hops(pieces).group_by(hop => hop.from)
-  var best = Map.of_pairs([((start, pieces[start].shape.center()), 0.0)]), has_improved = true
-  while has_improved {
-    has_improved = false
-    for (piece, point), so_far in copy best {
-      onward = hops.get(piece) else continue
-      for hop in onward {
-        length =
-          so_far + apart(spot(point), spot(hop.exit)) + apart(spot(hop.exit), spot(hop.entry))
-        if best.get((hop.to, hop.entry)) is some(known) and known <= length { continue }
-        best[(hop.to, hop.entry)] = length
-        has_improved = true
+// Two tracks that touch at a shallow angle. `reach` is the widest step that stays on their copper.
+data Fork { from: Int, one: Segment, to: Int, other: Segment, reach: F64, width: Int }
+
+fn all_forks(pieces: [Piece]) -> List<Fork> {
+  var forks = List<Fork>()
+  for from, a in pieces {
+    for to, b in pieces {
+      (:track, :stroke(one, a_radius)) = (a.kind, a.shape) else continue
+      (:track, :stroke(other, b_radius)) = (b.kind, b.shape) else continue
+      if a.joins(b) and meet_at_shallow_angle(one, other) {
+        (reach, width) = (F64(a_radius + b_radius), 2 * max(a_radius, b_radius))
+        forks.push(Fork { from, one, to, other, reach, width })
       }
     }
   }
 
-  best.retain((place, _) => pieces[place.0].kind is :pad(_, _))
-  Map.of_pairs(best.map((place, length) => (place.0, length)))
+  forks
+}
+
+// A spot as the line sees it: x along it from its start, and y to one side.
+fn seen_from(line: Segment, at: Spot) -> Spot {
+  (x, y, angle) = (at.x - F64(line.start.x), at.y - F64(line.start.y), heading(line))
+  Spot { x: x * angle.cos() + y * angle.sin(), y: y * angle.cos() - x * angle.sin() }
+}
+
+// The step straight across from this spot, if the tracks touch there, give or take a nanometer.
+fn Fork.step_from(self, exit: Spot) -> Hop? {
+  (seen, length) = (seen_from(@other, exit), apart(spot(@other.start), spot(@other.end)))
+  if seen.y.abs() > @reach + 2.0 or seen.x < -2.0 or seen.x > length + 2.0 { return none }
+  Hop {
+    from: @from,
+    exit: exit.rounded(),
+    to: @to,
+    entry: foot(@other, exit).rounded(),
+    width: @width,
+  }
+}
+
+// The steps at the two ends of the stretch where the tracks touch, and those that land on a goal.
+fn Fork.steps(self, goals: [Point]) -> List<Hop> {
+  (first, last) = (seen_from(@other, spot(@one.start)), seen_from(@other, spot(@one.end)))
+  var shares: List<F64> = [0.0, 1.0]
+  for edge in [-@reach, @reach] { shares.push((edge - first.y) / (last.y - first.y)) }
+  for goal in goals + [@other.start, @other.end] {
+    shares.push((seen_from(@other, spot(goal)).x - first.x) / (last.x - first.x))
+  }
+
+  shares.filter(share => 0.0 <= share <= 1.0).filter_map(share => @step_from(along(@one, share)))
+}
+
+// The runs of steps that end at a fork's end, or at one of `goals`, on the first track `ahead`.
+fn steps_toward(forks: [Fork], ahead: [Int], goals: [Point]) -> List<Hop> {
+  forks.filter(fork => fork.to == ahead[0] and not ahead.has(fork.from)).flat_map(fork => {
+    steps = fork.steps(goals)
+    steps + steps_toward(forks, [fork.from] + ahead, steps.map(step => step.exit))
+  })
+}
+
+// The runs of steps that begin at `entry`, on the first track `behind`.
+fn steps_onward(forks: [Fork], behind: [Int], entry: Point) -> List<Hop> {
+  var steps = List<Hop>()
+  for fork in forks {
+    if fork.from != behind[0] or behind.has(fork.to) { continue }
+    step = fork.step_from(spot(entry)) else continue
+    steps += [step] + steps_onward(forks, [fork.to] + behind, step.entry)
+  }
+
+  steps
+}
+
+// A way's length changes evenly as a run of steps slides along its forks. So the best place for it
+// is where the way comes in, or where it goes on, or where one of the forks ends.
+fn fork_steps(forks: [Fork], hops: [Hop]) -> List<Hop> {
+  var steps = List<Hop>()
+  for piece, leaving in hops.group_by(hop => hop.from) {
+    steps += steps_toward(forks, [piece], Set.of(leaving.map(hop => hop.exit)).keys())
+  }
+
+  for (piece, entry) in Set.of((hops + steps).map(hop => (hop.to, hop.entry))) {
+    steps += steps_onward(forks, [piece], entry)
+  }
+
+  Set.of(steps).keys()
+}
+
+// `widths` adds up those of the way's steps across forks.
+pub data Way { length: F64, widths: Int }
+
+// The shortest way from the pad `start` to each pad that it reaches, in board units. Without
+// `crosses_forks`, tracks that aren't parallel are changed only where they're nearest.
+pub fn ways_from(pieces: [Piece], start: Int, crosses_forks: Bool) -> Map<Int, Way> {
+  forks = if crosses_forks { all_forks(pieces) } else { [] }
+  hops = all_hops(pieces, forks).group_by(hop => hop.from)
+  var best = List.filled(pieces.size, Map<Point, Way>()), waiting = Deque<(Int, Point)>()
+  best[start][pieces[start].shape.center()] = Way { length: 0.0, widths: 0 }
+  waiting.push_back((start, pieces[start].shape.center()))
+  while waiting.pop_front() is some((piece, point)) {
+    so_far = best[piece][point]
+    onward = hops.get(piece) else continue
+    for hop in onward {
+      (exit, entry) = (spot(hop.exit), spot(hop.entry))
+      length = so_far.length + apart(spot(point), exit) + apart(exit, entry)
+
+      // It has to save a nanometer over each known way into that piece, and along it.
+      if best[hop.to].all((known, way) => length + 2.0 < way.length + apart(spot(known), entry)) {
+        best[hop.to][hop.entry] = Way { length, widths: so_far.widths + hop.width }
+        waiting.push_back((hop.to, hop.entry))
+      }
+    }
+  }
+
+  var ways = Map<Int, Way>()
+  for at, piece in pieces {
+    if piece.kind is :pad(_, _) and best[at].get(piece.shape.center()) is some(way) {
+      ways[at] = way
+    }
+  }
+
+  ways
 }
