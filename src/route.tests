@@ -60,6 +60,18 @@ test "a fork is narrow if its tracks draw apart by less than 1 in 2" {
     == length
 }
 
+test "a route steps across from a second way into a track, if that's shorter" {
+  expect length_of("""
+    pad A top round 20 -30 1
+    pad B top round 60 1.8 1
+    track top 1 0 0 100 0
+    track top 1 0 0.9 100 0.901
+    track top 0.2 20 0 20 -30 60 0
+    """)
+      is some(length)
+    and 51_799 <= length <= 51_800
+}
+
 test "two wide tracks meet at their ends, though a thin one between them stops short" {
   expect length_of(ends + "track top 2 0 0 5 0\ntrack top 0.1 5 0 5.5 0\ntrack top 2 7 0 12 0")
     == 12_000

@@ -143,6 +143,18 @@ test "each reading leads to the next pad, and then to the break" {
   expect screen_after(data_line + readings).contains(advice)
 }
 
+test "a route steps straight from a wide track to a thin one, and keeps off the dead end" {
+  text = """
+    pad A top round 50 -1 1
+    pad B top round 50 1.6 1
+    pad F top round 5 -1 1
+    track top 2 0 0 100 0
+    track top 0.4 0 1 100 1.001
+    """
+  expect advice_in(screen_after("/A\ra/B\rb", text))
+    == ["The break is between A and B: 2.6 mm with no exposed pad to try."]
+}
+
 test "p goes to the suggested pad, on the side where it's exposed" {
   screen = screen_after(data_line + "+++++p")
   expect screen.contains("BOTTOM side") and screen.contains("Pad TP2 on bottom")
