@@ -1,8 +1,8 @@
 // The search for a break between two pads: where to put the probe next.
+import ./board { Piece }
 import ./circuit { Circuit }
 import ./geometry { Shape }
 import ./route { LayerChange, Leg, Route }
-import ./board { Piece }
 
 // A pad, and how far along the route it is, by length and by the number of its leg.
 pub data Stop { pad: Int, distance: Size, leg: Int }
@@ -178,8 +178,8 @@ fn Hunt.order_of(self, loaded: Circuit, stop: Stop, change: LayerChange) -> Orde
   }
 }
 
-// Whether a crack in the via at leg `at` could leave the stop on the side of leg `at - toward`,
-// and part it from leg `at + toward`.
+// Whether a crack in the via at leg `at` could part the stop from the route's end, if `toward` is
+// 1, or from its start, if that's -1.
 spec fn Hunt.could_be_parted(self, pieces: [Piece], stop: Stop, at: Int, toward: Int) -> Bool {
   pieces.get(stop.pad) is some(pad)
     and @route.piece_at(pieces, at) is some(via)

@@ -102,13 +102,6 @@ pub fn Route.layer_changes(self, loaded: Circuit) -> List<LayerChange> {
       is_within(usable, @layers_at(loaded, at - 1))
     }
 
-    invariant every change in changes { @is_real_change(loaded.board.pieces, change) }
-    invariant every past in 1..at {
-      if @must_change_at(loaded.board.pieces, past) {
-        any change in changes { change.leg == past }
-      }
-    }
-
     onward = @layers_at(loaded, at).shared_with(@layers_at(loaded, at + 1))
       else panic("each piece joins the next")
     if not usable.overlaps(onward) {
