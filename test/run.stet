@@ -64,6 +64,7 @@ fn main() {
     ("/P0\ra/P19200\rb", "Probe P9600 on the top"),
     ("yn", "Probe P12000 on the top"),
     ("f", "BOTTOM"),
+    ("nnnnnnnnnnnn", "P9600 and P9601: 3.7 mm and 2 vias,"),
   ])
 
   play(poured_board(), [("/A\ra/B\rb", "Probe M on the top"), ("p", "B, 999.0 mm")])
