@@ -1,25 +1,28 @@
 # Notes
 
 ## Open questions
-- **May a pad on a third layer clear a via?** Say that a route goes from the top to an inner layer by a via, and a pad sits on that via's bottom. Here no reading at that pad clears the via, since the joint to the inner layer may be what has failed. The alternative is to count the pad as after the via, which is right only if the barrel itself has cracked.
+- **How wide may one break be?** Here it's a hairline across one track, or a crack in one via, and any other copper that overlaps it is taken to be sound. A scratch through both arms of a narrow fork, or a gap so long that it swallows one pad's contact and most of the next one's, counts as two breaks. Allowing for those would mean counting a place as a stretch, and not "where it is" or "at its foot".
 
 ## Rules that must always hold
 1. Two pieces of copper connect only if their shapes touch on a layer that both are on. The smallest gap is a gap, a single shared point is a contact, and the zoom makes no difference.
 2. Lighting a connection lights all of it, on every layer, and nothing else.
 3. A route runs from one marked pad to the other over copper that connects, and there is one whenever the pads are connected.
-4. A suggested probe point is always an exposed pad on the route, and never one on a side branch.
-5. No other exposed pad on the route is nearer to halfway than the suggested one.
-6. With one break on the route, true readings leave it inside the suspect stretch.
+4. A suggested spot is always on exposed copper, and clear of every part on the face that's named. It's on a pad or a bare via on the route, and never one on a side branch.
+5. No other exposed pad or bare via that's on the route and in doubt is nearer to halfway than the suggested one.
+6. With one break that parts the marked pads, true readings, wherever and in whatever order they're taken, are never said not to fit, and leave the break yellow or red.
 7. Flipping the board keeps the cursor on the same physical spot, and so does zooming.
 8. No lit track hides any of the yellow, whichever is in front. Lit pads and vias may.
 9. If the one break is in a via by which the route changes layers, true readings leave that via red and counted.
 10. Nothing but a suspect via is painted as one.
+11. Calling a via bare changes no connection, route or length.
 
 ## Other rules
 - A part conducts nothing, so there's no route through a resistor or a fuse.
 - A `through` pad joins layers, as a pad with a via in it would. Pads that merely lie on opposite faces don't connect.
-- A pad is exposed on a face of the board if it has copper on that face, isn't listed as `covered`, and its center isn't under a part on that face, or on the part's edge. A tip that sticks out from under a part doesn't count.
-- Only pads are suggested, and never vias or tracks. List a bare via as a `through` pad to have it offered.
+- A pad's spots are its center, and then its left, right, upper and lower tips, as seen from the top. Each tip is on a center line, 0.1 mm inside the edge. A direction in which the pad measures 0.2 mm or less has none. A bare via's only spot is its center.
+- A pad or a bare via is exposed on a face of the board if it has copper on that face, isn't listed as `covered`, and has a spot that's clear of every part on that face, edges included. `p` and the flag go to the first clear spot on the face that's named. A tip doesn't move the pad's place along the route, and `/` and Tab go to the center.
+- A bare via is on the route, is suggested and stays suspect just as a through pad does. It's called `via (12.5, 0)`, by its exact center without trailing zeros. It can't be marked. Other vias, and tracks, are never suggested.
+- An inner layer may be named `bare`. The two words after a via's diameter are always its layers.
 - A via or a through pad is solid copper on each of its layers. Its hole isn't cut out.
 - Pads' names are unique. A file with a mistake or with nothing in it is refused whole, and a number that needs more than six decimals is refused and not rounded.
 - The route is the shortest one, measured along the center lines of tracks and through the centers of pads and vias. Changing layers adds no length. Lengths are compared to within about 10 nm for each piece.
@@ -28,13 +31,19 @@
 - A route doesn't leap from a track's end to another track if a piece that carries on from that end brings it nearer. So it follows every piece of a finely drawn curve.
 - A route leaves a track for a pad or a via beside its center. If the track doesn't touch it there, it's where the track comes nearest, and of several such places, the one nearest to the center. That's also the place along the route of a pad that a track only passes.
 - A pad is on the route if the route goes through it, or if it touches a via or a stretch of track that the route uses. The marked pads are never suggested.
-- After a reading, "halfway" is along the stretch that's still in doubt. Of two pads that are equally near it, the earlier is suggested. Pads at a via come in the order in which the route meets their layers.
-- A via is suspect if the route changes layers by it, between the two pads that the break is known to lie between. A pad that touches the via is before it on the layer that the route comes in by, and after it on the layer that the route leaves by. A pad on both, or on neither, leaves it suspect.
+- After a reading, "halfway" is along the stretch that's still in doubt. Of two pads that are equally near it, the earlier is suggested. At a suspect via, those on the layer that the route comes in by are first, then the via itself, then those on other layers in the order in which the route meets them, and last those on the layer that it leaves by.
+- A via is suspect if the route changes layers by it, between the two pads that the break is known to lie between. A pad that touches the via is before it on the layer that the route comes in by, and after it on the layer that the route leaves by. A pad on both leaves it suspect. A pad on a third layer never clears a via, since the joint to an inner layer may be what has failed.
 - A through pad by which the route changes layers counts as a via, even when it's one of those two pads. The marked pads never count.
 - A route keeps to one layer for as long as it can. So of several vias that touch, and could each make a change, only the last is suspect.
 - A suspect via shows from both sides, at any zoom, whichever layer is in front, and over any copper or name. Only the cursor and the flags may hide it.
- taken against pad A, or against B if only B is exposed. Any pad can be marked, even a hidden one. Moving a mark discards the readings.
-- A pad that's exposed on both sides is offered on the side that's in view.
+- Every reading is taken against pad A, or against B if only B is exposed. Any pad can be marked, even a hidden one. Moving a mark discards the readings.
+- `Y` and `N` give a reading at the exposed pad or bare via that the cursor points at, whichever face is in view. With no hunt, anywhere else, or off the hunt's connection, they only give a notice.
+- A place on the route counts where it is. One on a side branch counts at its foot, where the route to it from the hunt's start last leaves the hunt's route. That goes by center lines, so a track that's drawn along the route hasn't left it.
+- A branch counts as a pad at its foot would, on the layer that it leaves by, and comes after any real one at that spot and layer, even a marked one. Places with one foot and one layer count as one.
+- A reading that follows from the earlier ones, or from the marks being parted, is already known. One that contradicts those doesn't fit. Neither changes anything, or is there for `u` to take back.
+- A suspect via's two faces may read differently. So a reading at the via says nothing about a place on its third layers, nor the other way round, and each stays in doubt until it's read.
+- Opposite readings at one suspect via or through pad end the hunt, whichever faces they were given on. Only that stays red, and no track is yellow.
+- A pad that's exposed on both sides is offered on the side that's in view, even if only a tip is clear there.
 - A flip turns the board from left to right, and the cursor follows its spot across the screen.
 - The cursor points at any copper in its cell: the front layer's first, then pads before vias before tracks. Copper is drawn at least a pixel wide, so from afar, pieces may look joined that aren't.
 - Advice that doesn't fit goes on to a second line, breaking at a space, and only what won't fit there is cut. That line always has its row, so it never changes the zoom or the cursor's spot.
