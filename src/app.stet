@@ -13,7 +13,9 @@ pub table Mark | letter: Str {
 }
 
 // Where to put the probe.
-pub data Probe { pad: Int, side: Side }
+pub data Probe { pad: Int, side: Side, spot: Point }
+
+data Visit { pad: Int, spot: Point }
 
 pub type App {
   pub readonly circuit: Frozen<Circuit>,
@@ -23,7 +25,7 @@ pub type App {
   pub readonly lit: Set<Int> = Set(),
   pub readonly marks: Map<Mark, Int> = Map(),
   pub readonly hunt: Hunt? = none,  // for the break between the marks, if they're connected
-  visited: Int? = none,             // the pad that the cursor last jumped to
+  visited: Visit? = none,           // where the cursor last jumped to
   pub query: Text? = none,          // a name that's being typed
   pub notice: Text? = none,         // why the last key did nothing
   pub shows_help: Bool = false,
@@ -107,7 +109,7 @@ table picking_order(kind: Kind) -> Int {
 // pads before vias before tracks, and then whatever is at the cursor's exact spot.
 pub fn App.piece_at_cursor(self) -> Int? {
   // A jump can reach a pad even if another lies exactly over it.
-  if @visited is some(pad) and @piece(pad).shape.center() == @camera.cursor { return pad }
+  if @visited is some(visit) and visit.spot == @camera.cursor { return visit.pad }
 
   cell = @camera.under_cursor()
   shown = @board().select(piece => piece.shape.touches(:rect(cell)))
@@ -135,18 +137,17 @@ pub fn App.light(edit self) {
   @lit = if @piece_at_cursor() is some(at) { @circuit.connection(at) } else { Set() }
 }
 
-fn App.visit(edit self, pad: Int) {
-  center = @piece(pad).shape.center()
-  @camera.jump_to(center)
-  @visited = pad
+fn App.visit(edit self, pad: Int, spot: Point) {
+  @camera.jump_to(spot)
+  @visited = Visit { pad, spot }
 }
 
 // Visits a pad, and turns the board over if that gives a better view of it.
-fn App.turn_to(edit self, pad: Int) {
+fn App.turn_to(edit self, pad: Int, spot: Point) {
   if @board().best_side(@piece(pad), @camera.side) != @camera.side { @flip() }
   layers = @piece(pad).layers
   if not layers.has(@layer) { @layer = layers.first }
-  @visit(pad)
+  @visit(pad, spot)
 }
 
 // Visits the next pad to the right on the screen, or to the left, and starts again at the far edge.
@@ -158,7 +159,9 @@ pub fn App.visit_next_pad(edit self, is_rightward: Bool) {
   sign = @camera.x_direction() * if is_rightward { 1 } else { -1 }
   here = tab_order(@camera.cursor, @piece_at_cursor() else -1, sign)
   ordered = pads.map(pad => (tab_order(@piece(pad).shape.center(), pad, sign), pad))
-  if ordered.min_by(((order, _)) => (order <= here, order)) is some((_, next)) { @visit(next) }
+  if ordered.min_by(((order, _)) => (order <= here, order)) is some((_, next)) {
+    @visit(next, @piece(next).shape.center())
+  }
 }
 
 fn tab_order(point: Point, piece: Int, sign: Int) -> (Int, Int, Int) {
@@ -178,7 +181,7 @@ pub fn App.find(edit self, name: Str) {
 fn App.go_to_named(edit self, matches: fn(Str) -> Bool) -> Bool {
   if @board().pieces.find_where(piece => piece.pad_name() is some(name) and matches(name))
       is some(pad) {
-    @turn_to(pad)
+    @turn_to(pad, @piece(pad).shape.center())
     return true
   }
 
@@ -238,9 +241,9 @@ pub fn App.clear(edit self) { (@marks, @hunt, @lit) = (Map(), none, Set()) }
 pub fn App.probe(self) -> Probe? {
   claim (result is not none) == (@hunt is some(search) and search.doubt.first < search.doubt.end)
 
-  // The pad is exposed on the side that the user is sent to, and the route passes it.
+  // The spot is clear on the side that the user is sent to, and the route passes its pad.
   claim if result is some(next) {
-    @board().is_exposed_on(@piece(next.pad), next.side)
+    @board().spot_on(@piece(next.pad), next.side) == next.spot
       and @hunt is some(search)
       and is_probe_point(@circuit.value, search.route, next.pad)
   }
@@ -254,17 +257,19 @@ pub fn App.probe(self) -> Probe? {
   }
 
   pad = try (try @hunt).suggested_pad()
-  Probe { pad, side: @board().best_side(@piece(pad), @camera.side) }
+  side = @board().best_side(@piece(pad), @camera.side)
+  spot = @board().spot_on(@piece(pad), side) else panic("a stop is exposed")
+  Probe { pad, side, spot }
 }
 
 pub fn App.go_to_probe(edit self) {
   claim if (old self).probe() is some(offered) {
     @camera.side == offered.side
-      and @camera.cursor == @piece(offered.pad).shape.center()
+      and @camera.cursor == offered.spot
       and @piece(offered.pad).layers.has(@layer)
   }
 
-  if @probe() is some(next) { @turn_to(next.pad) } else { @notice = no_probe }
+  if @probe() is some(next) { @turn_to(next.pad, next.spot) } else { @notice = no_probe }
 }
 
 pub fn App.record_reading(edit self, has_continuity: Bool) {

@@ -1,5 +1,8 @@
 // What a board is made of, which of its copper joins, and which pads a probe can reach.
-import ./geometry { Radius, Rect, Segment, Shape }
+import ./geometry { Point, Radius, Rect, Segment, Shape, units_per_mm }
+
+// How far a pad's tip is inside its edge.
+const tip_inset = units_per_mm / 10
 
 pub type Side = top | bottom
 
@@ -44,6 +47,25 @@ pub fn Piece.track(self) -> (Segment, Radius)? {
   if @kind is :track and @shape is :stroke(line, radius) { (line, radius) } else { none }
 }
 
+// The spots that a probe could touch if no part were in the way, with the best first.
+pub fn Piece.spots(self) -> List<Point> {
+  if @kind is not :pad(_, false) { return [] }
+
+  (center, bounds) = (@shape.center(), @shape.bounds())
+  var spots: List<Point> = [center]
+  if bounds.width() > 2 * tip_inset {
+    spots.push(Point { ..center, x: bounds.low.x + tip_inset })
+    spots.push(Point { ..center, x: bounds.high.x - tip_inset })
+  }
+
+  if bounds.height() > 2 * tip_inset {
+    spots.push(Point { ..center, y: bounds.low.y + tip_inset })
+    spots.push(Point { ..center, y: bounds.high.y - tip_inset })
+  }
+
+  spots
+}
+
 pub fn Piece.joins(self, other: Piece) -> Bool {
   claim result
     == (@shape.touches(other.shape) and any layer: Size {
@@ -72,34 +94,40 @@ pub fn Board.outer_layer(self, side: Side) -> Size {
 
 pub fn Board.all_layers(self) -> Layers { Layers { first: 0, last: @outer_layer(:bottom) } }
 
-// Whether this is a pad whose center a probe can touch from that side.
-pub fn Board.is_exposed_on(self, piece: Piece, side: Side) -> Bool {
+pub spec fn Board.is_clear(self, spot: Point, side: Side) -> Bool {
+  every part in @parts { part.side != side or not part.body.contains(spot) }
+}
+
+// The first of the piece's spots that a probe can touch from that side.
+pub fn Board.spot_on(self, piece: Piece, side: Side) -> Point? {
   // A probe is never sent to an inner layer, through a coating or under a part.
-  claim if result {
+  claim if result is some(spot) {
     piece.kind is :pad(_, false)
       and (if side is :top {
         piece.layers.first == 0
       } else {
         piece.layers.last > @inner_layers.size
       })
-      and every part in @parts {
-        part.side != side or not part.body.contains(piece.shape.center())
-      }
+      and piece.spots().has(spot)
+      and @is_clear(spot, side)
   }
 
-  // Nothing else hides a pad on an outer layer.
-  claim if not result
-      and piece.kind is :pad(_, false)
-      and piece.layers.first <= @outer_layer(side) <= piece.layers.last {
-    any part in @parts {
-      part.side == side and part.body.contains(piece.shape.center())
+  // Nothing else hides a spot on an outer layer, and no clear one is passed over.
+  claim if piece.layers.first <= @outer_layer(side) <= piece.layers.last {
+    every at, spot in piece.spots() {
+      if @is_clear(spot, side) {
+        result is some(chosen) and piece.spots()[..at + 1].has(chosen)
+      }
     }
   }
 
-  center = piece.shape.center()
-  piece.kind is :pad(_, false)
-    and piece.layers.has(@outer_layer(side))
-    and not @parts.any(part => part.side == side and part.body.contains(center))
+  if not piece.layers.has(@outer_layer(side)) { return none }
+  piece.spots()
+    .first_where(spot => not @parts.any(part => part.side == side and part.body.contains(spot)))
+}
+
+pub fn Board.is_exposed_on(self, piece: Piece, side: Side) -> Bool {
+  @spot_on(piece, side) is not none
 }
 
 pub fn Board.is_exposed(self, piece: Piece) -> Bool {

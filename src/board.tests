@@ -1,4 +1,4 @@
-import ./geometry { Point }
+import ./board_file
 
 fn piece_at(x: Int, first: Size, last: Size, kind: Kind = :pad("P", false)) -> Piece {
   Piece { kind, shape: geometry.disc(Point { x, y: 0 }, 5), layers: Layers { first, last } }
@@ -44,4 +44,37 @@ test "that holds at each of its four edges" {
 test "covered pads, tracks and vias are never exposed" {
   kind: Kind = each(:pad("P", true), :track, :via)
   expect exposed_sides(piece_at(50, 0, 3, kind)) == []
+}
+
+fn micrometers(spot: Point) -> (Int, Int) {
+  (spot.x * 1000 / units_per_mm, spot.y * 1000 / units_per_mm)
+}
+
+test "a pad's spots are its center and its tips, in each direction that's over 0.2 mm" {
+  (shape, spots): (Str, List<(Int, Int)>) = each(
+    ("round 0 0 1", [(0, 0), (-400, 0), (400, 0), (0, -400), (0, 400)]),
+    ("oval 1 2 3 1", [(1000, 2000), (-400, 2000), (2400, 2000), (1000, 1600), (1000, 2400)]),
+    ("rect 0 0 0.202 0.2", [(0, 0), (-1, 0), (1, 0)]),
+    ("rect 0 0 0.2 0.202", [(0, 0), (0, -1), (0, 1)]),
+    ("round 0 0 0.2", [(0, 0)]),
+    ("round 0 0 1 covered", []),
+  )
+  expect board_file.parse("pad P top {shape}").pieces[0].spots().map(micrometers) == spots
+}
+
+test "each spot is on its pad's copper" (width: u16, height: u16) {
+  size = "{Int(width) + 1}e-4 {Int(height) + 1}e-4"
+  shape = each("round 3 -7 {Int(width) + 1}e-4", "rect 3 -7 {size}", "oval 3 -7 {size}")
+  piece = board_file.parse("pad P top {shape}").pieces[0]
+  expect piece.spots().all(spot => piece.shape.touches(geometry.disc(spot, 0)))
+}
+
+test "a spot has to be clear of every part on its face, and of their edges" {
+  covers = ["0 0", "-0.5 0", "0.5 0", "0 -0.5", "0 0.5"]
+  count = each(0..=5)
+  parts = covers[..count].map(center => "part U top {center} 0.2 0.2").join("\n")
+  listed = board_file.parse("pad P through round 0 0 1\n{parts}")
+  piece = listed.pieces[0]
+  expect listed.spot_on(piece, :top) == piece.spots().get(count)
+  expect listed.spot_on(piece, :bottom) == piece.shape.center()
 }

@@ -2,6 +2,7 @@
 import extra/tui { Frame, Style }
 import ./app { App }
 import ./board { Kind }
+import ./geometry { Point }
 import ./picture { Ink, Picture }
 
 const cursor_style = Style { color: :numbered(207), background: :numbered(16), reverse: true }
@@ -115,17 +116,20 @@ fn put_names(edit frame: Frame, state: App, canvas: Picture, has_color: Bool) {
 }
 
 fn put_flags(edit frame: Frame, state: App) {
-  for mark, pad in state.marks { put_flag(edit frame, state, pad, mark.letter, mark_style) }
+  for mark, pad in state.marks {
+    put_flag(edit frame, state, state.piece(pad).shape.center(), mark.letter, mark_style)
+  }
+
   if state.probe() is some(next) {
     text = if next.side == state.camera.side { "probe" } else { "probe (flip)" }
-    put_flag(edit frame, state, next.pad, text, probe_style)
+    put_flag(edit frame, state, next.spot, text, probe_style)
   }
 }
 
-// A flag stands beside its pad, so as not to hide it. If the pad is off the screen, the flag is at
+// A flag stands beside its spot, so as not to hide it. If that is off the screen, the flag is at
 // the edge, with an arrow.
-fn put_flag(edit frame: Frame, state: App, pad: Int, text: Str, style: Style) {
-  target = state.camera.cell_of(state.piece(pad).shape.center())
+fn put_flag(edit frame: Frame, state: App, spot: Point, text: Str, style: Style) {
+  target = state.camera.cell_of(spot)
   cell = state.camera.screen.nearest(target)
   (row, pointer) = match ((target.column - cell.column).sign(), (target.row - cell.row).sign()) {
     (-1, _) => (cell.row, "←")

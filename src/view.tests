@@ -362,3 +362,50 @@ test "any advice is whole as far as two lines go, and moves nothing" (
   expect lines[1..] == [tui.truncate(rest, columns)]
   expect tui.display_width("{lines[0]} {rest.cut(' ').0}") > columns
 }
+
+const a_to_b = "pad A top round 0 0 1\npad B top round 20 0 1\ntrack top 0.2 0 0 20 0\n"
+const marks = "/A\ra/B\rb"
+
+fn advice_after(keys: Str, text: Str = sensor) -> Text {
+  advice_in(screen_after(keys, text)).join(" ")
+}
+
+// A chip capacitor's pad at the middle of the track, under a part of this size.
+fn capacitor(size: Str) -> Text {
+  "{a_to_b}pad C1.1 top rect 10 0 0.62 0.56\npart C1 top 10 0.48 {size}\n"
+}
+
+test "a pad whose center is under a part is probed at its first clear tip" {
+  (size, position) = each(("0.5 1", "x 10.000  y -0.180"), ("0.4 1", "x 9.790  y 0.000"))
+  text = capacitor(size)
+  expect advice_after(marks, text)
+    == "Probe the tip of C1.1 on the top. Is there continuity to A? (y/n)"
+  screen = screen_after(marks + "p", text)
+  expect screen.contains(position) and screen.contains("Pad C1.1 on top, exposed on the top")
+  expect advice_after(marks + "n", text)
+    == "The break is between A and C1.1: 10.0 mm with no exposed pad to try."
+}
+
+test "a tip on a part's edge is hidden" {
+  expect advice_after(marks, capacitor("0.5 1.32"))
+    == "The break is between A and B: 20.0 mm with no exposed pad to try."
+}
+
+test "the flag stands over the tip, and the cursor points at its pad though another is there" {
+  text = capacitor("0.5 1") + "pad Over top round 10 -0.18 0.1 covered"
+  (state, screen) = after(marks + "p" + "+".repeat(10), text)
+  cell = state.camera.cursor_cell()
+  expect screen.lines()[cell.row - 1].char_list()[cell.column] == '▼'
+  expect screen.contains("Pad C1.1 on top")
+}
+
+test "a tip on the face in view is offered before a center on the other" {
+  text = a_to_b + "pad M through round 10 0 1\npart U1 top 10 0 0.5 2"
+  expect advice_after(marks, text).starts_with("Probe the tip of M on the top.")
+  expect advice_after(marks + "f", text).starts_with("Probe M on the bottom.")
+}
+
+test "readings are taken from A if only its tip is exposed" {
+  text = a_to_b + "pad M top round 10 0 1\npart U1 top 0 0 0.5 2"
+  expect advice_after(marks, text).contains("continuity to A?")
+}

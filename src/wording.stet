@@ -41,7 +41,8 @@ pub fn advice(state: App) -> Text {
   search = state.hunt else return marking_advice(state)
   if state.probe() is some(next) {
     question = "Is there continuity to {pad_name(state, search.from)}? (y/n)"
-    return "Probe {pad_name(state, next.pad)} on the {next.side.name}. {question}"
+    tip = if next.spot == state.piece(next.pad).shape.center() { "" } else { "the tip of " }
+    return "Probe {tip}{pad_name(state, next.pad)} on the {next.side.name}. {question}"
   }
 
   (good, bad) = search.suspect_stretch()
