@@ -101,7 +101,7 @@ pub fn App.next_layer(edit self) {
 
 table picking_order(kind: Kind) -> Int {
   :pad(_, _) => 0
-  :via       => 1
+  :via(_)    => 1
   :track     => 2
 }
 

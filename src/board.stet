@@ -1,4 +1,4 @@
-// What a board is made of, which of its copper joins, and which pads a probe can reach.
+// What a board is made of, which of its copper joins, and where a probe can reach it.
 import ./geometry { Point, Radius, Rect, Segment, Shape, units_per_mm }
 
 // How far a pad's tip is inside its edge.
@@ -9,8 +9,8 @@ pub type Side = top | bottom
 // A run of copper layers, which are numbered from 0 at the top.
 pub data Layers { first: Size, last: Size } where first <= last
 
-// A covered pad is under solder mask or a coating.
-pub type Kind = pad(name: Text, is_covered: Bool) | track | via
+// A covered pad is under solder mask or a coating, and so is a via unless it's bare.
+pub type Kind = pad(name: Text, is_covered: Bool) | track | via(is_bare: Bool)
 
 // One piece of copper: a pad, a via, or a straight stretch of track.
 pub data Piece { kind: Kind, shape: Shape, layers: Layers }
@@ -49,9 +49,10 @@ pub fn Piece.track(self) -> (Segment, Radius)? {
 
 // The spots that a probe could touch if no part were in the way, with the best first.
 pub fn Piece.spots(self) -> List<Point> {
+  (center, bounds) = (@shape.center(), @shape.bounds())
+  if @kind is :via(true) { return [center] }
   if @kind is not :pad(_, false) { return [] }
 
-  (center, bounds) = (@shape.center(), @shape.bounds())
   var spots: List<Point> = [center]
   if bounds.width() > 2 * tip_inset {
     spots.push(Point { ..center, x: bounds.low.x + tip_inset })
@@ -102,7 +103,7 @@ pub spec fn Board.is_clear(self, spot: Point, side: Side) -> Bool {
 pub fn Board.spot_on(self, piece: Piece, side: Side) -> Point? {
   // A probe is never sent to an inner layer, through a coating or under a part.
   claim if result is some(spot) {
-    piece.kind is :pad(_, false)
+    piece.kind is :pad(_, false) | :via(true)
       and (if side is :top {
         piece.layers.first == 0
       } else {

@@ -19,7 +19,7 @@ test "copper joins only where it touches on a layer that both pieces are on" {
 
 test "a blind via joins only the layers that it passes through" {
   layer = each(0..4)
-  expect piece_at(0, 0, 2, :via).joins(piece_at(0, layer, layer)) == (layer <= 2)
+  expect piece_at(0, 0, 2, :via(false)).joins(piece_at(0, layer, layer)) == (layer <= 2)
 }
 
 test "a pad is exposed on the faces that it reaches" {
@@ -41,8 +41,8 @@ test "that holds at each of its four edges" {
   expect exposed_sides(Piece { ..piece_at(0, 0, 0), shape }).is_empty() == (distance == 10)
 }
 
-test "covered pads, tracks and vias are never exposed" {
-  kind: Kind = each(:pad("P", true), :track, :via)
+test "covered pads, tracks and vias that aren't bare are never exposed" {
+  kind: Kind = each(:pad("P", true), :track, :via(false))
   expect exposed_sides(piece_at(50, 0, 3, kind)) == []
 }
 
@@ -77,4 +77,13 @@ test "a spot has to be clear of every part on its face, and of their edges" {
   piece = listed.pieces[0]
   expect listed.spot_on(piece, :top) == piece.spots().get(count)
   expect listed.spot_on(piece, :bottom) == piece.shape.center()
+}
+
+test "a bare via is exposed on the faces that it reaches, unless a part hides its center" {
+  expect exposed_sides(piece_at(11, 0, 3, :via(true))) == [:top, :bottom]
+  expect exposed_sides(piece_at(11, 0, 2, :via(true))) == [:top]
+  expect exposed_sides(piece_at(11, 1, 2, :via(true))) == []
+
+  listed = board_file.parse("via 0 0 5 bare\npart U1 top 0.5 0 1 1")
+  expect Side.all.filter(side => listed.is_exposed_on(listed.pieces[0], side)) == [:bottom]
 }

@@ -132,7 +132,9 @@ fn Reader.read_track(edit self, edit fields: Fields) {
 fn Reader.read_via(edit self, edit fields: Fields) {
   shape = fields.disc()
   var layers = @board.all_layers()
-  if fields.has_more() {
+
+  // A layer may be named bare too, so that's a flag only as the line's last word.
+  if fields.has_more() and fields.words[fields.used..] != ["bare"] {
     from = @layer(fields.word("the first layer"))
     to = @layer(fields.word("the last layer"))
     if from == to {
@@ -142,7 +144,7 @@ fn Reader.read_via(edit self, edit fields: Fields) {
     layers = Layers { first: min(from, to), last: max(from, to) }
   }
 
-  @board.pieces.push(Piece { kind: :via, shape, layers })
+  @board.pieces.push(Piece { kind: :via(fields.accept("bare")), shape, layers })
 }
 
 fn Reader.read_line(edit self, line: Str) {

@@ -27,9 +27,26 @@ test "every kind of line is read" {
     Piece { kind: :pad("U1.2", false), shape: stroke(mm(0, -2), mm(0, 2)), layers: Layers.only(0) },
     Piece { kind: :track, shape: stroke(mm(0, 0), mm(3, 0)), layers: Layers.only(2) },
     Piece { kind: :track, shape: stroke(mm(3, 0), mm(3, 4)), layers: Layers.only(2) },
-    Piece { kind: :via, shape: stroke(mm(7, 8), mm(7, 8)), layers: through },
-    Piece { kind: :via, shape: stroke(mm(7, 8), mm(7, 8)), layers: Layers { first: 0, last: 2 } },
+    Piece { kind: :via(false), shape: stroke(mm(7, 8), mm(7, 8)), layers: through },
+    Piece {
+      kind: :via(false),
+      shape: stroke(mm(7, 8), mm(7, 8)),
+      layers: Layers { first: 0, last: 2 },
+    },
   ]
+}
+
+test "a via's line may end with bare, even if a layer has that name" {
+  (words, is_bare, first, last) = each(
+    ("bare", true, 0, 2),
+    ("bare # not tented", true, 0, 2),
+    ("top bottom bare", true, 0, 2),
+    ("top bare", false, 0, 1),
+    ("bare bottom", false, 1, 2),
+    ("top bare bare", true, 0, 1),
+  )
+  via = parse("inner bare\nvia 0 0 1 {words}").pieces[0]
+  expect via.kind == :via(is_bare) and via.layers == Layers { first, last }
 }
 
 test "a file from Windows is read" {
@@ -61,6 +78,7 @@ test "a mistake is reported with its line" {
     ("track top 1 0 0", "x is missing"),
     ("track top 1 0 0 1 1 2", "y is missing"),
     ("via 0 0 1 top", "the last layer is missing"),
+    ("via 0 0 1 top bare", "there's no layer bare, only top, bottom"),
     ("via 0 0 1 top top", "a via has to join different layers"),
     ("via 0.0000001 0 1", "x {range}, not 0.0000001"),
     ("via 0 -100000.000001 1", "y {range}, not -100000.000001"),

@@ -90,3 +90,10 @@ pub fn skewed_board(seed: u64) -> Text {
 }
 
 fn spot(edit rng: random.Rng) -> Text { "{rng.below(17) - 8} {rng.below(17) - 8}" }
+
+// The same board, with every via bare.
+pub fn with_bare_vias(text: Str) -> Text {
+  text.lines()
+    .map(line => if line.starts_with("via") { "{line} bare" } else { "{line}" })
+    .join("\n")
+}

@@ -4,7 +4,8 @@ import ./circuit { Circuit }
 import ./geometry { Shape }
 import ./route { LayerChange, Leg, Route }
 
-// A pad, and how far along the route it is, by length and by the number of its leg.
+// A pad, and how far along the route it is, by length and by the number of its leg. To a hunt, a
+// bare via is a pad too.
 pub data Stop { pad: Int, distance: Size, leg: Int }
 
 // The stops in `first..end` are in doubt. Those before them still connect to the start of the

@@ -42,6 +42,7 @@ test "a pad at the middle loses to one near the end, unless it's exposed and on 
     "pad M top round 20 3 1\ntrack top 0.2 20 0 20 3",
     "pad M bottom round 20 0 1\nvia 20 0 0.5",
     "via 20 0 1",
+    "via 20 3 1 bare\ntrack top 0.2 20 0 20 3",
   )
   expect suggested("{straight}pad E top round 3 0 1\n{middle}") == "E"
 }

@@ -169,6 +169,16 @@ fn check_both_ways(seed: u64) {
   }
 }
 
+test "calling the vias bare changes no connection and no route" (seed: u64) {
+  text = random_board(seed)
+  (plain, bare) = (load(text), load(fixtures.with_bare_vias(text)))
+  expect bare.contacts == plain.contacts
+  for number in 1..12 {
+    (from, to) = (pad(plain, "P0"), pad(plain, "P{number}"))
+    expect between(bare, from, to) == between(plain, from, to)
+  }
+}
+
 test "each leg begins where the distances so far put it" (seed: u64) {
   loaded = load(random_board(seed))
   from = pad(loaded, "P0")
@@ -212,7 +222,7 @@ test "part of a route is cut at both distances, and keeps a via at either" {
     == [(4 * units_per_mm, 7 * units_per_mm)]
 
   dive = found.legs_between(3 * units_per_mm, 9 * units_per_mm)
-  expect dive.count(leg => loaded.board.pieces[leg.piece].kind is :via) == 2
+  expect dive.count(leg => loaded.board.pieces[leg.piece].kind is :via(_)) == 2
 }
 
 test "the check refuses a route that jumps a gap or stops short" {

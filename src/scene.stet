@@ -96,7 +96,7 @@ table copper_ink(kind: Kind, is_in_front: Bool, is_lit: Bool) -> Ink {
   _              | false | true  => :far_lit_pad
   _              | false | false => :far_copper
   :track         | true  | false => :track
-  :via           | true  | false => :via
+  :via(_)        | true  | false => :via
   :pad(_, true)  | true  | false => :covered_pad
   :pad(_, false) | true  | false => :pad
 }

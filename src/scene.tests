@@ -441,7 +441,7 @@ fn live_pads(sound: Circuit, via: Int, layer: Size, start: Str) -> List<Text> {
   listed.pieces[via].layers = Layers { ..whole.layers, last: layer }
   listed.pieces.push(Piece {
     ..whole,
-    kind: :via,
+    kind: :via(false),
     layers: Layers { ..whole.layers, first: layer + 1 },
   })
 

@@ -409,3 +409,56 @@ test "readings are taken from A if only its tip is exposed" {
   text = a_to_b + "pad M top round 10 0 1\npart U1 top 0 0 0.5 2"
   expect advice_after(marks, text).contains("continuity to A?")
 }
+
+fn bare_sensor() -> Text {
+  sensor.replace("via 20 9 1.2", "via 20 9 1.2 bare").replace("via 29 13 1.2", "via 29 13 1.2 bare")
+}
+
+test "a bare via is suggested, and stays suspect whatever it reads" {
+  (keys, advice) = each(
+    ("", "Probe TP2 "),
+    ("y", "Probe TP3 "),
+    ("yn", "Probe via (29, 13) on the top. Is there continuity to J1.2? (y/n)"),
+    ("ynn", "The break is between TP2 and via (29, 13): 4.0 mm and 1 via,"),
+    ("ynpy", "The break is between via (29, 13) and TP3: 16.0 mm and 1 via,"),
+  )
+  expect advice_after(data_line + keys, bare_sensor()).starts_with(advice)
+}
+
+test "the cursor's line says where a bare via is exposed, and it can't be marked" {
+  text = bare_sensor()
+  expect screen_after(data_line + "ynp", text)
+    .contains("Via from top to bottom, exposed on both sides")
+  expect screen_after(data_line + "ynpa", text).contains("Only a pad can be marked.")
+  expect not screen_after("", "via 0 0 1").contains("exposed")
+}
+
+test "a bare via is offered on a face that it reaches, where no part hides it" {
+  text = """
+    inner mid
+    pad A top round 0 0 1
+    pad B top round 20 0 1
+    track top 0.2 0 0 6 0
+    track mid 0.2 6 0 12.5 0
+    track top 0.2 12.5 0 20 0
+    via 6 0 0.6 top mid bare
+    via 12.50 0 0.6 bare
+    part U1 top 12.5 0 2 2
+
+    """
+  (parts, advice) = each(
+    ("", "Probe via (12.5, 0) on the bottom."),
+    ("part U2 bottom 12.5 0 2 2", "Probe via (6, 0) on the top."),
+    (
+      "part U2 bottom 12.5 0 2 2\npart U3 top 6 0 2 2",
+      "The break is between A and B: 20.0 mm and 2 vias, with no exposed pad to try.",
+    ),
+  )
+  expect advice_after(marks + each("", "f"), text + parts).starts_with(advice)
+}
+
+test "a bare via's name has its exact center" {
+  (x, y) = each(("-0.000001", "100"), ("99999.999999", "-0.5"), ("0", "-100000"))
+  (state, _) = after("", "via {x} {y} 1 bare")
+  expect wording.pad_name(state, 0) == "via ({x}, {y})"
+}

@@ -7,6 +7,9 @@ pub fn millimeters(length: Int, decimals: Size) -> Text {
   (F64(length) / F64(units_per_mm)).to_fixed(decimals)
 }
 
+// A board file has at most six decimals.
+fn exact_millimeters(length: Int) -> Text { millimeters(length, 6).without_trailing_zeros() }
+
 pub fn describe(listed: Board, piece: Piece) -> Text {
   names = listed.layer_names()
   (first, last) = (names[piece.layers.first], names[piece.layers.last])
@@ -14,7 +17,8 @@ pub fn describe(listed: Board, piece: Piece) -> Text {
   match piece.kind {
     :pad(name, _) => "Pad {name} {layers}, {exposure(listed, piece)}"
     :track => "Track {layers}"
-    :via => "Via {layers}"
+    :via(false) => "Via {layers}"
+    :via(true) => "Via {layers}, {exposure(listed, piece)}"
   }
 }
 
@@ -28,13 +32,18 @@ fn exposure(listed: Board, pad: Piece) -> Text {
 
 pub fn describe_connection(listed: Board, connection: Set<Int>) -> Text {
   pads = connection.filter_map(at => listed.pieces[at].pad_name())
-  vias = connection.count(at => listed.pieces[at].kind is :via)
+  vias = connection.count(at => listed.pieces[at].kind is :via(_))
   counts = "{pads.size.with_noun("pad", "pads")} and {vias.with_noun("via", "vias")}"
   "Lit: {counts}  {pads.join(" ")}"
 }
 
+// A bare via goes by its center.
 pub fn pad_name(state: App, pad: Int) -> Text {
-  state.piece(pad).pad_name() else panic("marks and stops are pads")
+  piece = state.piece(pad)
+  if piece.pad_name() is some(name) { return name }
+
+  center = piece.shape.center()
+  "via ({exact_millimeters(center.x)}, {exact_millimeters(center.y)})"
 }
 
 pub fn advice(state: App) -> Text {
