@@ -4,9 +4,11 @@ import ./circuit { Circuit }
 import ./geometry { Shape }
 import ./route { LayerChange, Leg, Route }
 
+part order
+
 // A pad, and how far along the route it is, by length and by the number of its leg. To a hunt, a
 // bare via is a pad too.
-pub data Stop { pad: Int, distance: Size, leg: Int }
+pub data Stop { pad: Int, distance: Size, leg: Int, rank: Rank = Rank {} }
 
 // The stops in `first..end` are in doubt. Those before them still connect to the start of the
 // route, and the break comes before the rest.
@@ -68,7 +70,8 @@ fn stops_along(loaded: Circuit, traced: Route) -> List<Stop> {
     }
   }
 
-  // Several legs may pass one pad, and the one that comes nearest to its center places it.
+  // Several legs may pass one pad. Its own places it, or else the one that comes nearest to its
+  // center.
   var nearest = Map<Int, Passing>()
   for done, leg in traced.legs {
     // A via has no length, so its pads are put in the order in which the route meets their layers.
@@ -81,14 +84,16 @@ fn stops_along(loaded: Circuit, traced: Route) -> List<Stop> {
       invariant every found in pads[..at] { nearest.has(found) }
 
       passing = Passing.of(loaded, done, leg, loaded.board.pieces[pad].shape)
-      if nearest.get(pad) is some(earlier) and earlier.offset <= passing.offset { continue }
-      nearest[pad] = passing
+      is_nearer = not nearest.has(pad) or passing.offset < nearest[pad].offset
+      if is_nearer or pad == leg.piece { nearest[pad] = passing }
     }
   }
 
   var stops =
     nearest.map((pad, passing) => Stop { pad, distance: passing.distance, leg: passing.leg })
-  stops.sort_by_int(stop => stop.distance)
+  changes = traced.layer_changes(loaded)
+  for turn, edit stop in stops { stop.rank = stop.rank_among(loaded, traced, changes, turn) }
+  stops.sort_by(stop => stop.position())
   stops
 }
 
@@ -162,23 +167,6 @@ pub fn Hunt.suspect_stretch(self) -> (Stop, Stop) {
   (good, bad)
 }
 
-type Order = before | after | either
-
-// Where a pad comes, compared with a via. One that sits on the via goes by its layers. If it's on
-// both of the route's, or on neither, no reading there can clear the via.
-fn Hunt.order_of(self, loaded: Circuit, stop: Stop, change: LayerChange) -> Order {
-  if not loaded.are_joined(stop.pad, @route.legs[change.leg].piece) {
-    return if stop.leg < change.leg { :before } else { :after }
-  }
-
-  layers = loaded.board.pieces[stop.pad].layers
-  match (layers.overlaps(change.from), layers.overlaps(change.to)) {
-    (true, false) => :before
-    (false, true) => :after
-    else => :either
-  }
-}
-
 // Whether a crack in the via at leg `at` could part the stop from the route's end, if `toward` is
 // 1, or from its start, if that's -1.
 spec fn Hunt.could_be_parted(self, pieces: [Piece], stop: Stop, at: Int, toward: Int) -> Bool {
@@ -212,11 +200,12 @@ pub fn Hunt.suspect_vias(self, loaded: Circuit) -> List<Int> {
   }
 
   @route.layer_changes(loaded).filter_map(change => {
-    if @stops.get(@doubt.first - 1) is some(good) and @order_of(loaded, good, change) is :after {
+    if @stops.get(@doubt.first - 1) is some(good)
+        and good.order_at(loaded, @route, change) is :after {
       return none
     }
 
-    if @stops.get(@doubt.end) is some(bad) and @order_of(loaded, bad, change) is :before {
+    if @stops.get(@doubt.end) is some(bad) and bad.order_at(loaded, @route, change) is :before {
       return none
     }
 

@@ -9,7 +9,7 @@ fn hunt_on(loaded: Circuit) -> Hunt {
 }
 
 fn name_of(loaded: Circuit, piece: Int) -> Text {
-  :pad(name, _) = loaded.board.pieces[piece].kind else panic("a stop is a pad")
+  :pad(name, _) = loaded.board.pieces[piece].kind else return "via"
   name
 }
 
@@ -213,6 +213,34 @@ test "so do two that touch nothing but the via" {
     pad B {far} round 9 0 1
     """)
   expect hunt_on(loaded).stops.map(stop => name_of(loaded, stop.pad)) == [near, far]
+}
+
+test "a bare via comes between the pads on its two layers, and before one on a third" {
+  (near, far) = each(("top", "bottom"), ("bottom", "top"))
+  (last, order): (Str, List<Text>) = (each(far, "mid"), [near, "via", far])
+  loaded = load("""
+    inner mid
+    pad A {near} round 0 0 1
+    track {near} 0.2 0 0 5 0
+    pad top top round 5 0.9 1
+    via 5 0 1 bare
+    pad bottom bottom round 5 -0.9 1
+    track {last} 0.2 5 0 9 0
+    pad B {last} round 9 0 1
+    """)
+  expect hunt_on(loaded).stops.map(stop => name_of(loaded, stop.pad)) == order
+}
+
+test "a through pad that changes layers comes after a pad on the layer before it" {
+  loaded = load("""
+    pad A through round 0 0 1
+    track top 0.2 0 0 5 0
+    pad H through round 5 0 2
+    pad T top round 5 0 1
+    track bottom 0.2 5 0 9 0
+    pad B bottom round 9 0 1
+    """)
+  expect hunt_on(loaded).stops.map(stop => name_of(loaded, stop.pad)) == ["T", "H"]
 }
 
 test "a long pad comes where the track touches its tip, and not beside its center" {

@@ -1,0 +1,68 @@
+// The order in which the copper reaches the stops. A via has no length, so distance alone can't say
+// which side of a crack each one is on.
+part of hunt
+
+// A stop that's `inside` a via is on both of the route's layers there, or on neither.
+pub type Phase = before | itself | inside
+
+// Orders the stops at one distance. `via` is the leg of the first layer change there that the stop
+// isn't past, or the number of legs if there's none. `depth` grows in the direction that the route
+// takes through that via, and `turn` settles a tie.
+pub data Rank { via: Int = 0, phase: Phase = :before, depth: Int = 0, turn: Int = 0 }
+
+// A stop's distance and rank, in a form that can be compared.
+pub data Position { distance: Size, via: Int, phase: Int, depth: Int, turn: Int }
+
+Position is Ordered
+
+pub fn Stop.position(self) -> Position {
+  Rank { via, phase, depth, turn } = @rank
+  Position { distance: @distance, via, phase: Int(phase), depth, turn }
+}
+
+type Order = before | after | either
+
+// Where a pad comes, compared with a via. One that sits on the via goes by its layers. If it's on
+// both of the route's, or on neither, no reading there can clear the via.
+fn Stop.order_at(self, loaded: Circuit, traced: Route, change: LayerChange) -> Order {
+  if not loaded.are_joined(@pad, traced.legs[change.leg].piece) {
+    return if @leg < change.leg { :before } else { :after }
+  }
+
+  layers = loaded.board.pieces[@pad].layers
+  match (layers.overlaps(change.from), layers.overlaps(change.to)) {
+    (true, false) => :before
+    (false, true) => :after
+    else => :either
+  }
+}
+
+// `changes` has all of the route's, in order.
+fn Stop.rank_among(
+  self,
+  loaded: Circuit,
+  traced: Route,
+  changes: [LayerChange],
+  turn: Int,
+) -> Rank {
+  first = changes.partition_point(change => traced.legs[change.leg].distance < @distance)
+  end = changes.partition_point(change => traced.legs[change.leg].distance <= @distance)
+  here = changes[first..end]
+  if here.any(change => change.leg == @leg and traced.legs[@leg].piece == @pad) {
+    return Rank { via: @leg, phase: :itself, turn }
+  }
+
+  for change in here {
+    match @order_at(loaded, traced, change) {
+      :before => return Rank { via: change.leg, turn }
+      :either => {
+        descent = (change.to.depth() - change.from.depth()).sign()
+        depth = descent * loaded.board.pieces[@pad].layers.depth()
+        return Rank { via: change.leg, phase: :inside, depth, turn }
+      }
+      :after => {}
+    }
+  }
+
+  Rank { via: traced.legs.size, turn }
+}
