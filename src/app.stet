@@ -3,7 +3,7 @@ import ./board { Board, Kind, Piece, Side }
 import ./camera { Camera, Screen }
 import ./circuit { Circuit, is_connection }
 import ./geometry { Point, Rect }
-import ./hunt { Hunt, is_probe_point }
+import ./hunt { Hunt, Reading, is_probe_point }
 
 const no_probe = "There's no pad to probe."
 
@@ -239,7 +239,8 @@ fn begin_hunt(loaded: Circuit, a: Int, b: Int) -> Hunt? {
 pub fn App.clear(edit self) { (@marks, @hunt, @lit) = (Map(), none, Set()) }
 
 pub fn App.probe(self) -> Probe? {
-  claim (result is not none) == (@hunt is some(search) and search.doubt.first < search.doubt.end)
+  claim (result is not none)
+    == (@hunt is some(search) and any stop in search.stops { search.is_in_doubt(stop) })
 
   // The spot is clear on the side that the user is sent to, and the route passes its pad.
   claim if result is some(next) {
@@ -274,7 +275,7 @@ pub fn App.go_to_probe(edit self) {
 
 pub fn App.record_reading(edit self, has_continuity: Bool) {
   claim if old @hunt is some(before) and before.suggestion() is some(probed) {
-    @hunt is some(search) and search.is_after_reading(before, probed, has_continuity)
+    @hunt is some(search) and search.is_after_reading(before, before.stops[probed], has_continuity)
   } else {
     @hunt == old @hunt
   }
@@ -283,6 +284,22 @@ pub fn App.record_reading(edit self, has_continuity: Bool) {
     search.record(has_continuity)
   } else {
     @notice = no_probe
+  }
+}
+
+fn App.stop_at_cursor(self) -> hunt.Stop? {
+  (try @hunt).stop_for(@circuit.value, try @piece_at_cursor())
+}
+
+pub fn App.record_at_cursor(edit self, has_continuity: Bool) {
+  if @stop_at_cursor() is some(stop) and edit @hunt is some(search) {
+    match search.offer(Reading { stop, has_continuity }) {
+      :news => {}
+      :known => @notice = "That's already known."
+      :conflict => @notice = "That doesn't fit one break on the route."
+    }
+  } else {
+    @notice = "Y and N need a hunt, and an exposed pad or bare via on its connection."
   }
 }
 

@@ -4,28 +4,20 @@ import ./circuit { Circuit }
 import ./geometry { Shape }
 import ./route { LayerChange, Leg, Route }
 
-part order
+part order, readings
 
 // A pad, and how far along the route it is, by length and by the number of its leg. To a hunt, a
 // bare via is a pad too.
 pub data Stop { pad: Int, distance: Size, leg: Int, rank: Rank = Rank {} }
 
-// The stops in `first..end` are in doubt. Those before them still connect to the start of the
-// route, and the break comes before the rest.
-pub data Doubt { first: Size, end: Size } where first <= end
-
-// `stops` has the places to probe, in order from one marked pad to the other. `earlier` has the
-// doubt from before each reading.
+// `stops` has the places to suggest, in order from one marked pad to the other.
 pub type Hunt {
   pub readonly from: Int,
   pub readonly to: Int,
   pub readonly route: Route,
   pub readonly stops: List<Stop>,
-  pub readonly doubt: Doubt,
-  earlier: List<Doubt> = [],
+  pub readonly readings: List<Reading> = [],
 }
-  claim @doubt.end <= @stops.size
-  claim every past in @earlier { past.end <= @stops.size }
   claim are_in_order(@stops)
 
 spec fn are_in_order(stops: [Stop]) -> Bool {
@@ -133,7 +125,7 @@ pub spec fn Hunt.follows_copper(self, loaded: Circuit) -> Bool {
 }
 
 pub spec fn Hunt.is_fresh(self) -> Bool {
-  @doubt.first == 0 and @doubt.end == @stops.size and @earlier.is_empty()
+  @readings.is_empty() and every stop in @stops { @is_in_doubt(stop) }
 }
 
 // Returns none if no copper connects the two pads.
@@ -147,24 +139,20 @@ pub fn Hunt.between(loaded: Circuit, from: Int, to: Int) -> Hunt? {
 
   traced = try route.between(loaded, from, to)
   stops = stops_along(loaded, traced).filter(stop => stop.pad != from and stop.pad != to)
-  Hunt { from, to, route: traced, doubt: Doubt { first: 0, end: stops.size }, stops }
+  Hunt { from, to, route: traced, stops }
+}
+
+fn Hunt.last_good(self) -> Stop? {
+  @readings.filter(each => each.has_continuity).max_by(each => each.stop.position())?.stop
+}
+
+fn Hunt.first_bad(self) -> Stop? {
+  @readings.filter(each => not each.has_continuity).min_by(each => each.stop.far_position())?.stop
 }
 
 // The two pads that the break is known to lie between.
 pub fn Hunt.suspect_stretch(self) -> (Stop, Stop) {
-  good = if @doubt.first == 0 {
-    Stop { pad: @from, distance: 0, leg: 0 }
-  } else {
-    @stops[@doubt.first - 1]
-  }
-
-  bad = if @doubt.end == @stops.size {
-    Stop { pad: @to, distance: @route.length, leg: @route.legs.size - 1 }
-  } else {
-    @stops[@doubt.end]
-  }
-
-  (good, bad)
+  (@last_good() else @first_stop(), @first_bad() else @last_stop())
 }
 
 // Whether a crack in the via at leg `at` could part the stop from the route's end, if `toward` is
@@ -191,54 +179,47 @@ pub fn Hunt.suspect_vias(self, loaded: Circuit) -> List<Int> {
   // No via is cleared while a crack in it would explain the readings on both sides.
   claim every at in 1..@route.legs.size - 1 {
     if @route.must_change_at(loaded.board.pieces, at)
-        and (@doubt.first == 0
-          or @could_be_parted(loaded.board.pieces, @stops[@doubt.first - 1], at, 1))
-        and (@doubt.end == @stops.size
-          or @could_be_parted(loaded.board.pieces, @stops[@doubt.end], at, -1)) {
+        and (if @last_good() is some(good) { @could_be_parted(loaded.board.pieces, good, at, 1) })
+        and (if @first_bad() is some(bad) { @could_be_parted(loaded.board.pieces, bad, at, -1) }) {
       result.has(@route.legs[at].piece)
     }
   }
 
+  (good, bad) = (@last_good(), @first_bad())
   @route.layer_changes(loaded).filter_map(change => {
-    if @stops.get(@doubt.first - 1) is some(good)
-        and good.order_at(loaded, @route, change) is :after {
-      return none
-    }
-
-    if @stops.get(@doubt.end) is some(bad) and bad.order_at(loaded, @route, change) is :before {
-      return none
-    }
-
+    if good is some(stop) and stop.order_at(loaded, @route, change) is :after { return none }
+    if bad is some(stop) and stop.order_at(loaded, @route, change) is :before { return none }
     @route.legs[change.leg].piece
   })
 }
 
 // The length that's left to search after a reading at this stop, if it goes the worse way.
 spec fn Hunt.worst_remainder(self, at: Int) -> Int {
-  start = if @doubt.first > 0 { @stops[@doubt.first - 1].distance } else { 0 }
-  end = if @doubt.end < @stops.size { @stops[@doubt.end].distance } else { @route.length }
-  max(@stops[at].distance - start, end - @stops[at].distance)
+  (good, bad) = @suspect_stretch()
+  max(@stops[at].distance - good.distance, bad.distance - @stops[at].distance)
 }
 
-// The position in `stops` of the one that's nearest to halfway along the suspect stretch.
+// The position in `stops` of the one in doubt that's nearest to halfway along the suspect stretch.
 pub fn Hunt.suggestion(self) -> Int? {
-  claim (result is none) == (@doubt.first == @doubt.end)
+  claim (result is none) == every stop in @stops { not @is_in_doubt(stop) }
   claim if result is some(chosen) {
-    @doubt.first <= chosen < @doubt.end and every other in @doubt.first..@doubt.end {
-      @worst_remainder(chosen) <= @worst_remainder(other)
+    0 <= chosen < @stops.size and @is_in_doubt(@stops[chosen]) and every other, stop in @stops {
+      if @is_in_doubt(stop) { @worst_remainder(chosen) <= @worst_remainder(other) }
     }
   }
 
   // A tie goes to the earlier stop.
   claim if result is some(chosen) {
-    every other in @doubt.first..chosen { @worst_remainder(chosen) < @worst_remainder(other) }
+    every other in 0..chosen {
+      if @is_in_doubt(@stops[other]) { @worst_remainder(chosen) < @worst_remainder(other) }
+    }
   }
 
   (good, bad) = @suspect_stretch()
-  doubtful = @stops[@doubt.first..@doubt.end]
-  nearest =
-    try doubtful.find_min_by(stop => (2 * stop.distance - good.distance - bad.distance).abs())
-  @doubt.first + nearest
+  nearest = try @stops.find_min_by(
+    stop => (not @is_in_doubt(stop), (2 * stop.distance - good.distance - bad.distance).abs())
+  )
+  if @is_in_doubt(@stops[nearest]) { nearest } else { none }
 }
 
 pub fn Hunt.suggested_pad(self) -> Int? {
@@ -251,40 +232,47 @@ pub fn Hunt.suggested_pad(self) -> Int? {
   @stops[try @suggestion()].pad
 }
 
-// Continuity clears the probed stop and those before it. No continuity puts the break before it.
-pub spec fn Hunt.is_after_reading(self, before: Hunt, probed: Int, has_continuity: Bool) -> Bool {
-  @stops == before.stops
-    and @earlier == before.earlier + [before.doubt]
-    and @doubt.first == (if has_continuity { probed + 1 } else { before.doubt.first })
-    and @doubt.end == (if has_continuity { before.doubt.end } else { probed })
+pub spec fn Hunt.is_after_reading(self, before: Hunt, stop: Stop, has_continuity: Bool) -> Bool {
+  @stops == before.stops and @readings == before.readings + [Reading { stop, has_continuity }]
 }
 
 // Records whether the meter found continuity from the start of the route to the suggested pad.
 pub fn Hunt.record(edit self, has_continuity: Bool) {
-  require @doubt.first < @doubt.end
   claim @stops == old @stops and @route == old @route
-  claim @doubt.end - @doubt.first < old @doubt.end - old @doubt.first
 
-  // Wherever the break is, a true reading never rules it out. `intact` counts the stops before it.
-  claim if (old self).suggestion() is some(probed) {
-    every intact in old @doubt.first..=old @doubt.end {
-      if has_continuity == (probed < intact) { @doubt.first <= intact <= @doubt.end }
-    }
+  // It leaves fewer stops in doubt.
+  claim (old self).suggestion() is some(probed) and not @is_in_doubt(@stops[probed])
+  claim every stop in @stops {
+    if @is_in_doubt(stop) { (old self).is_in_doubt(stop) }
   }
 
   at = @suggestion() else panic("a stop is in doubt")
-  @earlier.push(@doubt)
-  @doubt = if has_continuity {
-    Doubt { ..@doubt, first: at + 1 }
-  } else {
-    Doubt { ..@doubt, end: at }
-  }
+  @readings.push(Reading { stop: @stops[at], has_continuity })
 }
 
-pub fn Hunt.has_readings(self) -> Bool { not @earlier.is_empty() }
+// Where a reading at this piece counts. That's none unless it's exposed and on the route.
+pub fn Hunt.stop_for(self, loaded: Circuit, pad: Int) -> Stop? {
+  if not loaded.board.is_exposed(loaded.board.pieces[pad]) { return none }
+  if pad == @from { return @first_stop() }
+  if pad == @to { return @last_stop() }
+  @stops.first_where(stop => stop.pad == pad)
+}
+
+// Records a reading that the user chose to take, if it's news.
+pub fn Hunt.offer(edit self, reading: Reading) -> Fit {
+  claim @stops == old @stops and @route == old @route
+  claim result == (old self).fit_of(reading)
+  claim @readings == if result is :news { old @readings + [reading] } else { old @readings }
+
+  fit = @fit_of(reading)
+  if fit is :news { @readings.push(reading) }
+  fit
+}
+
+pub fn Hunt.has_readings(self) -> Bool { not @readings.is_empty() }
 
 pub fn Hunt.undo_reading(edit self) {
   claim @stops == old @stops and @route == old @route
 
-  if @earlier.pop() is some(past) { @doubt = past }
+  _ = @readings.pop()
 }

@@ -324,7 +324,10 @@ fn check_hunt(sound: Circuit, damaged: Circuit, site: geometry.Shape) -> Bool {
   expect suspect.any(leg => leg.copper(sound).shape.touches(site))
 
   // No pad that was passed over had more to tell.
-  for at, has_continuity in readings { expect has_continuity == (at < search.doubt.first) }
+  for at, has_continuity in readings {
+    expect search.fit_of(Reading { stop: search.stops[at], has_continuity }) == :known
+  }
+
   true
 }
 

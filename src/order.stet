@@ -10,6 +10,8 @@ pub type Phase = before | itself | inside
 // takes through that via, and `turn` settles a tie.
 pub data Rank { via: Int = 0, phase: Phase = :before, depth: Int = 0, turn: Int = 0 }
 
+const last_turn = Int.max_value() - 1
+
 // A stop's distance and rank, in a form that can be compared.
 pub data Position { distance: Size, via: Int, phase: Int, depth: Int, turn: Int }
 
@@ -18,6 +20,21 @@ Position is Ordered
 pub fn Stop.position(self) -> Position {
   Rank { via, phase, depth, turn } = @rank
   Position { distance: @distance, via, phase: Int(phase), depth, turn }
+}
+
+// A via's two faces may be on opposite sides of a crack, so it reaches past all that's inside it.
+// Any other stop is at a single position.
+pub fn Stop.far_position(self) -> Position {
+  near = @position()
+  if @rank.phase is :itself { Position { ..near, phase: Phase.all.size } } else { near }
+}
+
+// The marked pads have ranks that put them before and after all the other stops.
+pub fn Hunt.first_stop(self) -> Stop { Stop { pad: @from, distance: 0, leg: 0 } }
+
+pub fn Hunt.last_stop(self) -> Stop {
+  rank = Rank { via: @route.legs.size, turn: last_turn }
+  Stop { pad: @to, distance: @route.length, leg: @route.legs.size - 1, rank }
 }
 
 type Order = before | after | either

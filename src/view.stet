@@ -22,6 +22,7 @@ const help_text = """
   a b               mark two pads that should be connected
   p                 go to the pad to probe
   y n               say whether the meter found continuity there
+  Y N               the same, for the pad or bare via at the cursor
   u                 take back a reading
   c                 clear the marks and the light
   q                 quit
@@ -190,5 +191,7 @@ fn hunt_keys(edit state: App) {
   if is_typed('p') { state.go_to_probe() }
   if is_typed('y') { state.record_reading(true) }
   if is_typed('n') { state.record_reading(false) }
+  if is_typed('Y') { state.record_at_cursor(true) }
+  if is_typed('N') { state.record_at_cursor(false) }
   if is_typed('u') { state.undo_reading() }
 }

@@ -271,7 +271,7 @@ test "no keys make it panic, on any board or screen" (
   columns: u8,
   rows: u8,
 ) {
-  keys = "hjklHJKL+-0fx \t\t\taabbcpynu/\r\x1b?".char_list()
+  keys = "hjklHJKL+-0fx \t\t\taabbcpynYYNNu/\r\x1b?".char_list()
   var typed = ""
   for choice in choices { typed.push_char(keys[choice % keys.size]) }
   (state, _) = after(typed, fixtures.random_board(seed), (columns % 50, rows % 16))
@@ -286,6 +286,7 @@ test "parts and pads on the side in view are named when there's room" {
 
 test "? lists the keys, which do nothing until the list is closed" {
   expect screen_after("?").contains("flip the board")
+  expect screen_after("?").contains("Y N ")
   expect screen_after("?").contains("A via that may be the break is red.")
   expect screen_after("?f\x1b") == screen_after("")
 }
@@ -461,4 +462,64 @@ test "a bare via's name has its exact center" {
   (x, y) = each(("-0.000001", "100"), ("99999.999999", "-0.5"), ("0", "-100000"))
   (state, _) = after("", "via {x} {y} 1 bare")
   expect wording.pad_name(state, 0) == "via ({x}, {y})"
+}
+
+const no_place = "Y and N need a hunt, and an exposed pad or bare via on its connection."
+const known = "That's already known."
+const unfit = "That doesn't fit one break on the route."
+
+test "Y and N at the suggested pad do what y and n do" {
+  (own, asked) = each(("Y", "y"), ("N", "n"))
+  expect screen_after("{data_line}p{own}") == screen_after("{data_line}p{asked}")
+}
+
+test "the suggestion and the strip follow a reading anywhere on the route, and u takes it back" {
+  pads = [0, 10, 20, 30, 40].map(x => "pad X{x} top round {x} 0 1").join("\n")
+  text = "track top 0.2 0 0 40 0\n{pads}"
+  (keys, strip) = each(
+    ("/X10\rY", "──●━━◆━━●━━━"),
+    ("/X30\rN", "━━◆━━●━━●───"),
+    ("/X30\rN/X10\rY", "──●━━◆━━●───"),
+    ("/X30\rN/X10\rYy", "──●──●━━●───"),
+    ("/X30\rN/X10\rYu", "━━◆━━●━━●───"),
+  )
+  expect after("/X0\ra/X40\rb{keys}", text, (35, 11)).1.contains("Route: X0 {strip} X40")
+}
+
+test "a reading that's known, doesn't fit or has no place changes nothing" {
+  (keys, notice) = each(
+    ("/TP1\rY", known),
+    ("/U1.2\rN", known),
+    ("/TP2\rY", known),
+    ("/J1.2\rY", known),
+    ("/TP1\rN", unfit),
+    ("/U1.2\rY", unfit),
+    ("/TP2\rN", unfit),
+    ("/J1.2\rN", unfit),
+    ("/TP4\rY", no_place),
+    ("/D1.1\rY", no_place),
+    ("/TP6\rY", no_place),
+    ("/D1\rN", no_place),
+  )
+  (state, screen) = after("{data_line}y{keys}")
+  expect screen.contains(notice) and screen.contains("Probe TP3")
+  expect state.hunt == after("{data_line}y").0.hunt
+  expect advice_after("{data_line}y{keys}u").starts_with("Probe TP2")
+}
+
+test "a via that isn't bare takes no reading" {
+  // A part of no real size gives the cursor a way to the via.
+  text = "{sensor}part Spot top 20 9 0.001 0.001"
+  screen = screen_after("{data_line}y/Spot\rY", text)
+  expect screen.contains("Via from top to bottom") and screen.contains(no_place)
+  expect advice_after("{data_line}y/Spot\rYu", text).starts_with("Probe TP2")
+}
+
+test "Y and N need a hunt" {
+  keys = each("", "/TP1\ra", "/J1.3\ra/U1.3\rb", data_line + "c")
+  expect screen_after("{keys}/TP3\r{each("Y", "N")}").contains(no_place)
+}
+
+test "Y and N are against B if only it is exposed" {
+  expect advice_after("/D1.1\ra/TP1\rb/TP2\rN").contains("between TP1 and TP2:")
 }

@@ -1,0 +1,49 @@
+// What a reading says about the break, and about the other places where one could be taken.
+part of hunt
+
+// Whether the meter found continuity from the start of the route to a stop.
+pub data Reading { stop: Stop, has_continuity: Bool }
+
+pub type Fit = news | known | conflict
+
+// Whether a meter could give this reading, if the break were just after `site`.
+pub spec fn Reading.is_true_of(self, site: Position) -> Bool {
+  if @has_continuity { @stop.position() <= site } else { site < @stop.far_position() }
+}
+
+// Whether the reading puts `other` on its own side of the break.
+fn Reading.forces(self, other: Stop) -> Bool {
+  if @has_continuity {
+    other.far_position() <= @stop.position()
+  } else {
+    @stop.far_position() <= other.position()
+  }
+}
+
+fn Reading.settles(self, other: Stop) -> Bool { other.pad == @stop.pad or @forces(other) }
+
+pub fn Hunt.is_in_doubt(self, stop: Stop) -> Bool {
+  not @readings.any(reading => reading.settles(stop))
+}
+
+// The readings so far, and the two that are given by the marks being parted.
+pub fn Hunt.evidence(self) -> List<Reading> {
+  given: List<Reading> = [
+    Reading { stop: @first_stop(), has_continuity: true },
+    Reading { stop: @last_stop(), has_continuity: false },
+  ]
+  given + @readings
+}
+
+pub fn Hunt.fit_of(self, new: Reading) -> Fit {
+  evidence = @evidence()
+  if evidence.any(each => each.has_continuity != new.has_continuity and each.forces(new.stop)) {
+    return :conflict
+  }
+
+  if evidence.any(each => each.has_continuity == new.has_continuity and each.settles(new.stop)) {
+    return :known
+  }
+
+  :news
+}
