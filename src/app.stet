@@ -239,8 +239,7 @@ fn begin_hunt(loaded: Circuit, a: Int, b: Int) -> Hunt? {
 pub fn App.clear(edit self) { (@marks, @hunt, @lit) = (Map(), none, Set()) }
 
 pub fn App.probe(self) -> Probe? {
-  claim (result is not none)
-    == (@hunt is some(search) and any stop in search.stops { search.is_in_doubt(stop) })
+  claim (result is not none) == (@hunt is some(search) and search.has_stop_to_try())
 
   // The spot is clear on the side that the user is sent to, and the route passes its pad.
   claim if result is some(next) {

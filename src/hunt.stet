@@ -155,6 +155,17 @@ pub fn Hunt.suspect_stretch(self) -> (Stop, Stop) {
   (@last_good() else @first_stop(), @first_bad() else @last_stop())
 }
 
+// The copper that's shown in yellow.
+pub fn Hunt.suspect_legs(self) -> List<Leg> {
+  claim if @cracked_via() is none and @suspect_stretch() is (good, bad) {
+    result == @route.legs_between(good.distance, bad.distance)
+  }
+
+  if @cracked_via() is not none { return [] }
+  (good, bad) = @suspect_stretch()
+  @route.legs_between(good.distance, bad.distance)
+}
+
 // Whether a crack in the via at leg `at` could part the stop from the route's end, if `toward` is
 // 1, or from its start, if that's -1.
 spec fn Hunt.could_be_parted(self, pieces: [Piece], stop: Stop, at: Int, toward: Int) -> Bool {
@@ -179,17 +190,27 @@ pub fn Hunt.suspect_vias(self, loaded: Circuit) -> List<Int> {
   // No via is cleared while a crack in it would explain the readings on both sides.
   claim every at in 1..@route.legs.size - 1 {
     if @route.must_change_at(loaded.board.pieces, at)
+        and (@cracked_via() is none or @cracked_via() == @route.legs[at].piece)
         and (if @last_good() is some(good) { @could_be_parted(loaded.board.pieces, good, at, 1) })
         and (if @first_bad() is some(bad) { @could_be_parted(loaded.board.pieces, bad, at, -1) }) {
       result.has(@route.legs[at].piece)
     }
   }
 
-  (good, bad) = (@last_good(), @first_bad())
+  claim if @cracked_via() is some(cracked) {
+    every via in result { via == cracked }
+  }
+
+  (good, bad, cracked) = (@last_good(), @first_bad(), @cracked_via())
   @route.layer_changes(loaded).filter_map(change => {
+    via = @route.legs[change.leg].piece
+    if cracked is not none {
+      return if cracked == via { via } else { none }
+    }
+
     if good is some(stop) and stop.order_at(loaded, @route, change) is :after { return none }
     if bad is some(stop) and stop.order_at(loaded, @route, change) is :before { return none }
-    @route.legs[change.leg].piece
+    via
   })
 }
 
@@ -199,9 +220,13 @@ spec fn Hunt.worst_remainder(self, at: Int) -> Int {
   max(@stops[at].distance - good.distance, bad.distance - @stops[at].distance)
 }
 
+pub spec fn Hunt.has_stop_to_try(self) -> Bool {
+  @cracked_via() is none and any stop in @stops { @is_in_doubt(stop) }
+}
+
 // The position in `stops` of the one in doubt that's nearest to halfway along the suspect stretch.
 pub fn Hunt.suggestion(self) -> Int? {
-  claim (result is none) == every stop in @stops { not @is_in_doubt(stop) }
+  claim (result is not none) == @has_stop_to_try()
   claim if result is some(chosen) {
     0 <= chosen < @stops.size and @is_in_doubt(@stops[chosen]) and every other, stop in @stops {
       if @is_in_doubt(stop) { @worst_remainder(chosen) <= @worst_remainder(other) }
@@ -215,6 +240,7 @@ pub fn Hunt.suggestion(self) -> Int? {
     }
   }
 
+  if @cracked_via() is not none { return none }
   (good, bad) = @suspect_stretch()
   nearest = try @stops.find_min_by(
     stop => (not @is_in_doubt(stop), (2 * stop.distance - good.distance - bad.distance).abs())

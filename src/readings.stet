@@ -26,6 +26,18 @@ pub fn Hunt.is_in_doubt(self, stop: Stop) -> Bool {
   not @readings.any(reading => reading.settles(stop))
 }
 
+// The via or through pad that has read both ways, which ends the hunt.
+pub fn Hunt.cracked_via(self) -> Int? {
+  for good in @readings {
+    if good.has_continuity
+        and @readings.any(bad => not bad.has_continuity and bad.stop.pad == good.stop.pad) {
+      return good.stop.pad
+    }
+  }
+
+  none
+}
+
 // The readings so far, and the two that are given by the marks being parted.
 pub fn Hunt.evidence(self) -> List<Reading> {
   given: List<Reading> = [

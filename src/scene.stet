@@ -36,8 +36,8 @@ fn painted(state: App) -> Picture {
   }
 
   // Every leg of the suspect stretch is painted as suspect, whatever its layers.
-  claim if state.hunt is some(search) and search.suspect_stretch() is (good, bad) {
-    every leg in search.route.legs_between(good.distance, bad.distance) {
+  claim if state.hunt is some(search) {
+    every leg in search.suspect_legs() {
       any Picture.fill(_, shape, ink) returned _ {
         shape == leg.copper(state.circuit.value).shape and ink is :suspect | :far_suspect
       }
@@ -72,8 +72,7 @@ fn painted(state: App) -> Picture {
   }
 
   if state.hunt is some(search) {
-    (good, bad) = search.suspect_stretch()
-    for leg in search.route.legs_between(good.distance, bad.distance) {
+    for leg in search.suspect_legs() {
       copper = leg.copper(state.circuit.value)
       canvas.fill(
         copper.shape,

@@ -364,6 +364,43 @@ test "a through pad that changes layers stays suspect, whatever it reads" {
   expect redness(state, each(false, true)).values().has(true) == (side == "bottom")
 }
 
+fn App.read_at(edit self, name: Str, has_continuity: Bool) {
+  @find(name)
+  @record_at_cursor(has_continuity)
+}
+
+test "a through pad that reads both ways is all that stays red, and nothing is yellow" {
+  // The tracks are wider than the pad, so it wouldn't hide any yellow on their ends.
+  var state = hunting("""
+    inner upper lower
+    pad A top round 0 0 1
+    track top 0.2 0 0 5 0
+    via 5 0 1
+    track upper 3 5 0 10 0
+    pad T through round 10 0 1
+    track lower 3 10 0 15 0
+    via 15 0 1 bare
+    track bottom 0.2 15 0 20 0
+    pad B bottom round 20 0 1
+    """)
+  first = each(false, true)
+  state.read_at("T", first)
+  state.read_at("T", not first)
+  state.camera.move_cursor(0, 3)
+  expect wording.advice(state) == "The break is in T." and state.probe() is none
+  check_red(state, [via_at(10, 0, 10)])
+  expect not shown(state).any(((_, ink)) => ink is some(:suspect | :far_suspect))
+}
+
+test "opposite readings don't fit a through pad that isn't suspect" {
+  (side, extra) = each(("top", "A"), ("bottom", "M"))
+  var state = hunting(by_through_pad(side) + "\npad M {side} round 15 0 1")
+  state.read_at("T", true)
+  state.read_at(extra, true)
+  state.read_at("T", false)
+  expect state.notice == "That doesn't fit one break on the route."
+}
+
 test "a marked through pad never counts" {
   (a, b) = each(("A", "T"), ("T", "B"))
   state = hunting(by_through_pad("bottom"), a, b)

@@ -523,3 +523,14 @@ test "Y and N need a hunt" {
 test "Y and N are against B if only it is exposed" {
   expect advice_after("/D1.1\ra/TP1\rb/TP2\rN").contains("between TP1 and TP2:")
 }
+
+test "opposite readings at a bare via put the break in it, and u takes that back" {
+  (first, second, before) = each(
+    ("y", "N", "via (29, 13) and TP3: 16.0 mm and 1 via,"),
+    ("n", "Y", "TP2 and via (29, 13): 4.0 mm and 1 via,"),
+  )
+  keys = "{data_line}ynp{first}f{second}"
+  expect advice_after(keys, bare_sensor()) == "The break is in via (29, 13)."
+  expect advice_after(keys + "u", bare_sensor()).contains(before)
+  expect screen_after(keys + each("Y", "N"), bare_sensor()).contains(known)
+}

@@ -54,6 +54,8 @@ pub fn advice(state: App) -> Text {
     return "Probe {tip}{pad_name(state, next.pad)} on the {next.side.name}. {question}"
   }
 
+  if search.cracked_via() is some(via) { return "The break is in {pad_name(state, via)}." }
+
   (good, bad) = search.suspect_stretch()
   ends = "{pad_name(state, good.pad)} and {pad_name(state, bad.pad)}"
   length = millimeters(bad.distance - good.distance, 1)
