@@ -3,7 +3,7 @@ import ./board { Layers, Piece }
 import ./circuit { Circuit }
 import ./geometry { Point, Segment, Shape, max_coordinate }
 
-part shortest
+part shortest, branch
 
 // The route's way through one piece, which begins `distance` along the route. On a track, `line` is
 // the stretch that's used, and on a pad or a via it's just the center.

@@ -308,3 +308,82 @@ test "skewed boards have routes that step across" {
 
   expect stepping >= 15
 }
+
+// Where the route from A to S leaves the one from A to B, in micrometers, and by which layer.
+fn foot_on(text: Str) -> (Int, Int) {
+  loaded = load(text)
+  from = pad(loaded, "A")
+  trunk = between(loaded, from, pad(loaded, "B")) else panic("B is connected")
+  branch = between(loaded, from, pad(loaded, "S")) else panic("S is connected")
+  foot = trunk.foot_of(loaded, branch)
+  (foot.distance * 1000 / units_per_mm, foot.layers.first)
+}
+
+test "a branch's foot is where its center line last leaves the route's" {
+  (copper, spot, distance) = each(
+    ("5 0 5 4", "5 4", 5000),
+    ("5 0.15 5 4", "5 4", 5000),
+    ("5 -3 5 4", "5 4", 5000),
+    ("5 0 9 4", "9 4", 5000),
+    ("0 0 -3 0", "-3 0", 0),
+    ("0 0.5 0 4", "0 4", 0),
+    ("12 0 15 0", "15 0", 12_000),
+    ("3 0 3 4 9 4 9 0", "8 4", 3000),
+    ("3 0 3 4 9 4 9 0", "9 3", 9000),
+  )
+  text = "{ends}track top 0.2 0 0 12 0\ntrack top 0.2 {copper}\npad S top round {spot} 1"
+  expect foot_on(text) == (distance, 0)
+}
+
+test "a track that's drawn along the route hasn't left it" {
+  expect foot_on("""
+    pad A top round 0 0 1
+    pad B top round 10 10 1
+    pad S top round 15 0 1
+    track top 0.2 0 0 10 0 10 10
+    track top 0.2 {each("-5 0 15 0", "15 0 5 0", "5 0 15 0")}
+    """)
+    == (10_000, 0)
+}
+
+test "a branch on a track of the route's, beyond the stretch that's used, leaves where it parts" {
+  // The way to S cuts the corner, and joins the long track after the route has left that.
+  expect foot_on("""
+    pad A top round 0 10 1
+    pad B top round 5 -5 1
+    pad S top round 30 0 1
+    track top 0.2 0 10 0 0 30 0
+    track top 0.2 5 0 5 -5
+    track top 0.2 0 8 25 0
+    """)
+    == (2000, 0)
+}
+
+test "past a loop with two equal ways round, the foot is where they meet again" {
+  spot = each("10 10", "14 10", "14 2")
+  expect foot_on("""
+    pad A top round -4 0 1
+    pad B top round 20 6 1
+    pad S top round {spot} 1
+    track top 0.2 -4 0 0 0
+    track top 0.2 {each("0 0 10 0 10 6 0 6 0 0", "0 0 0 6 10 6 10 0 0 0")}
+    track top 0.2 10 6 20 6
+    track top 0.2 10 6 {spot}
+    """)
+    == (20_000, 0)
+}
+
+test "a branch leaves a via by its own layer" {
+  (layer, number) = each(("top", 0), ("mid", 1), ("bottom", 2))
+  expect foot_on("""
+    inner mid
+    pad A top round 0 0 1
+    pad B bottom round 12 0 1
+    pad S {layer} round 6 5 1
+    via 6 0 1
+    track top 0.2 0 0 6 0
+    track bottom 0.2 6 0 12 0
+    track {layer} 0.2 6 {each("0", "0.5")} 6 5
+    """)
+    == (6000, number)
+}
