@@ -1,14 +1,14 @@
 // The search for a break between two pads: where to put the probe next.
-import ./board { Piece }
+import ./board { Layers, Piece }
 import ./circuit { Circuit }
 import ./geometry { Shape }
-import ./route { LayerChange, Leg, Route }
+import ./route { Foot, LayerChange, Leg, Route }
 
 part order, readings
 
 // A pad, and how far along the route it is, by length and by the number of its leg. To a hunt, a
-// bare via is a pad too.
-pub data Stop { pad: Int, distance: Size, leg: Int, rank: Rank = Rank {} }
+// bare via is a pad too. One on a side branch has a `foot`, and counts as a pad there would.
+pub data Stop { pad: Int, distance: Size, leg: Int, rank: Rank = Rank {}, foot: Foot? = none }
 
 // `stops` has the places to suggest, in order from one marked pad to the other.
 pub type Hunt {
@@ -166,10 +166,16 @@ pub fn Hunt.suspect_legs(self) -> List<Leg> {
   @route.legs_between(good.distance, bad.distance)
 }
 
+// The pad that a stop counts as.
+spec fn Stop.contact(self, pieces: [Piece]) -> Piece? {
+  foot = @foot else return pieces.get(@pad)
+  Piece { kind: :track, shape: geometry.disc(foot.point, 0), layers: foot.layers }
+}
+
 // Whether a crack in the via at leg `at` could part the stop from the route's end, if `toward` is
 // 1, or from its start, if that's -1.
 spec fn Hunt.could_be_parted(self, pieces: [Piece], stop: Stop, at: Int, toward: Int) -> Bool {
-  pieces.get(stop.pad) is some(pad)
+  stop.contact(pieces) is some(pad)
     and @route.piece_at(pieces, at) is some(via)
     and @route.piece_at(pieces, at + toward) is some(beyond)
     and if pad.joins(via) {
@@ -276,12 +282,23 @@ pub fn Hunt.record(edit self, has_continuity: Bool) {
   @readings.push(Reading { stop: @stops[at], has_continuity })
 }
 
-// Where a reading at this piece counts. That's none unless it's exposed and on the route.
+// Where a reading at this piece counts. That's none unless it's exposed and on the hunt's
+// connection.
 pub fn Hunt.stop_for(self, loaded: Circuit, pad: Int) -> Stop? {
   if not loaded.board.is_exposed(loaded.board.pieces[pad]) { return none }
   if pad == @from { return @first_stop() }
   if pad == @to { return @last_stop() }
-  @stops.first_where(stop => stop.pad == pad)
+  if @stops.first_where(stop => stop.pad == pad) is some(stop) { return stop }
+
+  foot = @route.foot_of(loaded, try route.between(loaded, @from, pad))
+
+  // Rounding mustn't put a branch ahead of a pad at its foot.
+  beside = @stops.last_where(
+    stop => stop.leg == foot.leg and 0 <= stop.distance - foot.distance <= route.rounding_slack
+  )
+  var stop = Stop { pad, distance: beside?.distance else foot.distance, leg: foot.leg, foot }
+  stop.rank = stop.rank_among(loaded, @route, @route.layer_changes(loaded), branch_turn)
+  stop
 }
 
 // Records a reading that the user chose to take, if it's news.

@@ -10,7 +10,9 @@ pub type Phase = before | itself | inside
 // takes through that via, and `turn` settles a tie.
 pub data Rank { via: Int = 0, phase: Phase = :before, depth: Int = 0, turn: Int = 0 }
 
-const last_turn = Int.max_value() - 1
+// A branch comes after any pad at its foot, even the one at the end of the route.
+const branch_turn = Int.max_value()
+const last_turn = branch_turn - 1
 
 // A stop's distance and rank, in a form that can be compared.
 pub data Position { distance: Size, via: Int, phase: Int, depth: Int, turn: Int }
@@ -29,7 +31,7 @@ pub fn Stop.far_position(self) -> Position {
   if @rank.phase is :itself { Position { ..near, phase: Phase.all.size } } else { near }
 }
 
-// The marked pads have ranks that put them before and after all the other stops.
+// The marked pads have ranks that put them before and after the route's other pads.
 pub fn Hunt.first_stop(self) -> Stop { Stop { pad: @from, distance: 0, leg: 0 } }
 
 pub fn Hunt.last_stop(self) -> Stop {
@@ -37,16 +39,27 @@ pub fn Hunt.last_stop(self) -> Stop {
   Stop { pad: @to, distance: @route.length, leg: @route.legs.size - 1, rank }
 }
 
+fn Stop.layers(self, loaded: Circuit) -> Layers {
+  @foot?.layers else loaded.board.pieces[@pad].layers
+}
+
+fn Stop.sits_on(self, loaded: Circuit, via: Int) -> Bool {
+  foot = @foot else return loaded.are_joined(@pad, via)
+  Piece { kind: :track, shape: geometry.disc(foot.point, 0), layers: foot.layers }.joins(
+    loaded.board.pieces[via]
+  )
+}
+
 type Order = before | after | either
 
 // Where a pad comes, compared with a via. One that sits on the via goes by its layers. If it's on
 // both of the route's, or on neither, no reading there can clear the via.
 fn Stop.order_at(self, loaded: Circuit, traced: Route, change: LayerChange) -> Order {
-  if not loaded.are_joined(@pad, traced.legs[change.leg].piece) {
+  if not @sits_on(loaded, traced.legs[change.leg].piece) {
     return if @leg < change.leg { :before } else { :after }
   }
 
-  layers = loaded.board.pieces[@pad].layers
+  layers = @layers(loaded)
   match (layers.overlaps(change.from), layers.overlaps(change.to)) {
     (true, false) => :before
     (false, true) => :after
@@ -74,7 +87,7 @@ fn Stop.rank_among(
       :before => return Rank { via: change.leg, turn }
       :either => {
         descent = (change.to.depth() - change.from.depth()).sign()
-        depth = descent * loaded.board.pieces[@pad].layers.depth()
+        depth = descent * @layers(loaded).depth()
         return Rank { via: change.leg, phase: :inside, depth, turn }
       }
       :after => {}

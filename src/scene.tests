@@ -401,6 +401,18 @@ test "opposite readings don't fit a through pad that isn't suspect" {
   expect state.notice == "That doesn't fit one break on the route."
 }
 
+test "after a reading on a branch, the yellow begins at its foot and keeps off the branch" {
+  var state = hunting(fixtures.sensor, "J1.2", "U1.2")
+  state.give_readings("yn")
+  state.read_at("TP5", true)
+  state.camera.zoom(each(0, 2, 4))
+  check_red(state, [])
+
+  line = Segment { start: via_at(39, 13, 0).center(), end: via_at(45, 13, 0).center() }
+  yellow = Highlight { shape: :stroke(line, units_per_mm / 5), ink: :suspect }
+  check_screen(state, expected_light(state, pad(state.circuit.value, "TP5")) + [yellow])
+}
+
 test "a marked through pad never counts" {
   (a, b) = each(("A", "T"), ("T", "B"))
   state = hunting(by_through_pad("bottom"), a, b)

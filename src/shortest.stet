@@ -3,7 +3,7 @@
 part of route
 
 // A way that saves no more than these 10 nm may owe that to rounding, and isn't followed.
-const rounding_slack = 20
+pub const rounding_slack = 20
 
 // A way into a piece at `entry`, which is `position` along it. It comes from the arrival with the
 // number `previous`, and leaves that one's piece at `exit`.

@@ -534,3 +534,113 @@ test "opposite readings at a bare via put the break in it, and u takes that back
   expect advice_after(keys + "u", bare_sensor()).contains(before)
   expect screen_after(keys + each("Y", "N"), bare_sensor()).contains(known)
 }
+
+// Checks how the verdict goes on after "The break is between", once A and B are marked.
+fn check_verdict(text: Str, keys: Str, start: Str) {
+  expect advice_after(marks + keys, text).starts_with("The break is between {start}")
+}
+
+test "a reading on a side branch counts at its foot" {
+  (keys, advice) = each(
+    ("yn", "The break is between TP2 and TP3: 20.0 mm and 1 via,"),
+    ("yn/TP5\rY", "The break is between TP5's branch and TP3: 6.0 mm with no exposed pad to try."),
+    ("yn/TP5\rYuN", "The break is between TP2 and TP5's branch: 14.0 mm and 1 via,"),
+    ("/TP5\rY", "Probe TP3 "),
+    ("/TP5\rN", "Probe TP2 "),
+  )
+  expect advice_after(data_line + keys).starts_with(advice)
+}
+
+const star = """
+  inner mid
+  via 10 0 0.6
+  pad A top round 0 0 1
+  pad T top round 10 5 1
+  pad B bottom round 20 0 1
+  pad U bottom round 10 -5 1
+  pad V through round 14 4 1
+  track top 0.2 10 0 0 0
+  track top 0.2 10 0 10 5
+  track bottom 0.2 10 0 20 0
+  track bottom 0.2 10 0 10 -5
+  track mid 0.2 10 0 14 4
+  """
+
+test "a branch from a via counts on the layer that it leaves by" {
+  (keys, verdict) = each(
+    ("/T\rY/U\rN", "T's branch and U's branch: 0.0 mm and 1 via,"),
+    ("/U\rN/T\rY", "T's branch and U's branch: 0.0 mm and 1 via,"),
+    ("/T\rN", "A and T's branch: 10.0 mm with"),
+    ("/U\rY", "U's branch and B: 10.0 mm with"),
+    ("/V\rY", "V's branch and B: 10.0 mm and 1 via,"),
+    ("/V\rN", "A and V's branch: 10.0 mm and 1 via,"),
+  )
+  check_verdict(star, keys, verdict)
+}
+
+test "branches from a via are in the order of their layers" {
+  (keys, notice) = each(
+    ("/V\rY/T\rY", known),
+    ("/V\rN/U\rN", known),
+    ("/V\rY/T\rN", unfit),
+    ("/V\rN/U\rY", unfit),
+    ("/V\rYfN", unfit),
+  )
+  expect screen_after(marks + keys, star).contains(notice)
+}
+
+test "a bare via may read either way, whatever a branch on its third layer reads" {
+  text = star.replace("via 10 0 0.6", "via 10 0 0.6 bare")
+  check_verdict(text, "/V\rYn", "V's branch and via (10, 0): 0.0 mm and 1 via,")
+  check_verdict(text, "/V\rNy", "via (10, 0) and V's branch: 0.0 mm and 1 via,")
+  check_verdict(text, "n/V\rY", "V's branch and via (10, 0): 0.0 mm and 1 via,")
+  check_verdict(text, "y/V\rN", "via (10, 0) and V's branch: 0.0 mm and 1 via,")
+}
+
+test "a pad on a loop counts where the route to it last leaves the hunt's" {
+  text = """
+    pad A top round 0 0 1
+    pad B top round 30 0 1
+    pad P top round 19 5 1
+    pad Q top round 20 3 1
+    track top 0.2 0 0 30 0
+    track top 0.2 10 0 10 5 20 5 20 0
+    """
+  check_verdict(text, "/P\rY", "P's branch and B: 20.0 mm with")
+  check_verdict(text, "/Q\rY", "Q's branch and B: 10.0 mm with")
+}
+
+const stub = "pad M top round 10 0 1\npad S top round 10 3 1\ntrack top 0.2 10 0 10 3\n"
+
+test "a branch comes after the pad at its foot" {
+  check_verdict(a_to_b + stub, "/S\rY", "S's branch and B: 10.0 mm with")
+  expect advice_after(marks + "/S\rN", a_to_b + stub).starts_with("Probe M ")
+  check_verdict(a_to_b + stub, "/S\rNy", "M and S's branch: 0.0 mm with no exposed pad to try.")
+}
+
+test "it does on a slanting track too, however the distances are rounded" (nudges: [u8; 3]) {
+  foot = "10.{Int(nudges[0]).zero_pad(6)} 3.{Int(nudges[1]).zero_pad(4)}"
+  text = """
+    pad A top round 0.3 0 1
+    pad B top round 20 6.1 1
+    track top 0.2 0 0 23 6.9{nudges[2]}
+    pad M top round {foot} 1
+    pad S top round 10 9 1
+    track top 0.2 {foot} 10 9
+    """
+  expect advice_after(marks + "/S\rN", text).starts_with("Probe M ")
+}
+
+test "a branch comes after a marked pad at its foot" {
+  text = a_to_b + "pad S top round 0 3 1\npad T top round 25 0 1\ntrack top 0.2 0 3 0 0 25 0"
+  check_verdict(text, "/S\rN", "A and S's branch: 0.0 mm with")
+  expect screen_after(marks + "/T\rN", text).contains(known)
+  expect screen_after(marks + "/T\rY", text).contains(unfit)
+}
+
+test "two places on one branch read alike" {
+  text = a_to_b + stub + "pad T top round 15 3 1\ntrack top 0.2 10 3 15 3"
+  (first, second, notice) =
+    each(("Y", "Y", known), ("N", "N", known), ("Y", "N", unfit), ("N", "Y", unfit))
+  expect screen_after("{marks}/S\r{first}/T\r{second}", text).contains(notice)
+}

@@ -2,6 +2,7 @@
 import ./app { App }
 import ./board { Board, Piece, Side }
 import ./geometry { units_per_mm }
+import ./hunt { Stop }
 
 pub fn millimeters(length: Int, decimals: Size) -> Text {
   (F64(length) / F64(units_per_mm)).to_fixed(decimals)
@@ -46,6 +47,11 @@ pub fn pad_name(state: App, pad: Int) -> Text {
   "via ({exact_millimeters(center.x)}, {exact_millimeters(center.y)})"
 }
 
+fn stop_name(state: App, stop: Stop) -> Text {
+  name = pad_name(state, stop.pad)
+  if stop.foot is none { name } else { "{name}'s branch" }
+}
+
 pub fn advice(state: App) -> Text {
   search = state.hunt else return marking_advice(state)
   if state.probe() is some(next) {
@@ -57,7 +63,7 @@ pub fn advice(state: App) -> Text {
   if search.cracked_via() is some(via) { return "The break is in {pad_name(state, via)}." }
 
   (good, bad) = search.suspect_stretch()
-  ends = "{pad_name(state, good.pad)} and {pad_name(state, bad.pad)}"
+  ends = "{stop_name(state, good)} and {stop_name(state, bad)}"
   length = millimeters(bad.distance - good.distance, 1)
   count = search.suspect_vias(state.circuit.value).size
   vias = if count == 0 { "" } else { " and {count.with_noun("via", "vias")}," }
