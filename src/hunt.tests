@@ -1,6 +1,9 @@
 import random
+import ./board { Side }
+import ./breaks { Break, Patch }
 import ./chains { Chain, Damage, words }
-import ./fixtures { load, pad, random_board }
+import ./fixtures { load, pad, random_board, with_bare_vias }
+import ./stairs { Stairs }
 
 const straight = "pad A top round 0 0 1\npad B top round 40 0 1\ntrack top 0.2 0 0 40 0\n"
 
@@ -359,4 +362,80 @@ test "whichever via is cracked, true readings lead to it" {
   }
 
   expect hunts > 1000
+}
+
+fn Hunt.shows(self, loaded: Circuit, broken: Break) -> Bool {
+  :cut(site) = broken.harm else return @suspect_vias(loaded).has(broken.piece)
+  @suspect_legs().any(leg => leg.piece == broken.piece and leg.line.distance_to(site) <= 2)
+}
+
+// For each break that parts the two pads, gives every true reading on their connection, from each
+// face, in a random order and mixed with the suggested ones. Returns how many breaks there were.
+fn check_own_readings(text: Str, a: Str, b: Str, seed: u64) -> Int {
+  loaded = load(with_bare_vias(text))
+  (listed, from, to) = (loaded.board, pad(loaded, a), pad(loaded, b))
+  begun = Hunt.between(loaded, from, to) else return 0
+  var places = List<(Stop, Patch)>()
+  for piece in loaded.connection(from) {
+    sides = Side.all.filter(side => listed.is_exposed_on(listed.pieces[piece], side))
+    stop = begun.stop_for(loaded, piece)
+    expect (stop is none) == sides.is_empty()
+    for side in sides {
+      places.push((stop else continue, Patch { piece, layer: listed.outer_layer(side) }))
+    }
+  }
+
+  var rng = random.new(seed), hunts = 0
+  inner = loaded.connection(from).filter_map(at => if at != from and at != to { at } else { none })
+  for broken in breaks.breaks_in(loaded, inner) {
+    live = broken.live_from(loaded, from)
+    if live.any(patch => patch.piece == to) { continue }
+
+    var search = copy begun
+    rng.shuffle(edit places)
+    for (stop, patch) in places {
+      if rng.below(4) == 0 and search.suggested_pad() is some(asked) {
+        (_, face) = places.first_where(place => place.1.piece == asked) else panic("it's exposed")
+        search.record(live.has(face))
+      }
+
+      expect search.offer(Reading { stop, has_continuity: live.has(patch) }) != :conflict
+      expect search.shows(loaded, broken)
+    }
+
+    // Every place has been read, so the search is over, and a via is named if its faces differ.
+    faces = places.filter_map(((_, face)) => if face.piece == broken.piece {
+      live.has(face)
+    } else {
+      none
+    })
+
+    expect search.suggestion() is none
+    expect (search.cracked_via() is not none) == (faces.has(true) and faces.has(false))
+    hunts += 1
+  }
+
+  hunts
+}
+
+fn check_readings_on(kind: Int, seed: u64) -> Int {
+  (a, b) = if seed % 2 == 0 { ("A", "B") } else { ("B", "A") }
+  match kind {
+    0 => check_own_readings(Stairs.random(seed).with_branches(seed), a, b, seed)
+    1 => check_own_readings(Chain.random(seed).text(), a, b, seed)
+    else => List
+      .filled_by(11, at => at + 1)
+      .sum(far => check_own_readings(random_board(seed), "P0", "P{far}", seed))
+  }
+}
+
+test "true readings, wherever and in whatever order, fit and leave the break yellow or red" (
+  seed: u64,
+) {
+  _ = check_readings_on(each(0..3), seed)
+}
+
+test "generated boards have many breaks that part the marked pads" {
+  kind = each(0..3)
+  expect List.filled_by(150, seed => check_readings_on(kind, u64(seed))).sum() > 300
 }

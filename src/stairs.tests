@@ -66,6 +66,22 @@ fn Stairs.add_via(edit self, riser: Riser, first: Int, last: Int) {
   if riser.from != riser.to { @risers.push(riser) }
 }
 
+// The board with side branches on any layer, from the way's joints and from between them. Each has
+// a through pad, and some come back to the way.
+pub fn Stairs.with_branches(self, seed: u64) -> Text {
+  var rng = random.new(seed), text = copy @text
+  for number in 0..12 {
+    (x, side) = (5 * rng.below(2 * span_count + 1), 2 * rng.below(2) - 1)
+    start = ["{x} 0", "{x} 0", "{x}.3 0", "{x} {side * 55}e-2"][rng.below(4)]
+    tip = "{x + rng.below(9) - 4} {side * (3 + rng.below(4))}"
+    back = if rng.below(6) == 0 { "{x + 5} 0" } else { "" }
+    text.add("track {layer_names[rng.below(4)]} 0.2 {start} {tip} {back}\n")
+    text.add("pad S{number} through round {tip} 0.4\n")
+  }
+
+  text
+}
+
 // The x of each via that's suspect when the break is between these pads, the one nearer A first.
 pub fn Stairs.vias_between(self, first: Str, second: Str) -> List<Int> {
   (near, far) = (@pads[first], @pads[second])
