@@ -45,6 +45,6 @@
 - Opposite readings at one suspect via or through pad end the hunt, whichever faces they were given on. Only that stays red, and no track is yellow.
 - A pad that's exposed on both sides is offered on the side that's in view, even if only a tip is clear there.
 - A flip turns the board from left to right, and the cursor follows its spot across the screen.
-- The cursor points at any copper in its cell: the front layer's first, then pads before vias before tracks. Copper is drawn at least a pixel wide, so from afar, pieces may look joined that aren't.
+- The cursor points at any copper in its cell: the front layer's first, then pads before vias before tracks. After `p`, it points at what was suggested until it moves, and a bare via keeps it through a flip. Copper is drawn at least a pixel wide, so from afar, pieces may look joined that aren't.
 - Advice that doesn't fit goes on to a second line, breaking at a space, and only what won't fit there is cut. That line always has its row, so it never changes the zoom or the cursor's spot.
 - Tab keeps to the lit pads when there are two or more.

@@ -89,7 +89,12 @@ pub fn App.flip(edit self) {
 
   @camera.flip()
   @layer = @board().outer_layer(@camera.side)
-  @visited = none
+
+  // A via is turned over to read its other face, so a pad in the same cell mustn't take the cursor.
+  keeps_visit = @visited is some(visit)
+    and @piece(visit.pad).kind is :via(_)
+    and @piece(visit.pad).layers.has(@layer)
+  if not keeps_visit { @visited = none }
 }
 
 // Brings the next layer down to the front, counting from the side that's in view.

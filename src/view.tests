@@ -644,3 +644,15 @@ test "two places on one branch read alike" {
     each(("Y", "Y", known), ("N", "N", known), ("Y", "N", unfit), ("N", "Y", unfit))
   expect screen_after("{marks}/S\r{first}/T\r{second}", text).contains(notice)
 }
+
+test "after p, a flip keeps the cursor on a bare via, though a pad shares its cell" {
+  text = """
+    pad A top round 0 0 1
+    pad B bottom round 200 0 1
+    pad Near bottom round 100.7 0 0.5
+    via 100 0 0.6 bare
+    track top 0.2 0 0 100 0
+    track bottom 0.2 100 0 200 0
+    """
+  expect advice_after(marks + "fpyfN", text) == "The break is in via (100, 0)."
+}
