@@ -67,7 +67,20 @@ fn main() {
     ("nnnnnnnnnnnn", "P9600 and P9601: 3.7 mm and 2 vias,"),
   ])
 
-  play(poured_board(), [("/A\ra/B\rb", "Probe M on the top"), ("p", "B, 999.0 mm")])
+  // Every via is bare, and the pads past the second mark are on a branch of 45,000 pieces.
+  play(winding_board().replace(" 0.5\n", " 0.5 bare\n"), [
+    ("/P0\ra/P11000\rb", "Probe via (297, 81) on the top"),
+    ("/P19999\rN", "That's already known."),
+    ("/P9600\rY/P9601\rN", "Probe via (1, 145) on the top"),
+    ("pyfN", "The break is in via (1, 145)."),
+  ])
+
+  play(poured_board(), [
+    ("/A\ra/B\rb", "Probe M on the top"),
+    ("p", "B, 999.0 mm"),
+    ("y/Edge\rN", "M and Edge's branch: 199.0 mm"),
+  ])
+
   play(fanned_board(), [("/A\ra/B\rb", "The break is between A and B")])
 }
 
