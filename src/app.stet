@@ -296,6 +296,14 @@ fn App.stop_at_cursor(self) -> hunt.Stop? {
 }
 
 pub fn App.record_at_cursor(edit self, has_continuity: Bool) {
+  claim if (old self).stop_at_cursor() is some(stop)
+      and old @hunt is some(before)
+      and before.fit_of(Reading { stop, has_continuity }) is :news {
+    @hunt is some(search) and search.is_after_reading(before, stop, has_continuity)
+  } else {
+    @hunt == old @hunt and @notice is not none
+  }
+
   if @stop_at_cursor() is some(stop) and edit @hunt is some(search) {
     match search.offer(Reading { stop, has_continuity }) {
       :news => {}

@@ -152,6 +152,22 @@ fn Hunt.first_bad(self) -> Stop? {
 
 // The two pads that the break is known to lie between.
 pub fn Hunt.suspect_stretch(self) -> (Stop, Stop) {
+  // Wherever the break is, true readings never rule it out.
+  claim every site: Position {
+    if site.distance <= @route.length and are_true_of(@readings, site) {
+      result.0.distance <= site.distance <= result.1.distance
+    }
+  }
+
+  // No reading is wasted.
+  claim every reading in @readings {
+    if reading.has_continuity {
+      reading.stop.distance <= result.0.distance
+    } else {
+      result.1.distance <= reading.stop.distance
+    }
+  }
+
   (@last_good() else @first_stop(), @first_bad() else @last_stop())
 }
 
@@ -285,6 +301,10 @@ pub fn Hunt.record(edit self, has_continuity: Bool) {
 // Where a reading at this piece counts. That's none unless it's exposed and on the hunt's
 // connection.
 pub fn Hunt.stop_for(self, loaded: Circuit, pad: Int) -> Stop? {
+  claim if result is some(stop) {
+    stop.pad == pad and loaded.board.is_exposed(loaded.board.pieces[pad])
+  }
+
   if not loaded.board.is_exposed(loaded.board.pieces[pad]) { return none }
   if pad == @from { return @first_stop() }
   if pad == @to { return @last_stop() }

@@ -11,6 +11,10 @@ pub spec fn Reading.is_true_of(self, site: Position) -> Bool {
   if @has_continuity { @stop.position() <= site } else { site < @stop.far_position() }
 }
 
+pub spec fn are_true_of(readings: [Reading], site: Position) -> Bool {
+  every reading in readings { reading.is_true_of(site) }
+}
+
 // Whether the reading puts `other` on its own side of the break.
 fn Reading.forces(self, other: Stop) -> Bool {
   if @has_continuity {
@@ -23,11 +27,31 @@ fn Reading.forces(self, other: Stop) -> Bool {
 fn Reading.settles(self, other: Stop) -> Bool { other.pad == @stop.pad or @forces(other) }
 
 pub fn Hunt.is_in_doubt(self, stop: Stop) -> Bool {
+  // A stop is in doubt until it's read, for as long as the break could be on either side of it.
+  claim every early: Position {
+    every late: Position {
+      if are_true_of(@readings, early)
+          and are_true_of(@readings, late)
+          and early < stop.far_position()
+          and stop.position() <= late {
+        result == every reading in @readings { reading.stop.pad != stop.pad }
+      }
+    }
+  }
+
   not @readings.any(reading => reading.settles(stop))
+}
+
+spec fn Hunt.has_read(self, pad: Int, has_continuity: Bool) -> Bool {
+  any reading in @readings {
+    reading.stop.pad == pad and reading.has_continuity == has_continuity
+  }
 }
 
 // The via or through pad that has read both ways, which ends the hunt.
 pub fn Hunt.cracked_via(self) -> Int? {
+  claim if result is some(via) { @has_read(via, true) and @has_read(via, false) }
+
   for good in @readings {
     if good.has_continuity
         and @readings.any(bad => not bad.has_continuity and bad.stop.pad == good.stop.pad) {
@@ -48,6 +72,19 @@ pub fn Hunt.evidence(self) -> List<Reading> {
 }
 
 pub fn Hunt.fit_of(self, new: Reading) -> Fit {
+  // Wherever the break is, true readings are never said not to fit.
+  claim every site: Position {
+    if are_true_of(@evidence(), site) and new.is_true_of(site) { result is not :conflict }
+  }
+
+  // None is accepted if it puts continuity beyond a place that had none.
+  claim every each in @evidence() {
+    (good, bad) = if new.has_continuity { (new, each) } else { (each, new) }
+    if good.has_continuity and not bad.has_continuity and bad.stop.distance < good.stop.distance {
+      result is :conflict
+    }
+  }
+
   evidence = @evidence()
   if evidence.any(each => each.has_continuity != new.has_continuity and each.forces(new.stop)) {
     return :conflict
