@@ -392,6 +392,18 @@ test "a through pad that reads both ways is all that stays red, and nothing is y
   expect not shown(state).any(((_, ink)) => ink is some(:suspect | :far_suspect))
 }
 
+test "so is a bare via on the sensor board" {
+  var state = hunting(fixtures.with_bare_vias(fixtures.sensor), "J1.2", "U1.2")
+  state.give_readings("yn")
+  state.go_to_probe()
+  state.give_readings("y")
+  state.flip()
+  state.record_at_cursor(false)
+  state.camera.move_cursor(0, 3)
+  check_red(state, [via_at(29, 13, 12)])
+  expect not shown(state).any(((_, ink)) => ink is some(:suspect | :far_suspect))
+}
+
 test "opposite readings don't fit a through pad that isn't suspect" {
   (side, extra) = each(("top", "A"), ("bottom", "M"))
   var state = hunting(by_through_pad(side) + "\npad M {side} round 15 0 1")
