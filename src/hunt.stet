@@ -143,10 +143,14 @@ pub fn Hunt.between(loaded: Circuit, from: Int, to: Int) -> Hunt? {
 }
 
 fn Hunt.last_good(self) -> Stop? {
+  claim if result is some(stop) { @readings.has(Reading { stop, has_continuity: true }) }
+
   @readings.filter(each => each.has_continuity).max_by(each => each.stop.position())?.stop
 }
 
 fn Hunt.first_bad(self) -> Stop? {
+  claim if result is some(stop) { @readings.has(Reading { stop, has_continuity: false }) }
+
   @readings.filter(each => not each.has_continuity).min_by(each => each.stop.far_position())?.stop
 }
 
@@ -159,7 +163,9 @@ pub fn Hunt.suspect_stretch(self) -> (Stop, Stop) {
     }
   }
 
-  // No reading is wasted.
+  // Each end is a marked pad or has been read, and no reading is wasted.
+  claim @evidence().has(Reading { stop: result.0, has_continuity: true })
+  claim @evidence().has(Reading { stop: result.1, has_continuity: false })
   claim every reading in @readings {
     if reading.has_continuity {
       reading.stop.distance <= result.0.distance

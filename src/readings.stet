@@ -39,6 +39,17 @@ pub fn Hunt.is_in_doubt(self, stop: Stop) -> Bool {
     }
   }
 
+  // Continuity clears the stops before it, and none puts the break before the stops after it.
+  claim if result {
+    every reading in @readings {
+      if reading.has_continuity {
+        reading.stop.position() < stop.far_position()
+      } else {
+        stop.position() < reading.stop.far_position()
+      }
+    }
+  }
+
   not @readings.any(reading => reading.settles(stop))
 }
 
