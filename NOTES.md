@@ -1,7 +1,7 @@
 # Notes
 
 ## Open questions
-- **How wide may one break be?** Here it's a hairline across one track, or a crack in one via, and any other copper that overlaps it is taken to be sound. A scratch through both arms of a narrow fork, or a gap so long that it swallows one pad's contact and most of the next one's, counts as two breaks. Allowing for those would mean counting a place as a stretch, and not "where it is" or "at its foot".
+- **Do two pads still count as parted once a mark has left one of them?** Here they don't, as after `y`, `y` and moving B to TP5 on the sample board, which puts the break in TP5's stub. So moving A there instead drops both readings. They were taken against J1.2, and would be the same with the break in the stub as with it past TP3, so keeping them could break rule 6. If the old marks did count, they could be kept.
 
 ## Rules that must always hold
 1. Two pieces of copper connect only if their shapes touch on a layer that both are on. The smallest gap is a gap, a single shared point is a contact, and the zoom makes no difference.
@@ -9,14 +9,16 @@
 3. A route runs from one marked pad to the other over copper that connects, and there is one whenever the pads are connected.
 4. A suggested spot is always on exposed copper, and clear of every part on the face that's named. It's on a pad or a bare via on the route, and never one on a side branch.
 5. No other exposed pad or bare via that's on the route and in doubt is nearer to halfway than the suggested one.
-6. With one break that parts the marked pads, true readings, wherever and in whatever order they're taken, are never said not to fit, and leave the break yellow or red.
+6. With one break that parts the marked pads, true readings, wherever and in whatever order they're taken, are never said not to fit, and leave the break yellow or red. That goes for readings that were kept when a mark moved, too.
 7. Flipping the board keeps the cursor on the same physical spot, and so does zooming.
 8. No lit track hides any of the yellow, whichever is in front. Lit pads and vias may.
 9. If the one break is in a via by which the route changes layers, true readings leave that via red and counted.
 10. Nothing but a suspect via is painted as one.
 11. Calling a via bare changes no connection, route or length.
+12. Moving a mark never adds a reading at a place where none was given.
 
 ## Other rules
+- One break is a hairline across one track, or a crack in one via or through pad, and any other copper that overlaps it is taken to be sound. A scratch through both arms of a narrow fork, or a gap so long that it swallows one pad's contact and most of the next one's, counts as two breaks.
 - A part conducts nothing, so there's no route through a resistor or a fuse.
 - A `through` pad joins layers, as a pad with a via in it would. Pads that merely lie on opposite faces don't connect.
 - A pad's spots are its center, and then its left, right, upper and lower tips, as seen from the top. Each tip is on a center line, 0.1 mm inside the edge. A direction in which the pad measures 0.2 mm or less has none. A bare via's only spot is its center.
@@ -36,7 +38,11 @@
 - A through pad by which the route changes layers counts as a via, even when it's one of those two pads. The marked pads never count.
 - A route keeps to one layer for as long as it can. So of several vias that touch, and could each make a change, only the last is suspect.
 - A suspect via shows from both sides, at any zoom, whichever layer is in front, and over any copper or name. Only the cursor and the flags may hide it.
-- Every reading is taken against pad A, or against B if only B is exposed. Any pad can be marked, even a hidden one. Moving a mark discards the readings.
+- Every reading is taken against pad A, or against B if only B is exposed. Any pad can be marked, even a hidden one.
+- Moving a mark to another pad on the hunt's connection carries the readings over, oldest first, each to its place or its foot on the new route. One that's already known from the new marks and those kept before it is dropped. If they don't all fit one break on the new route, all are dropped.
+- A reading says whether its place is on the same side of the break as the pad that it was taken against, however often the marks move. If that pad is now beyond the break, the reading counts the other way round. If the new marks and the readings leave it open which side its place is on, it's dropped.
+- `Readings kept: 1 of 2.` says how many are left, if there were any. Moving a mark to another connection, or `c`, discards them without a notice.
+- `u` takes back kept readings as it does others, newest first. It never moves a mark or brings back a dropped reading, and the rest count as they did when the mark moved.
 - `Y` and `N` give a reading at the exposed pad or bare via that the cursor points at, whichever face is in view. With no hunt, anywhere else, or off the hunt's connection, they only give a notice.
 - A place on the route counts where it is. One on a side branch counts at its foot, where the route to it from the hunt's start last leaves the hunt's route. That goes by center lines, so a track that's drawn along the route hasn't left it.
 - A branch counts as a pad at its foot would, on the layer that it leaves by, and comes after any real one at that spot and layer, even a marked one. Places with one foot and one layer count as one.
