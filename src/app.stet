@@ -27,7 +27,7 @@ pub type App {
   pub readonly hunt: Hunt? = none,  // for the break between the marks, if they're connected
   visited: Visit? = none,           // where the cursor last jumped to
   pub query: Text? = none,          // a name that's being typed
-  pub notice: Text? = none,         // why the last key did nothing
+  pub notice: Text? = none,         // why the last key did nothing, or what it kept
   pub shows_help: Bool = false,
 }
   // The light is out, or it's on one whole connection.
@@ -201,12 +201,13 @@ fn App.pad_at_cursor(self) -> Int? {
   if @piece(at).kind is :pad(_, _) { at } else { none }
 }
 
-// Marks the pad at the cursor and lights its connection. With both marks set, the hunt begins.
+// Marks the pad at the cursor and lights its connection. With both marks set, the hunt begins,
+// and goes on from the readings of the one before.
 pub fn App.mark(edit self, mark: Mark) {
   claim if (old self).pad_at_cursor() is some(chosen) and not (old @marks).values().has(chosen) {
     @marks.get(mark) == chosen
       and is_connection(@circuit.board.pieces, @lit, chosen)
-      and if @hunt is some(search) { search.is_fresh() }
+      and if @hunt is some(search) and old @hunt is none { search.is_fresh() }
   } else {
     identical(self, App { ..old self, notice: @notice })
   }
@@ -228,7 +229,13 @@ pub fn App.mark(edit self, mark: Mark) {
   @marks[mark] = pad
   @lit = @circuit.connection(pad)
   if @marks.get(:a) is some(a) and @marks.get(:b) is some(b) {
-    @hunt = begin_hunt(@circuit.value, a, b)
+    var begun = begin_hunt(@circuit.value, a, b)
+    if edit begun is some(search) and @hunt is some(earlier) and earlier.has_readings() {
+      search.carry_over(@circuit.value, earlier)
+      @notice = "Readings kept: {search.readings.size} of {earlier.readings.size}."
+    }
+
+    @hunt = begun
   }
 }
 

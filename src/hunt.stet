@@ -4,7 +4,7 @@ import ./circuit { Circuit }
 import ./geometry { Shape }
 import ./route { Foot, LayerChange, Leg, Route }
 
-part order, readings
+part order, readings, carry
 
 // A pad, and how far along the route it is, by length and by the number of its leg. To a hunt, a
 // bare via is a pad too. One on a side branch has a `foot`, and counts as a pad there would.

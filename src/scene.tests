@@ -425,6 +425,36 @@ test "after a reading on a branch, the yellow begins at its foot and keeps off t
   check_screen(state, expected_light(state, pad(state.circuit.value, "TP5")) + [yellow])
 }
 
+test "when B moves to a stub, that turns yellow, and the track beyond it doesn't stay so" {
+  var state = hunting(fixtures.sensor, "J1.2", "U1.2")
+  state.give_readings("y")
+  state.mark_named(:b, "TP5")
+  state.camera.zoom(each(0, 2))
+  check_red(state, [via_at(29, 13, 12)])
+
+  yellow = [
+    track_between((25, 13), (29, 13), :far_suspect),
+    track_between((29, 13), (39, 13), :suspect),
+    track_between((39, 13), (39, 17), :suspect),
+  ]
+  light = expected_light(state, pad(state.circuit.value, "TP5"))
+  check_screen(state, light + yellow + expected_vias(state))
+}
+
+// A stretch of the sensor board's data line.
+fn track_between(from: (Int, Int), to: (Int, Int), ink: Ink) -> Highlight {
+  line = Segment { start: via_at(from.0, from.1, 0).center(), end: via_at(to.0, to.1, 0).center() }
+  Highlight { shape: :stroke(line, units_per_mm / 5), ink }
+}
+
+test "no via is red once the kept readings have cleared them" {
+  var state = hunting(fixtures.sensor, "J1.2", "U1.2")
+  state.give_readings("yy")
+  state.mark_named(:b, "TP5")
+  expect counted_vias(state) == 0
+  check_red(state, [])
+}
+
 test "a marked through pad never counts" {
   (a, b) = each(("A", "T"), ("T", "B"))
   state = hunting(by_through_pad("bottom"), a, b)

@@ -169,7 +169,7 @@ test "a pad that's exposed on both sides is offered on the one in view" {
   expect not screen.contains("(flip)")
 }
 
-test "moving a mark starts the hunt again, and c ends it" {
+test "moving a mark against the readings starts the hunt again, and c ends it" {
   expect screen_after(data_line + "yy/TP2\rb").contains("Probe TP1 on the top.")
   expect screen_after(data_line + "yc0") == screen_after("/U1.2\r0")
 }
@@ -655,4 +655,67 @@ test "after p, a flip keeps the cursor on a bare via, though a pad shares its ce
     track bottom 0.2 100 0 200 0
     """
   expect advice_after(marks + "fpyfN", text) == "The break is in via (100, 0)."
+}
+
+// Checks the notice that the last key gave, and that the advice has these words.
+fn check_kept(keys: Str, counts: Str, advice: Str, text: Str = sensor) {
+  expect screen_after(keys, text).contains("Readings kept: {counts}.")
+  expect advice_after(keys + "0", text).contains(advice)
+}
+
+test "when B moves, each reading counts at its place or its foot on the new route" {
+  (keys, counts, verdict) = each(
+    ("y/TP5\rb", "1 of 1", "TP2 and TP5: 18.0 mm and 1 via,"),
+    ("yn/TP5\rb", "2 of 2", "TP2 and TP3's branch: 14.0 mm and 1 via,"),
+    ("yn/TP5\rb/U1.2\rb", "2 of 2", "TP2 and TP3: 20.0 mm and 1 via,"),
+    ("yy/TP5\rb", "2 of 2", "TP3's branch and TP5: 4.0 mm with no exposed pad to try."),
+  )
+  check_kept(data_line + keys, counts, "The break is between {verdict}")
+}
+
+test "a reading is dropped if the new marks or an older reading make it known" {
+  check_kept(data_line + "yn/TP3\rb", "1 of 2", "between TP2 and TP3: 20.0 mm and 1 via,")
+
+  // TP3 and End come to share a foot, so the older reading makes the newer one known.
+  text = sensor + "pad End top round 49 13.5 1"
+  keys = data_line + "/End\rN/TP3\rN/TP5\rb"
+  check_kept(keys, "1 of 2", "Probe TP2 ", text)
+  expect advice_after(keys + "y", text).contains("between TP2 and End's branch:")
+}
+
+test "if one reading doesn't fit the new route, all are dropped" {
+  check_kept(data_line + "/TP1\rY/TP2\rYb", "0 of 2", "Probe TP1 ")
+}
+
+test "u takes back the kept readings, newest first, but no mark and no dropped reading" {
+  (keys, b, advice) = each(
+    ("y/TP5\rbu", "TP5", "Probe TP2 "),
+    ("yn/TP5\rb/U1.2\rbu", "U1.2", "Probe TP3 "),
+    ("yn/TP3\rbu", "TP3", "Probe TP2 "),
+  )
+  (state, screen) = after(data_line + keys)
+  expect screen.contains(advice)
+  expect state.marks.get(:b) == fixtures.pad(state.circuit.value, b)
+  expect screen_after(data_line + "yn/TP3\rbuu").contains("There's no reading to take back.")
+}
+
+test "a via that has read both ways is still named after B moves" {
+  text = sensor.replace("via 29 13 1.2", "via 29 13 1.2 bare")
+  keys = data_line + "ynpyfN/TP5\rb"
+  check_kept(keys, "4 of 4", "The break is in via (29, 13).", text)
+  expect advice_after(keys + "u", text)
+    .starts_with("The break is between via (29, 13) and TP3's branch: 10.0 mm and 1 via,")
+}
+
+test "there's no notice without readings, and another connection or c discards them" {
+  (keys, advice) = each(
+    ("/TP5\rb", "Probe TP2 "),
+    ("yu/TP5\rb", "Probe TP2 "),
+    ("y/TP6\rb", "No copper connects J1.2 and TP6, even on a sound board."),
+    ("y/TP6\rb/U1.2\rb", "Probe TP2 "),
+    ("y/TP6\rb/U1.2\rb/TP5\rb", "Probe TP2 "),
+    ("yc" + data_line, "Probe TP2 "),
+  )
+  (state, screen) = after(data_line + keys)
+  expect screen.contains(advice) and state.notice is none
 }
