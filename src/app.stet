@@ -231,7 +231,7 @@ pub fn App.mark(edit self, mark: Mark) {
   if @marks.get(:a) is some(a) and @marks.get(:b) is some(b) {
     var begun = begin_hunt(@circuit.value, a, b)
     if edit begun is some(search) and @hunt is some(earlier) and earlier.has_readings() {
-      search.carry_over(@circuit.value, earlier)
+      search.carry_over(@circuit.value, earlier.measurements())
       @notice = "Readings kept: {search.readings.size} of {earlier.readings.size}."
     }
 

@@ -143,13 +143,13 @@ pub fn Hunt.between(loaded: Circuit, from: Int, to: Int) -> Hunt? {
 }
 
 fn Hunt.last_good(self) -> Stop? {
-  claim if result is some(stop) { @readings.has(Reading { stop, has_continuity: true }) }
+  claim if result is some(stop) { has_reading_at(@readings, stop, true) }
 
   @readings.filter(each => each.has_continuity).max_by(each => each.stop.position())?.stop
 }
 
 fn Hunt.first_bad(self) -> Stop? {
-  claim if result is some(stop) { @readings.has(Reading { stop, has_continuity: false }) }
+  claim if result is some(stop) { has_reading_at(@readings, stop, false) }
 
   @readings.filter(each => not each.has_continuity).min_by(each => each.stop.far_position())?.stop
 }
@@ -164,8 +164,8 @@ pub fn Hunt.suspect_stretch(self) -> (Stop, Stop) {
   }
 
   // Each end is a marked pad or has been read, and no reading is wasted.
-  claim @evidence().has(Reading { stop: result.0, has_continuity: true })
-  claim @evidence().has(Reading { stop: result.1, has_continuity: false })
+  claim has_reading_at(@evidence(), result.0, true)
+  claim has_reading_at(@evidence(), result.1, false)
   claim every reading in @readings {
     if reading.has_continuity {
       reading.stop.distance <= result.0.distance
@@ -311,20 +311,34 @@ pub fn Hunt.stop_for(self, loaded: Circuit, pad: Int) -> Stop? {
     stop.pad == pad and loaded.board.is_exposed(loaded.board.pieces[pad])
   }
 
-  if not loaded.board.is_exposed(loaded.board.pieces[pad]) { return none }
+  if loaded.board.is_exposed(loaded.board.pieces[pad]) { @place_of(loaded, pad) } else { none }
+}
+
+// The same for any pad on the connection, since a hunt may have started at a hidden one.
+fn Hunt.place_of(self, loaded: Circuit, pad: Int) -> Stop? {
+  claim if result is some(stop) { stop.pad == pad }
+
   if pad == @from { return @first_stop() }
   if pad == @to { return @last_stop() }
   if @stops.first_where(stop => stop.pad == pad) is some(stop) { return stop }
 
+  var stop = match @route.legs.find_where(leg => leg.piece == pad) {
+    some(leg) => Stop { pad, distance: @route.legs[leg].distance, leg }
+    none => try @branch_to(loaded, pad)
+  }
+
+  stop.rank = stop.rank_among(loaded, @route, @route.layer_changes(loaded), branch_turn)
+  stop
+}
+
+fn Hunt.branch_to(self, loaded: Circuit, pad: Int) -> Stop? {
   foot = @route.foot_of(loaded, try route.between(loaded, @from, pad))
 
   // Rounding mustn't put a branch ahead of a pad at its foot.
   beside = @stops.last_where(
     stop => stop.leg == foot.leg and 0 <= stop.distance - foot.distance <= route.rounding_slack
   )
-  var stop = Stop { pad, distance: beside?.distance else foot.distance, leg: foot.leg, foot }
-  stop.rank = stop.rank_among(loaded, @route, @route.layer_changes(loaded), branch_turn)
-  stop
+  Stop { pad, distance: beside?.distance else foot.distance, leg: foot.leg, foot }
 }
 
 // Records a reading that the user chose to take, if it's news.

@@ -1,8 +1,9 @@
 // What a reading says about the break, and about the other places where one could be taken.
 part of hunt
 
-// Whether the meter found continuity from the start of the route to a stop.
-pub data Reading { stop: Stop, has_continuity: Bool }
+// Whether there's continuity from the start of the route to a stop. One that's `carried` over from
+// an earlier hunt has what the meter showed then.
+pub data Reading { stop: Stop, has_continuity: Bool, carried: Measurement? = none }
 
 pub type Fit = news | known | conflict
 
@@ -22,6 +23,10 @@ fn Reading.forces(self, other: Stop) -> Bool {
   } else {
     @stop.far_position() <= other.position()
   }
+}
+
+fn Reading.contradicts(self, other: Reading) -> Bool {
+  @has_continuity != other.has_continuity and @forces(other.stop)
 }
 
 fn Reading.settles(self, other: Stop) -> Bool { other.pad == @stop.pad or @forces(other) }
@@ -51,6 +56,12 @@ pub fn Hunt.is_in_doubt(self, stop: Stop) -> Bool {
   }
 
   not @readings.any(reading => reading.settles(stop))
+}
+
+spec fn has_reading_at(readings: [Reading], stop: Stop, has_continuity: Bool) -> Bool {
+  any reading in readings {
+    reading.stop == stop and reading.has_continuity == has_continuity
+  }
 }
 
 spec fn Hunt.has_read(self, pad: Int, has_continuity: Bool) -> Bool {
@@ -97,10 +108,7 @@ pub fn Hunt.fit_of(self, new: Reading) -> Fit {
   }
 
   evidence = @evidence()
-  if evidence.any(each => each.has_continuity != new.has_continuity and each.forces(new.stop)) {
-    return :conflict
-  }
-
+  if evidence.any(each => each.contradicts(new)) { return :conflict }
   if evidence.any(each => each.has_continuity == new.has_continuity and each.settles(new.stop)) {
     return :known
   }

@@ -719,3 +719,69 @@ test "there's no notice without readings, and another connection or c discards t
   (state, screen) = after(data_line + keys)
   expect screen.contains(advice) and state.notice is none
 }
+
+test "when A moves to a pad on its own side of the break, the readings count against that" {
+  (keys, counts, advice) = each(
+    ("yn/TP1\ra", "2 of 2", "The break is between TP2 and TP3: 20.0 mm and 1 via,"),
+    ("yn/TP5\ra", "2 of 2", "The break is between TP2's branch and TP3: 6.0 mm with"),
+    ("y/TP1\ra", "1 of 1", "Probe TP3 on the top. Is there continuity to TP1?"),
+    ("y/TP3\ra", "1 of 1", "The break is between TP2's branch and U1.2: 6.7 mm with"),
+    ("n/TP1\ra", "1 of 1", "The break is between TP1 and TP2: 17.3 mm and 1 via,"),
+    ("yy/TP2\ra", "1 of 2", "The break is between TP3 and U1.2: 6.7 mm with"),
+  )
+  check_kept(data_line + keys, counts, advice)
+  expect advice_after(data_line + "yn/TP1\rau")
+    == "Probe TP3 on the top. Is there continuity to TP1? (y/n)"
+}
+
+test "readings that put the break off the new route are all dropped" {
+  (keys, counts) = each(("n", "0 of 1"), ("yn", "0 of 2"), ("ny", "0 of 2"))
+  check_kept("{data_line}{keys}/TP3\ra", counts, "between TP3 and U1.2: 6.7 mm with")
+}
+
+test "readings count the other way round when the hunt comes to start from the other mark" {
+  (keys, counts, advice) = each(
+    (data_line + "y/TP4\ra", "1 of 1", "Probe TP3 on the top. Is there continuity to U1.2?"),
+    (data_line + "yn/TP4\ra", "2 of 2", "between TP3 and TP2: 20.0 mm and 1 via,"),
+    (data_line + "yn/TP4\ra/J1.2\ra", "2 of 2", "between TP2 and TP3: 20.0 mm and 1 via,"),
+    ("/D1.1\ra/TP1\rby/TP3\ra", "1 of 1", "between TP3 and TP2: 20.0 mm and 1 via,"),
+    ("/D1.1\ra/TP1\rby/TP4\rb", "1 of 1", "between D1.1 and TP2: 9.0 mm and 1 via,"),
+  )
+  check_kept(keys, counts, advice)
+}
+
+test "so does one against a pad that turns out to be beyond the break" {
+  keys = "/TP2\ra/U1.2\rb/TP1\rN/J1.2\ra"
+  check_kept(keys, "1 of 1", "Probe TP2 ")
+  expect advice_after(keys + "n").contains("between TP1 and TP2:")
+}
+
+test "a reading is dropped if the break could be between the old A and the new one" {
+  // With the break in TP5's stub, TP2 and TP3 would have continuity to J1.2, and none to TP5.
+  check_kept(data_line + "yy/TP5\ra", "0 of 2", "Probe TP3 on the top. Is there continuity to TP5?")
+  check_kept("/TP1\ra/U1.2\rby/J1.2\ra", "0 of 1", "Probe TP2 ")
+}
+
+test "a reading stays against the pad that it was taken against, through any moves" {
+  check_kept(data_line + "y/TP1\ra/J1.2\ra", "1 of 1", "Probe TP3 ")
+
+  // TP2 never had continuity to TP3, though it counted so while B was on U1.2.
+  check_kept(data_line + "y/TP3\ra/TP1\rb", "1 of 1", "between TP3 and TP2: 20.0 mm and 1 via,")
+}
+
+test "a reading against one pad can tell which side another was on" {
+  keys = data_line + "y/TP1\ran/TP5\ra"
+  check_kept(keys, "2 of 2", "between TP2's branch and TP3: 6.0 mm with")
+}
+
+test "readings against a hidden pad are kept when the route comes to go through it" {
+  text = """
+    pad A top round 0 0 1 covered
+    pad H through round 10 0 1 covered
+    pad M bottom round 15 0 1
+    pad B bottom round 20 0 1 covered
+    track top 0.2 0 0 10 0
+    track bottom 0.2 10 0 20 0
+    """
+  check_kept("/H\ra/B\rbn/A\ra", "1 of 1", "between A and M: 15.0 mm and 1 via,", text)
+}
