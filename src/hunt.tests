@@ -439,3 +439,130 @@ test "generated boards have many breaks that part the marked pads" {
   kind = each(0..3)
   expect List.filled_by(150, seed => check_readings_on(kind, u64(seed))).sum() > 300
 }
+
+// The faces from which a probe can touch a piece.
+fn faces_of(loaded: Circuit, piece: Int) -> List<Patch> {
+  listed = loaded.board
+  Side.all
+    .filter(side => listed.is_exposed_on(listed.pieces[piece], side))
+    .map(side => Patch { piece, layer: listed.outer_layer(side) })
+}
+
+fn Hunt.moved_to(self, loaded: Circuit, from: Int, to: Int) -> Hunt {
+  var moved = Hunt.between(loaded, from, to) else panic("the pads are connected")
+  moved.carry_over(loaded, @measurements())
+  moved
+}
+
+// Moves the hunt's ends among a connection's pads, whether or not the break parts them, and gives
+// true readings in between. Returns how many were kept on moves that ended across the break.
+fn check_moves(loaded: Circuit, start: Int, broken: Break, edit rng: random.Rng) -> Int {
+  members = loaded.connection(start).keys()
+  faces = members.flat_map(piece => faces_of(loaded, piece))
+  var pads = members.filter(at => loaded.board.pieces[at].kind is :pad(_, _) and at != broken.piece)
+  if pads.size < 2 or faces.is_empty() { return 0 }
+
+  var search = Hunt.between(loaded, pads[0], pads[1]) else panic("the pads are connected")
+  var kept = 0
+  for _ in 0..8 {
+    rng.shuffle(edit pads)
+    (from, to) = [(pads[0], search.to), (search.from, pads[0]), (search.to, pads[0])][rng.below(3)]
+    if from == to { continue }
+
+    given = search.measurements()
+    search = search.moved_to(loaded, from, to)
+    expect given.filter(each => search.measurements().has(each)) == search.measurements()
+
+    live = broken.live_from(loaded, from)
+    is_parted = not live.any(patch => patch.piece == to)
+    if is_parted {
+      expect search.shows(loaded, broken)
+      kept += search.readings.size
+    }
+
+    for _ in 0..rng.below(4) {
+      face = faces[rng.below(faces.size)]
+      stop = search.stop_for(loaded, face.piece) else panic("it's exposed")
+      fit = search.offer(Reading { stop, has_continuity: live.has(face) })
+      if is_parted { expect fit != :conflict and search.shows(loaded, broken) }
+    }
+  }
+
+  kept
+}
+
+fn check_moves_on(kind: Int, seed: u64) -> Int {
+  (text, start) = match kind {
+    0 => (Stairs.random(seed).with_branches(seed), "A")
+    1 => (Chain.random(seed).text(), "A")
+    else => (random_board(seed), "P0")
+  }
+
+  loaded = load(with_bare_vias(text))
+  var rng = random.new(seed)
+  breaks.breaks_in(loaded, loaded.connection(pad(loaded, start)).keys())
+    .sum(broken => check_moves(loaded, pad(loaded, start), broken, edit rng))
+}
+
+test "however the marks move, no reading is added, and true ones leave the break yellow or red" (
+  seed: u64,
+) {
+  set_time_limit(120s)
+  _ = check_moves_on(each(0..3), seed)
+}
+
+test "generated moves keep many readings" {
+  (kind, boards) = each((0, 5), (1, 5), (2, 100))
+  expect List.filled_by(boards, seed => check_moves_on(kind, u64(seed))).sum() > 100
+}
+
+// After a hunt with true readings, moves either end to each pad on its own side of the break, and
+// counts from either. Returns how many moves there were.
+fn check_nothing_is_lost(text: Str) -> Int {
+  loaded = load(text)
+  begun = hunt_on(loaded)
+  members = loaded.connection(begun.from).keys()
+  var moves = 0
+  for broken in breaks.breaks_in(loaded, members) {
+    live = broken.live_from(loaded, begun.from)
+    if broken.harm is not :cut(_) or live.any(patch => patch.piece == begun.to) { continue }
+
+    var search = copy begun
+    while search.suggested_pad() is some(asked) {
+      search.record(live.has(faces_of(loaded, asked)[0]))
+    }
+
+    if search.readings.all(each => each.has_continuity) { continue }
+    for moved in members {
+      if loaded.board.pieces[moved].kind is not :pad(_, _) { continue }
+      is_live = live.any(patch => patch.piece == moved)
+      (near, far) = if is_live { (moved, begun.to) } else { (begun.from, moved) }
+      for (from, to) in [(near, far), (far, near)] {
+        after = search.moved_to(loaded, from, to)
+        for each in search.readings {
+          stop = after.stop_for(loaded, each.stop.pad) else panic("it's exposed")
+          has_continuity = each.has_continuity == (from == near)
+          expect after.fit_of(Reading { stop, has_continuity }) == :known
+        }
+
+        moves += 1
+      }
+    }
+  }
+
+  moves
+}
+
+test "once a place has read as dead, no move on either side of the break loses a reading" {
+  kind = each(0..2)
+  var moves = 0
+  for number in 0..10 {
+    seed = u64(number)
+    moves += check_nothing_is_lost(match kind {
+      0 => Stairs.random(seed).with_branches(seed)
+      else => Chain.random(seed).text()
+    })
+  }
+
+  expect moves > 1000
+}
