@@ -65,6 +65,9 @@ fn main() {
     ("yn", "Probe P12000 on the top"),
     ("f", "BOTTOM"),
     ("nnnnnnnnnnnn", "P9600 and P9601: 3.7 mm and 2 vias,"),
+    ("/P9000\ra", "Readings kept: 14 of 14."),
+    ("/P9700\rb", "Readings kept: 8 of 14."),
+    ("/P9602\ra", "Readings kept: 0 of 8."),
   ])
 
   // Every via is bare, and the pads past the second mark are on a branch of 45,000 pieces.
@@ -73,12 +76,14 @@ fn main() {
     ("/P19999\rN", "That's already known."),
     ("/P9600\rY/P9601\rN", "Probe via (1, 145) on the top"),
     ("pyfN", "The break is in via (1, 145)."),
+    ("/P19999\rb", "Readings kept: 4 of 4."),
   ])
 
   play(poured_board(), [
     ("/A\ra/B\rb", "Probe M on the top"),
     ("p", "B, 999.0 mm"),
     ("y/Edge\rN", "M and Edge's branch: 199.0 mm"),
+    ("b", "Readings kept: 1 of 2."),
   ])
 
   play(fanned_board(), [("/A\ra/B\rb", "The break is between A and B")])
