@@ -207,9 +207,17 @@ pub fn App.mark(edit self, mark: Mark) {
   claim if (old self).pad_at_cursor() is some(chosen) and not (old @marks).values().has(chosen) {
     @marks.get(mark) == chosen
       and is_connection(@circuit.board.pieces, @lit, chosen)
-      and if @hunt is some(search) and old @hunt is none { search.is_fresh() }
+      and if @hunt is some(search) and (old @hunt)?.has_readings() != true { search.is_fresh() }
   } else {
     identical(self, App { ..old self, notice: @notice })
+  }
+
+  // It never adds a reading at a place where none was given.
+  claim if @hunt is some(search) {
+    every reading in search.readings {
+      old @hunt is some(earlier)
+        and any given in earlier.readings { given.stop.pad == reading.stop.pad }
+    }
   }
 
   claim every other: Mark {

@@ -8,23 +8,45 @@ pub data Measurement { pad: Int, against: Int, has_continuity: Bool }
 // A measurement, and the places of its two pads on a route.
 data Placed { taken: Measurement, probe: Stop, lead: Stop }
 
+// Whether a meter could show this, if the break were just after `site`. It finds continuity just
+// when both pads are on one side.
+spec fn Placed.is_true_of(self, site: Position) -> Bool {
+  is_live = (@probe.position() <= site, @lead.position() <= site)
+  is_dead = (site < @probe.far_position(), site < @lead.far_position())
+  if @taken.has_continuity {
+    is_live.0 and is_live.1 or is_dead.0 and is_dead.1
+  } else {
+    is_live.0 and is_dead.1 or is_dead.0 and is_live.1
+  }
+}
+
 // Readings that all fit one break, and explain each measurement.
 type Account = List<Reading>
 
 // What was measured for each reading, oldest first.
 pub fn Hunt.measurements(self) -> List<Measurement> {
+  claim result.size == @readings.size
+  claim every at, taken in result { taken.pad == @readings[at].stop.pad }
+
   @readings.map(each => each.carried
     else Measurement { pad: each.stop.pad, against: @from, has_continuity: each.has_continuity })
 }
 
 fn Hunt.placed(self, loaded: Circuit, measured: [Measurement]) -> List<Placed> {
+  claim result.size == measured.size
+  claim every at, each in result {
+    each.taken == measured[at]
+      and each.probe.pad == each.taken.pad
+      and each.lead.pad == each.taken.against
+  }
+
   // A place on a branch takes a search, and most measurements share their lead.
   var places = Map<Int, Stop>()
-  for taken in measured {
-    for pad in [taken.pad, taken.against] {
-      if places.has(pad) { continue }
-      places[pad] = @place_of(loaded, pad) else panic("it's on the same connection")
-    }
+  for pad in measured.flat_map(taken => [taken.pad, taken.against]) {
+    invariant every found, stop in places { stop.pad == found }
+
+    if places.has(pad) { continue }
+    places[pad] = @place_of(loaded, pad) else panic("it's on the same connection")
   }
 
   measured.map(taken => Placed { taken, probe: places[taken.pad], lead: places[taken.against] })
@@ -40,10 +62,37 @@ fn Placed.added_to(self, account: Account, is_lead_live: Bool) -> Account? {
   if longer.any(each => each.contradicts(lead) or each.contradicts(probe)) { none } else { longer }
 }
 
+// Whether the account's only new carried readings are of these measurements.
+spec fn adds_only(account: [Reading], known: [Reading], measured: [Placed]) -> Bool {
+  every reading in account {
+    reading.carried is none
+      or known.has(reading)
+      or any each in measured { reading.carried == each.taken }
+  }
+}
+
 // Each way in which one break on the route could explain the measurements.
 fn Hunt.accounts_of(self, measured: [Placed]) -> List<Account> {
+  // Wherever the break is, true measurements have an account that's true of it.
+  claim every site: Position {
+    if are_true_of(@evidence(), site) and every each in measured { each.is_true_of(site) } {
+      any account in result { are_true_of(account, site) }
+    }
+  }
+
+  claim every account in result { adds_only(account, @evidence(), measured) }
+
   var accounts: List<Account> = [@evidence()]
-  for each in measured {
+  for done, each in measured {
+    invariant every site: Position {
+      if are_true_of(@evidence(), site)
+          and every past in measured[..done] { past.is_true_of(site) } {
+        any account in accounts { are_true_of(account, site) }
+      }
+    }
+
+    invariant every account in accounts { adds_only(account, @evidence(), measured) }
+
     accounts = accounts.flat_map(
       account => [true, false].filter_map(is_lead_live => each.added_to(account, is_lead_live))
     )
@@ -66,19 +115,56 @@ fn Reading.is_turned(self) -> Bool {
 
 // The accounts that leave room for a break, or if none does, any that takes each reading as given.
 fn Hunt.plausible(self, loaded: Circuit, accounts: [Account]) -> List<Account> {
+  claim every account in result { accounts.has(account) }
+  claim every account in accounts {
+    if @leaves_room(loaded, account) { result.has(account) }
+  }
+
   roomy = accounts.filter(account => @leaves_room(loaded, account))
   if not roomy.is_empty() { return roomy }
   accounts.filter(account => not account.any(each => each.is_turned()))
 }
 
+// The carried readings that all of the accounts have. If nothing fits, there are none.
+fn common_to(accounts: [Account]) -> List<Reading> {
+  claim every reading in result {
+    reading.carried is not none
+      and accounts.size > 0
+      and every account in accounts { account.has(reading) }
+  }
+
+  first = accounts.first() else return []
+  first.filter(each => each.carried is not none and accounts.all(account => account.has(each)))
+}
+
 // Goes on from measurements on the hunt's connection. Each is kept if it reads the same wherever
 // they leave the break, and is news.
 pub fn Hunt.carry_over(edit self, loaded: Circuit, measured: [Measurement]) {
-  accounts = @plausible(loaded, @accounts_of(@placed(loaded, measured)))
-  first = accounts.first() else return
-  for reading in first {
-    if reading.carried is not none and accounts.all(account => account.has(reading)) {
-      _ = @offer(reading)
+  require @readings.is_empty()
+  claim identical(self, Hunt { ..old self, readings: @readings })
+
+  // No reading is made up.
+  claim every reading in @readings { reading.carried is some(taken) and measured.has(taken) }
+
+  // True measurements give true readings, wherever there's room for the break to be.
+  claim every site: Position {
+    placed = (old self).placed(loaded, measured)
+    has_room = every account in (old self).accounts_of(placed) {
+      if are_true_of(account, site) { (old self).leaves_room(loaded, account) }
     }
+
+    if has_room
+        and are_true_of((old self).evidence(), site)
+        and every each in placed { each.is_true_of(site) } {
+      are_true_of(@readings, site)
+    }
+  }
+
+  agreed = common_to(@plausible(loaded, @accounts_of(@placed(loaded, measured))))
+  for reading in agreed {
+    invariant identical(self, Hunt { ..old self, readings: @readings })
+    invariant every kept in @readings { agreed.has(kept) }
+
+    _ = @offer(reading)
   }
 }

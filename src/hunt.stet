@@ -343,7 +343,7 @@ fn Hunt.branch_to(self, loaded: Circuit, pad: Int) -> Stop? {
 
 // Records a reading that the user chose to take, if it's news.
 pub fn Hunt.offer(edit self, reading: Reading) -> Fit {
-  claim @stops == old @stops and @route == old @route
+  claim identical(self, Hunt { ..old self, readings: @readings })
   claim result == (old self).fit_of(reading)
   claim @readings == if result is :news { old @readings + [reading] } else { old @readings }
 

@@ -4,6 +4,7 @@ part of hunt
 // Whether there's continuity from the start of the route to a stop. One that's `carried` over from
 // an earlier hunt has what the meter showed then.
 pub data Reading { stop: Stop, has_continuity: Bool, carried: Measurement? = none }
+  where carried is none or carried?.pad == stop.pad
 
 pub type Fit = news | known | conflict
 
