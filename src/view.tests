@@ -785,3 +785,9 @@ test "readings against a hidden pad are kept when the route comes to go through 
     """
   check_kept("/H\ra/B\rbn/A\ra", "1 of 1", "between A and M: 15.0 mm and 1 via,", text)
 }
+
+test "readings that leave no copper between two places are kept as they were given" {
+  text = "{a_to_b}{stub}pad L top round 3 0 1\npad R top round 17 0 1"
+  keys = "{marks}/M\rY/S\rN{each("/L\ra", "/R\rb")}"
+  check_kept(keys, "2 of 2", "between M and S's branch: 0.0 mm with", text)
+}
