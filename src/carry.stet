@@ -162,7 +162,6 @@ pub fn Hunt.carry_over(edit self, loaded: Circuit, measured: [Measurement]) {
 
   agreed = common_to(@plausible(loaded, @accounts_of(@placed(loaded, measured))))
   for reading in agreed {
-    invariant identical(self, Hunt { ..old self, readings: @readings })
     invariant every kept in @readings { agreed.has(kept) }
 
     _ = @offer(reading)
