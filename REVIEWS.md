@@ -44,3 +44,34 @@ These follow NOTES.md, but could cost a user time or mislead her. All are on the
 - **One slip of `b` on another connection loses the whole hunt,** with no notice, and `u` can't bring it back. The ticket asks for that.
 - **If both marks are hidden, the advice asks for continuity to a pad that can't be probed,** and doesn't say so. To see it, add `pad H top round 54 13.5 1` and `track top 0.2 51.5 13.5 54 13.5`, and mark TP4 and H.
 - **`u` after a move can leave a reading that the move alone would have dropped.** With TP1 and U1.2 marked, `y`, `n`, A to J1.2 and `u` leaves all up to TP2 cleared, although nothing was measured between J1.2 and TP1. That's sound only if TP1 and U1.2 really were parted.
+
+## 2027-01-08, a second review, at 39ccf5a
+No new bug was found. The code hasn't changed since the review above, so its two bugs stand.
+
+- **True readings, against a separate model of the meter,** through a caller that isn't committed. About 370,000 hunts on random boards with branches, loops, stacked and blind vias, vias in pads, wide tracks and hidden pads. Each had one cut, crack or failed inner joint, and a mix of readings, `u` and flips, and in over half, moves of either mark. No true reading was refused, and the break always stayed yellow or red. That leaves out a crack in a marked pad. With those put back, the model does report refused readings, as in bug 2.
+- **Whether a move drops more than it has to,** in about 9,700 moves between pads that aren't through pads. Moving B lost nothing. About 400 moves of A dropped a reading that the model could place. I looked at the smallest few, which give the second item below.
+- **Routes** on 8,000 boards of finely drawn, tangled tracks. Nothing panicked, and the two directions differed by less than a track's width. Also a coil, and pours of rings, squares and zigzags, each traced within 2 s.
+- **The built program on a terminal:** Ctrl-Z and a resize during a hunt, pasted text, control and function keys, names with escape codes or wide letters, names that are keywords, and a board given by a link, a pipe or standard input. The last is refused, since the keys come from there. On 100,000 pieces, a held key takes up to 50 ms for each repeat.
+
+### For the owner to decide
+- **Copper with a second way round is treated as if one break could part it.** Below, no one break can part A from B, but nothing says so. Mark A and B and press `y`, and the verdict is `between P and B: 20.0 mm`. There has to be a second break on the way through Q, but `N` at Q is refused as not fitting, and `Y` is already known. Likewise, one of two vias side by side is red and counted, though the other bypasses it. This is likeliest on ground and power.
+
+      pad A top round 0 0 1
+      pad B top round 40 0 1
+      pad P top round 20 0 1
+      pad Q top round 20 10 1
+      track top 0.3 0 0 40 0 40 10 0 10 0 0
+
+- **So moving A within a loop drops readings that are sure to hold.** Below, mark A and B, press `y`, and move A to S. That gives `Readings kept: 0 of 1.` and asks for P again, though no one break could part S from A. This is a case of the open question that could be kept without any risk to rule 6.
+
+      pad A top round 10 0 1
+      pad S top round 0 5 1
+      track top 0.3 0 0 10 0 10 5 0 5 0 0
+      track top 0.3 10 0 50 0
+      pad P top round 30 0 1
+      pad B top round 50 0 1
+
+- **Correcting a slip at a red through pad blames the pad.** Say that J changes layers, and a connector hides its top. `p`, a mistaken `y`, and then `N` gives `The break is in J.`, with nothing yellow, though J has only one face to read. NOTES.md has "whichever faces they were given on". At an ordinary pad, that `N` would be refused.
+- **`x` after `p` can put a reading at another pad.** With a suggested pad P on the top and a pad Q of the same connection right under it, `p`, `x` and `Y` records Q, while the advice still says `Probe P`. The cursor's line does name Q. It looks deliberate, but NOTES.md says that the cursor points at what was suggested "until it moves".
+- **The verdict says `with no exposed pad to try` when there is one on a branch.** On the sample board, it says so between TP2 and TP3, where a reading at TP5 would cut 20 mm to 14 or 6. Only the README tells her that.
+- **A dense fan of tracks freezes the screen.** With 1 mm tracks from (0, 0) to points spread evenly from (100, -100) to (100, 100), and a mark at each of those corners, 800 tracks take 4 s and 1,600 take 47 s. A real board is unlikely to have that many.
