@@ -5,6 +5,24 @@ import ./circuit { Circuit }
 
 pub const sensor: Str = embed "../boards/sensor.board"
 
+// The way from S to E changes layers at the through pad J, whose top is under a connector.
+pub const connector_board = """
+  pad S bottom round 0 0 1
+  track bottom 0.3 0 0 10 0
+  pad J through round 10 0 1.5
+  part CONN top 10 0 3 3
+  track top 0.3 10 0 50 0
+  pad P1 top round 20 0 1
+  pad P2 top round 30 0 1
+  pad P3 top round 40 0 1
+  pad E top round 50 0 1
+  """
+
+// The same board, with no part named CONN.
+pub fn without_connector(text: Str) -> Text {
+  text.lines().filter(line => not line.starts_with("part CONN ")).join("\n")
+}
+
 pub fn load(text: Str) -> Circuit {
   Circuit.new(board_file.parse(text) catch problem { panic("{problem}") })
 }

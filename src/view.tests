@@ -1,5 +1,5 @@
 // A Session runs the view with no terminal.
-import ./fixtures { load, sensor }
+import ./fixtures { connector_board, load, sensor, without_connector }
 
 fn after(keys: Str, text: Str = sensor, size: (Int, Int) = (80, 24)) -> (App, Text) {
   var state = App.of(load(text)) else panic("the board is empty")
@@ -790,4 +790,12 @@ test "readings that leave no copper between two places are kept as they were giv
   text = "{a_to_b}{stub}pad L top round 3 0 1\npad R top round 17 0 1"
   keys = "{marks}/M\rY/S\rN{each("/L\ra", "/R\rb")}"
   check_kept(keys, "2 of 2", "between M and S's branch: 0.0 mm with", text)
+}
+
+test "a through pad reads both ways only if both of its faces are exposed" {
+  keys = "/S\ra/P1\rbpyN"
+  expect screen_after(keys, connector_board).contains(unfit)
+  expect advice_after(keys + "0", connector_board).contains("J and P1: 10.0 mm and 1 via,")
+  expect advice_after(keys + "u", connector_board).starts_with("Probe J ")
+  expect advice_after(keys, without_connector(connector_board)) == "The break is in J."
 }
