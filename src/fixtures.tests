@@ -1,5 +1,6 @@
 // Boards that the tests of several modules use.
 import random
+import ./board { Part, Side }
 import ./board_file
 import ./circuit { Circuit }
 
@@ -114,4 +115,18 @@ pub fn with_bare_vias(text: Str) -> Text {
   text.lines()
     .map(line => if line.starts_with("via") { "{line} bare" } else { "{line}" })
     .join("\n")
+}
+
+// The same board, with a part over about a third of the faces of its vias and through pads.
+pub fn with_hidden_faces(loaded: Circuit, seed: u64) -> Circuit {
+  var rng = random.new(seed), listed = copy loaded.board
+  for piece in loaded.board.pieces {
+    if piece.layers.first == piece.layers.last { continue }
+    for side in Side.all {
+      if rng.below(3) > 0 { continue }
+      listed.parts.push(Part { name: "Cover", side, body: piece.shape.bounds() })
+    }
+  }
+
+  Circuit.new(listed)
 }

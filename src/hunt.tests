@@ -2,7 +2,7 @@ import random
 import ./board { Side }
 import ./breaks { Break, Patch }
 import ./chains { Chain, Damage, words }
-import ./fixtures { load, pad, random_board, with_bare_vias }
+import ./fixtures { load, pad, random_board, with_bare_vias, with_hidden_faces }
 import ./stairs { Stairs }
 
 const straight = "pad A top round 0 0 1\npad B top round 40 0 1\ntrack top 0.2 0 0 40 0\n"
@@ -565,4 +565,39 @@ test "once a place has read as dead, no move on either side of the break loses a
   }
 
   expect moves > 1000
+}
+
+// A board whose vias and through pads have both faces exposed, or one, or neither.
+fn partly_hidden_board(kind: Int, seed: u64) -> Circuit {
+  text = if kind == 0 { Stairs.random(seed).with_branches(seed) } else { random_board(seed) }
+  with_hidden_faces(load(with_bare_vias(text)), seed)
+}
+
+// Hunts from each pad to one other on its connection.
+fn hunts_on(loaded: Circuit, edit rng: random.Rng) -> List<Hunt> {
+  pads = loaded.board.select(piece => piece.kind is :pad(_, _))
+  pads.filter_map(from => {
+    members = loaded.connection(from)
+    Hunt.between(loaded, from, try rng.choice(pads.filter(to => to != from and members.has(to))))
+  })
+}
+
+test "whatever the readings, only a suspect via with two exposed faces can read both ways" (
+  seed: u64,
+) {
+  loaded = partly_hidden_board(each(0..2), seed)
+  var rng = random.new(seed)
+  for begun in hunts_on(loaded, edit rng) {
+    var search = copy begun, pads = loaded.connection(search.from).keys()
+    rng.shuffle(edit pads)
+    for pad in pads {
+      stop = search.stop_for(loaded, pad) else continue
+      has_continuity = rng.below(2) == 0
+      if search.offer(Reading { stop, has_continuity }) is :conflict { continue }
+
+      fit = search.fit_of(Reading { stop, has_continuity: not has_continuity })
+      is_suspect = search.suspect_vias(loaded).has(pad)
+      expect fit == if is_suspect and faces_of(loaded, pad).size == 2 { :news } else { :conflict }
+    }
+  }
 }
