@@ -48,7 +48,7 @@
 - A branch counts as a pad at its foot would, on the layer that it leaves by, and comes after any real one at that spot and layer, even a marked one. Places with one foot and one layer count as one.
 - A reading that follows from the earlier ones, or from the marks being parted, is already known. One that contradicts those doesn't fit. Neither changes anything, or is there for `u` to take back.
 - A suspect via's two faces may read differently. So a reading at the via says nothing about a place on its third layers, nor the other way round, and each stays in doubt until it's read.
-- Opposite readings at one suspect via or through pad end the hunt, whichever faces they were given on. Only that stays red, and no track is yellow.
+- Only a suspect via or through pad that's exposed on both faces can read both ways, whichever face is in view. That ends the hunt. Only it stays red, and no track is yellow. Anywhere else, opposite readings don't fit.
 - A pad that's exposed on both sides is offered on the side that's in view, even if only a tip is clear there.
 - A flip turns the board from left to right, and the cursor follows its spot across the screen.
 - The cursor points at any copper in its cell: the front layer's first, then pads before vias before tracks. After `p`, it points at what was suggested until it moves, and a bare via keeps it through a flip. Copper is drawn at least a pixel wide, so from afar, pieces may look joined that aren't.

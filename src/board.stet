@@ -137,6 +137,10 @@ pub fn Board.is_exposed(self, piece: Piece) -> Bool {
   @is_exposed_on(piece, :top) or @is_exposed_on(piece, :bottom)
 }
 
+pub fn Board.exposed_sides(self, piece: Piece) -> List<Side> {
+  Side.all.filter(side => @is_exposed_on(piece, side))
+}
+
 // The side that a pad can be probed from, or failing that, seen from. `facing` wins a tie.
 pub fn Board.best_side(self, pad: Piece, facing: Side) -> Side {
   claim if @is_exposed(pad) { @is_exposed_on(pad, result) }

@@ -8,11 +8,11 @@ pub data Measurement { pad: Int, against: Int, has_continuity: Bool }
 // A measurement, and the places of its two pads on a route.
 data Placed { taken: Measurement, probe: Stop, lead: Stop }
 
-// Whether a meter could show this, if the break were just after `site`. It finds continuity just
-// when both pads are on one side.
-spec fn Placed.is_true_of(self, site: Position) -> Bool {
-  is_live = (@probe.position() <= site, @lead.position() <= site)
-  is_dead = (site < @probe.far_position(), site < @lead.far_position())
+// Whether a meter could show this, with the break at `site`. It finds continuity just when both
+// pads are on one side.
+spec fn Placed.is_true_of(self, site: Site) -> Bool {
+  is_live = (@probe.could_read(true, site), @lead.could_read(true, site))
+  is_dead = (@probe.could_read(false, site), @lead.could_read(false, site))
   if @taken.has_continuity {
     is_live.0 and is_live.1 or is_dead.0 and is_dead.1
   } else {
@@ -74,7 +74,7 @@ spec fn adds_only(account: [Reading], known: [Reading], measured: [Placed]) -> B
 // Each way in which one break on the route could explain the measurements.
 fn Hunt.accounts_of(self, measured: [Placed]) -> List<Account> {
   // Wherever the break is, true measurements have an account that's true of it.
-  claim every site: Position {
+  claim every site: Site {
     if are_true_of(@evidence(), site) and every each in measured { each.is_true_of(site) } {
       any account in result { are_true_of(account, site) }
     }
@@ -84,7 +84,7 @@ fn Hunt.accounts_of(self, measured: [Placed]) -> List<Account> {
 
   var accounts: List<Account> = [@evidence()]
   for done, each in measured {
-    invariant every site: Position {
+    invariant every site: Site {
       if are_true_of(@evidence(), site)
           and every past in measured[..done] { past.is_true_of(site) } {
         any account in accounts { are_true_of(account, site) }
@@ -147,7 +147,7 @@ pub fn Hunt.carry_over(edit self, loaded: Circuit, measured: [Measurement]) {
   claim every reading in @readings { reading.carried is some(taken) and measured.has(taken) }
 
   // True measurements give true readings, wherever there's room for the break to be.
-  claim every site: Position {
+  claim every site: Site {
     placed = (old self).placed(loaded, measured)
     has_room = every account in (old self).accounts_of(placed) {
       if are_true_of(account, site) { (old self).leaves_room(loaded, account) }

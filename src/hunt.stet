@@ -157,9 +157,9 @@ fn Hunt.first_bad(self) -> Stop? {
 // The two pads that the break is known to lie between.
 pub fn Hunt.suspect_stretch(self) -> (Stop, Stop) {
   // Wherever the break is, true readings never rule it out.
-  claim every site: Position {
-    if site.distance <= @route.length and are_true_of(@readings, site) {
-      result.0.distance <= site.distance <= result.1.distance
+  claim every site: Site {
+    if site.position.distance <= @route.length and are_true_of(@readings, site) {
+      result.0.distance <= site.position.distance <= result.1.distance
     }
   }
 

@@ -7,8 +7,15 @@ pub type Phase = before | itself | inside
 
 // Orders the stops at one distance. `via` is the leg of the first layer change there that the stop
 // isn't past, or the number of legs if there's none. `depth` grows in the direction that the route
-// takes through that via, and `turn` settles a tie.
-pub data Rank { via: Int = 0, phase: Phase = :before, depth: Int = 0, turn: Int = 0 }
+// takes through that via, and `turn` settles a tie. The via itself `has_two_faces` if it can be
+// read from both.
+pub data Rank {
+  via: Int = 0,
+  phase: Phase = :before,
+  depth: Int = 0,
+  turn: Int = 0,
+  has_two_faces: Bool = false,
+}
 
 // A branch comes after any pad at its foot, even the one at the end of the route.
 const branch_turn = Int.max_value()
@@ -20,7 +27,7 @@ pub data Position { distance: Size, via: Int, phase: Int, depth: Int, turn: Int 
 Position is Ordered
 
 pub fn Stop.position(self) -> Position {
-  Rank { via, phase, depth, turn } = @rank
+  Rank { via, phase, depth, turn, .. } = @rank
   Position { distance: @distance, via, phase: Int(phase), depth, turn }
 }
 
@@ -79,7 +86,8 @@ fn Stop.rank_among(
   end = changes.partition_point(change => traced.legs[change.leg].distance <= @distance)
   here = changes[first..end]
   if here.any(change => change.leg == @leg and traced.legs[@leg].piece == @pad) {
-    return Rank { via: @leg, phase: :itself, turn }
+    has_two_faces = loaded.board.exposed_sides(loaded.board.pieces[@pad]).size == 2
+    return Rank { via: @leg, phase: :itself, turn, has_two_faces }
   }
 
   for change in here {

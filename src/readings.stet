@@ -8,12 +8,19 @@ pub data Reading { stop: Stop, has_continuity: Bool, carried: Measurement? = non
 
 pub type Fit = news | known | conflict
 
-// Whether a meter could give this reading, if the break were just after `site`.
-pub spec fn Reading.is_true_of(self, site: Position) -> Bool {
-  if @has_continuity { @stop.position() <= site } else { site < @stop.far_position() }
+// A break that's just after `position`. If that's in a via, it doesn't say which side of the crack
+// a face is on, so `live` has the places of one face that still have continuity to the start.
+pub data Site { position: Position, live: Set<Position> }
+
+spec fn Stop.could_read(self, has_continuity: Bool, site: Site) -> Bool {
+  (if has_continuity { @position() <= site.position } else { site.position < @far_position() })
+    and (@rank.has_two_faces or has_continuity == site.live.has(@position()))
 }
 
-pub spec fn are_true_of(readings: [Reading], site: Position) -> Bool {
+// Whether a meter could give this reading, with the break at `site`.
+pub spec fn Reading.is_true_of(self, site: Site) -> Bool { @stop.could_read(@has_continuity, site) }
+
+pub spec fn are_true_of(readings: [Reading], site: Site) -> Bool {
   every reading in readings { reading.is_true_of(site) }
 }
 
@@ -26,20 +33,25 @@ fn Reading.forces(self, other: Stop) -> Bool {
   }
 }
 
+// Whether two stops are the same copper, and so have to read alike.
+fn Stop.shares_face(self, other: Stop) -> Bool {
+  not @rank.has_two_faces and not other.rank.has_two_faces and @position() == other.position()
+}
+
 fn Reading.contradicts(self, other: Reading) -> Bool {
-  @has_continuity != other.has_continuity and @forces(other.stop)
+  @has_continuity != other.has_continuity and (@forces(other.stop) or @stop.shares_face(other.stop))
 }
 
 fn Reading.settles(self, other: Stop) -> Bool { other.pad == @stop.pad or @forces(other) }
 
 pub fn Hunt.is_in_doubt(self, stop: Stop) -> Bool {
   // A stop is in doubt until it's read, for as long as the break could be on either side of it.
-  claim every early: Position {
-    every late: Position {
+  claim every early: Site {
+    every late: Site {
       if are_true_of(@readings, early)
           and are_true_of(@readings, late)
-          and early < stop.far_position()
-          and stop.position() <= late {
+          and early.position < stop.far_position()
+          and stop.position() <= late.position {
         result == every reading in @readings { reading.stop.pad != stop.pad }
       }
     }
@@ -96,7 +108,7 @@ pub fn Hunt.evidence(self) -> List<Reading> {
 
 pub fn Hunt.fit_of(self, new: Reading) -> Fit {
   // Wherever the break is, true readings are never said not to fit.
-  claim every site: Position {
+  claim every site: Site {
     if are_true_of(@evidence(), site) and new.is_true_of(site) { result is not :conflict }
   }
 

@@ -1,6 +1,6 @@
 // How lengths, copper and the next step are described to the user.
 import ./app { App }
-import ./board { Board, Piece, Side }
+import ./board { Board, Piece }
 import ./geometry { units_per_mm }
 import ./hunt { Stop }
 
@@ -24,7 +24,7 @@ pub fn describe(listed: Board, piece: Piece) -> Text {
 }
 
 fn exposure(listed: Board, pad: Piece) -> Text {
-  match Side.all.filter(side => listed.is_exposed_on(pad, side)) {
+  match listed.exposed_sides(pad) {
     [] => "not exposed"
     [side] => "exposed on the {side.name}"
     else => "exposed on both sides"
