@@ -799,3 +799,16 @@ test "a through pad reads both ways only if both of its faces are exposed" {
   expect advice_after(keys + "u", connector_board).starts_with("Probe J ")
   expect advice_after(keys, without_connector(connector_board)) == "The break is in J."
 }
+
+test "moving A off a through pad keeps the readings that were taken against it" {
+  text = each(connector_board, without_connector(connector_board))
+  verdict = "between P2 and P3: 10.0 mm with no"
+  (readings, counts, advice) = each(
+    ("yn", "2 of 2", verdict),
+    ("/P1\rY/P2\rY/P3\rN", "3 of 3", verdict),
+    ("y", "0 of 1", "Probe P1 "),
+  )
+  keys = "/J\ra/E\rb{readings}/S\ra"
+  check_kept(keys, counts, advice, text)
+  expect screen_after(keys, text).contains("@") == (readings == "y")
+}
