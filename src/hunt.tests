@@ -518,9 +518,7 @@ test "generated moves keep many readings" {
 
 // After a hunt with true readings, moves either end to each pad on its own side of the break, and
 // counts from either. Returns how many moves there were.
-fn check_nothing_is_lost(text: Str) -> Int {
-  loaded = load(text)
-  begun = hunt_on(loaded)
+fn check_nothing_is_lost(loaded: Circuit, begun: Hunt) -> Int {
   members = loaded.connection(begun.from).keys()
   var moves = 0
   for broken in breaks.breaks_in(loaded, members) {
@@ -558,10 +556,28 @@ test "once a place has read as dead, no move on either side of the break loses a
   var moves = 0
   for number in 0..10 {
     seed = u64(number)
-    moves += check_nothing_is_lost(match kind {
+    loaded = load(match kind {
       0 => Stairs.random(seed).with_branches(seed)
       else => Chain.random(seed).text()
     })
+
+    moves += check_nothing_is_lost(loaded, hunt_on(loaded))
+  }
+
+  expect moves > 1000
+}
+
+test "nor does one if the hunt began at a through pad" {
+  var moves = 0
+  for number in 0..12 {
+    loaded = partly_hidden_board(0, u64(number))
+    (joint_names, end_names) = (["H10", "H20", "H30"], ["A", "B"])
+    for from in loaded.board.select(piece => joint_names.any(name => piece.pad_name() == name)) {
+      for end in end_names {
+        begun = Hunt.between(loaded, from, pad(loaded, end)) else panic("the way is whole")
+        moves += check_nothing_is_lost(loaded, begun)
+      }
+    }
   }
 
   expect moves > 1000
