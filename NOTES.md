@@ -39,6 +39,7 @@
 - A route keeps to one layer for as long as it can. So of several vias that touch, and could each make a change, only the last is suspect.
 - A suspect via shows from both sides, at any zoom, whichever layer is in front, and over any copper or name. Only the cursor and the flags may hide it.
 - Every reading is taken against pad A, or against B if only B is exposed. Any pad can be marked, even a hidden one.
+- All readings against one through pad are taken to be from the same face of it, though the viewer doesn't know which.
 - Moving a mark to another pad on the hunt's connection carries the readings over, oldest first, each to its place or its foot on the new route. One that's already known from the new marks and those kept before it is dropped. If they don't all fit one break on the new route, all are dropped.
 - A reading says whether its place is on the same side of the break as the pad that it was taken against, however often the marks move. If that pad is now beyond the break, the reading counts the other way round. If the new marks and the readings leave it open which side its place is on, it's dropped.
 - `Readings kept: 1 of 2.` says how many are left, if there were any. Moving a mark to another connection, or `c`, discards them without a notice.

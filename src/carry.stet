@@ -49,7 +49,11 @@ fn Hunt.placed(self, loaded: Circuit, measured: [Measurement]) -> List<Placed> {
     places[pad] = @place_of(loaded, pad) else panic("it's on the same connection")
   }
 
-  measured.map(taken => Placed { taken, probe: places[taken.pad], lead: places[taken.against] })
+  measured.map(taken => Placed {
+    taken,
+    probe: places[taken.pad],
+    lead: places[taken.against].as_lead(),
+  })
 }
 
 // Adds a measurement to an account, supposing that its lead was on the start's side of the break,

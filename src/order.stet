@@ -38,6 +38,11 @@ pub fn Stop.far_position(self) -> Position {
   if @rank.phase is :itself { Position { ..near, phase: Phase.all.size } } else { near }
 }
 
+// The meter's other lead stays on one face of its pad.
+fn Stop.as_lead(self) -> Stop {
+  Stop { ..self, rank: Rank { ..@rank, has_two_faces: false } }
+}
+
 // The marked pads have ranks that put them before and after the route's other pads.
 pub fn Hunt.first_stop(self) -> Stop { Stop { pad: @from, distance: 0, leg: 0 } }
 
