@@ -6,6 +6,20 @@ import ./circuit { Circuit }
 
 pub const sensor: Str = embed "../boards/sensor.board"
 
+// The through pad J is reached on the bottom, where it's under a connector. It has a branch on each
+// face.
+pub const pin_board = """
+  pad A bottom round 0 0 1
+  track bottom 0.3 0 0 20 0
+  pad P bottom round 10 0 1
+  pad J through round 20 0 1.5
+  part CONN bottom 20 0 3 3
+  track bottom 0.3 20 0 20 10
+  pad Q bottom round 20 10 1
+  track top 0.3 20 0 30 0
+  pad E top round 30 0 1
+  """
+
 // The way from S to E changes layers at the through pad J, whose top is under a connector.
 pub const connector_board = """
   pad S bottom round 0 0 1

@@ -462,6 +462,34 @@ test "a marked through pad never counts" {
   check_red(state, [])
 }
 
+test "a marked through pad is red, unless it can be probed only on the route's layer" {
+  (parts, is_red) = each(
+    ("", true),
+    ("part U bottom 20 0 3 3", true),
+    ("part U top 20 0 3 3", false),
+    ("part U top 20 0 3 3\npart V bottom 20 0 3 3", true),
+  )
+  (a, b, reading) = each(("A", "J", "y"), ("J", "A", "n"))
+  var state = hunting("{fixtures.without_connector(fixtures.pin_board)}\n{parts}", a, b)
+
+  // A hunt doesn't start at a hidden pad.
+  state.give_readings(if parts.contains("part V") { "y" } else { reading })
+  state.camera.move_cursor(0, 3)
+  expect counted_vias(state) == if is_red { 1 } else { 0 }
+  check_red(state, if is_red { [via_at(20, 0, 15)] } else { [] })
+}
+
+test "on the sensor board, the connector's pin is red until a reading clears it" {
+  (readings, verdict, via) = each(
+    ("nn", "J1.2 and TP1: 7.0 mm and 1 via,", via_at(4, 13, 26)),
+    ("nnuy", "TP1 and TP2: 17.3 mm and 1 via,", via_at(20, 9, 12)),
+  )
+  var state = hunting(fixtures.sensor, "J1.2", "U1.2")
+  state.give_readings(readings)
+  expect wording.advice(state).contains(verdict)
+  check_red(state, [via])
+}
+
 test "of two vias that touch, the last changes layers, if either has to" {
   side = each("top", "bottom")
   state = hunting("""

@@ -1,5 +1,5 @@
 // A Session runs the view with no terminal.
-import ./fixtures { connector_board, load, sensor, without_connector }
+import ./fixtures { connector_board, load, pin_board, sensor, without_connector }
 
 fn after(keys: Str, text: Str = sensor, size: (Int, Int) = (80, 24)) -> (App, Text) {
   var state = App.of(load(text)) else panic("the board is empty")
@@ -811,4 +811,51 @@ test "moving A off a through pad keeps the readings that were taken against it" 
   keys = "/J\ra/E\rb{readings}/S\ra"
   check_kept(keys, counts, advice, text)
   expect screen_after(keys, text).contains("@") == (readings == "y")
+}
+
+const to_pin = "/A\ra/J\rb"
+
+test "a marked through pad is suspect, and a branch from it counts on its layer" {
+  (keys, verdict) = each(
+    (to_pin + "y", "P and J: 10.0 mm and 1 via,"),
+    (to_pin + "y/Q\rY", "Q's branch and J: 0.0 mm and 1 via,"),
+    (to_pin + "y/Q\rN", "P and Q's branch: 10.0 mm with no"),
+    ("/J\ra/A\rbn/Q\rN", "J and Q's branch: 0.0 mm and 1 via,"),
+    ("/J\ra/A\rbn/Q\rY", "Q's branch and P: 10.0 mm with no"),
+  )
+  expect advice_after(keys, pin_board).starts_with("The break is between {verdict}")
+}
+
+test "the marks being parted is a reading at a marked through pad, and on the face beyond it" {
+  (keys, notice) = each(
+    (to_pin + "y/J\rY", unfit),
+    (to_pin + "y/J\rN", known),
+    (to_pin + "y/E\rY", unfit),
+    (to_pin + "y/E\rN", known),
+    ("/J\ra/A\rbn/J\rN", unfit),
+    ("/J\ra/A\rbn/E\rN", unfit),
+    ("/J\ra/A\rbn/E\rY", known),
+  )
+  expect screen_after(keys, pin_board).contains(notice)
+}
+
+test "moving B to a cracked pin keeps the readings that led to it" {
+  keys = "/A\ra/E\rb/P\rY/Q\rY/J\rN/J\rb"
+  check_kept(keys, "2 of 3", "between Q's branch and J: 0.0 mm and 1 via,", pin_board)
+}
+
+test "a marked through pad isn't suspect if it can be probed only on the route's layer" {
+  text = pin_board.replace("CONN bottom", "CONN top")
+  expect advice_after(to_pin + "y", text).contains("between P and J: 10.0 mm with no")
+  expect screen_after(to_pin + "y/Q\rY", text).contains(unfit)
+}
+
+test "a marked through pad with two exposed faces can read both ways" {
+  (keys, opposite, verdict) = each(
+    (to_pin + "y", "/J\rY", "P and J: 10.0 mm and 1 via,"),
+    ("/J\ra/A\rbn", "/J\rN", "J and P: 10.0 mm and 1 via,"),
+  )
+  text = without_connector(pin_board)
+  expect advice_after(keys + opposite, text) == "The break is in J."
+  expect advice_after(keys + each("", opposite + "u"), text).contains("between {verdict}")
 }
