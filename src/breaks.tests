@@ -70,8 +70,7 @@ fn Break.neighbors(self, loaded: Circuit, patch: Patch) -> List<Patch> {
   found
 }
 
-// The copper that still has continuity to a pad.
-pub fn Break.live_from(self, loaded: Circuit, pad: Int) -> Set<Patch> {
-  start = Patch { piece: pad, layer: loaded.board.pieces[pad].layers.first }
-  graph.reachable([start], patch => @neighbors(loaded, patch))
+// The copper that still has continuity to the face that the meter's lead is on.
+pub fn Break.live_from(self, loaded: Circuit, lead: Patch) -> Set<Patch> {
+  graph.reachable([lead], patch => @neighbors(loaded, patch))
 }

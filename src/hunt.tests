@@ -369,83 +369,104 @@ fn Hunt.shows(self, loaded: Circuit, broken: Break) -> Bool {
   @suspect_legs().any(leg => leg.piece == broken.piece and leg.line.distance_to(site) <= 2)
 }
 
-// For each break that parts the two pads, gives every true reading on their connection, from each
-// face, in a random order and mixed with the suggested ones. Returns how many breaks there were.
-fn check_own_readings(text: Str, a: Str, b: Str, seed: u64) -> Int {
-  loaded = load(with_bare_vias(text))
-  (listed, from, to) = (loaded.board, pad(loaded, a), pad(loaded, b))
-  begun = Hunt.between(loaded, from, to) else return 0
-  var places = List<(Stop, Patch)>()
-  for piece in loaded.connection(from) {
-    sides = Side.all.filter(side => listed.is_exposed_on(listed.pieces[piece], side))
-    stop = begun.stop_for(loaded, piece)
-    expect (stop is none) == sides.is_empty()
-    for side in sides {
-      places.push((stop else continue, Patch { piece, layer: listed.outer_layer(side) }))
-    }
-  }
-
-  var rng = random.new(seed), hunts = 0
-  inner = loaded.connection(from).filter_map(at => if at != from and at != to { at } else { none })
-  for broken in breaks.breaks_in(loaded, inner) {
-    live = broken.live_from(loaded, from)
-    if live.any(patch => patch.piece == to) { continue }
-
-    var search = copy begun
-    rng.shuffle(edit places)
-    for (stop, patch) in places {
-      if rng.below(4) == 0 and search.suggested_pad() is some(asked) {
-        (_, face) = places.first_where(place => place.1.piece == asked) else panic("it's exposed")
-        search.record(live.has(face))
-      }
-
-      expect search.offer(Reading { stop, has_continuity: live.has(patch) }) != :conflict
-      expect search.shows(loaded, broken)
-    }
-
-    // Every place has been read, so the search is over, and a via is named if its faces differ.
-    faces = places.filter_map(((_, face)) => if face.piece == broken.piece {
-      live.has(face)
-    } else {
-      none
-    })
-
-    expect search.suggestion() is none
-    expect (search.cracked_via() is not none) == (faces.has(true) and faces.has(false))
-    hunts += 1
-  }
-
-  hunts
-}
-
-fn check_readings_on(kind: Int, seed: u64) -> Int {
-  (a, b) = if seed % 2 == 0 { ("A", "B") } else { ("B", "A") }
-  match kind {
-    0 => check_own_readings(Stairs.random(seed).with_branches(seed), a, b, seed)
-    1 => check_own_readings(Chain.random(seed).text(), a, b, seed)
-    else => List
-      .filled_by(11, at => at + 1)
-      .sum(far => check_own_readings(random_board(seed), "P0", "P{far}", seed))
-  }
-}
-
-test "true readings, wherever and in whatever order, fit and leave the break yellow or red" (
-  seed: u64,
-) {
-  _ = check_readings_on(each(0..3), seed)
-}
-
-test "generated boards have many breaks that part the marked pads" {
-  kind = each(0..3)
-  expect List.filled_by(150, seed => check_readings_on(kind, u64(seed))).sum() > 300
-}
-
 // The faces from which a probe can touch a piece.
 fn faces_of(loaded: Circuit, piece: Int) -> List<Patch> {
   listed = loaded.board
   Side.all
     .filter(side => listed.is_exposed_on(listed.pieces[piece], side))
     .map(side => Patch { piece, layer: listed.outer_layer(side) })
+}
+
+// Where a meter could be on a marked pad. If it's hidden, that's either end of it.
+fn contacts_of(loaded: Circuit, piece: Int) -> List<Patch> {
+  (faces, layers) = (faces_of(loaded, piece), loaded.board.pieces[piece].layers)
+  if not faces.is_empty() { return faces }
+  Set.of([layers.first, layers.last]).map(layer => Patch { piece, layer })
+}
+
+fn Hunt.is_parted(self, loaded: Circuit, live: Set<Patch>) -> Bool {
+  contacts_of(loaded, @to).any(face => not live.has(face))
+}
+
+// For each break that parts the two pads, even one in them, gives every true reading on their
+// connection, from each face, in a random order and mixed with the suggested ones. Returns how many
+// breaks there were.
+fn check_own_readings(loaded: Circuit, begun: Hunt, seed: u64) -> Int {
+  members = loaded.connection(begun.from).keys()
+  var places = List<(Stop, Patch)>()
+  for piece in members {
+    (stop, faces) = (begun.stop_for(loaded, piece), faces_of(loaded, piece))
+    expect (stop is none) == faces.is_empty()
+    for face in faces { places.push((stop else continue, face)) }
+  }
+
+  var rng = random.new(seed), hunts = 0
+  for broken in breaks.breaks_in(loaded, members) {
+    for lead in contacts_of(loaded, begun.from) {
+      live = broken.live_from(loaded, lead)
+      if not begun.is_parted(loaded, live) { continue }
+
+      var search = copy begun
+      rng.shuffle(edit places)
+      for (stop, patch) in places {
+        if rng.below(4) == 0 and search.suggested_pad() is some(asked) {
+          search.record(live.has(faces_of(loaded, asked)[0]))
+        }
+
+        expect search.offer(Reading { stop, has_continuity: live.has(patch) }) != :conflict
+        expect search.shows(loaded, broken)
+      }
+
+      // Every place has been read, so the search is over, and a via is named if its faces differ.
+      faces = faces_of(loaded, broken.piece).map(face => live.has(face))
+      expect search.suggestion() is none
+      expect (search.cracked_via() is not none) == (faces.has(true) and faces.has(false))
+      hunts += 1
+    }
+  }
+
+  hunts
+}
+
+fn check_readings_between(text: Str, a: Str, b: Str, seed: u64) -> Int {
+  loaded = load(with_bare_vias(text))
+  begun = Hunt.between(loaded, pad(loaded, a), pad(loaded, b)) else return 0
+  check_own_readings(loaded, begun, seed)
+}
+
+// Checks a few hunts that begin or end at a through pad.
+fn check_through_marks(loaded: Circuit, seed: u64) -> Int {
+  var rng = random.new(seed)
+  var hunts = hunts_on(loaded, edit rng).filter(
+    begun => [begun.from, begun.to].any(
+      end => loaded.board.pieces[end].layers == loaded.board.all_layers()
+    )
+  )
+  rng.shuffle(edit hunts)
+  hunts.first_items(4).sum(begun => check_own_readings(loaded, begun, seed))
+}
+
+fn check_readings_on(kind: Int, seed: u64) -> Int {
+  (a, b) = if seed % 2 == 0 { ("A", "B") } else { ("B", "A") }
+  match kind {
+    0 => check_readings_between(Stairs.random(seed).with_branches(seed), a, b, seed)
+    1 => check_readings_between(Chain.random(seed).text(), a, b, seed)
+    2 => List
+      .filled_by(11, at => at + 1)
+      .sum(far => check_readings_between(random_board(seed), "P0", "P{far}", seed))
+    else => check_through_marks(partly_hidden_board(kind - 3, seed), seed)
+  }
+}
+
+test "true readings, wherever and in whatever order, fit and leave the break yellow or red" (
+  seed: u64,
+) {
+  _ = check_readings_on(each(0..5), seed)
+}
+
+test "generated boards have many breaks that part the marked pads" {
+  (kind, boards) = each((0, 150), (1, 150), (2, 150), (3, 30), (4, 150))
+  expect List.filled_by(boards, seed => check_readings_on(kind, u64(seed))).sum() > 300
 }
 
 fn Hunt.moved_to(self, loaded: Circuit, from: Int, to: Int) -> Hunt {
@@ -459,9 +480,11 @@ fn Hunt.moved_to(self, loaded: Circuit, from: Int, to: Int) -> Hunt {
 fn check_moves(loaded: Circuit, start: Int, broken: Break, edit rng: random.Rng) -> Int {
   members = loaded.connection(start).keys()
   faces = members.flat_map(piece => faces_of(loaded, piece))
-  var pads = members.filter(at => loaded.board.pieces[at].kind is :pad(_, _) and at != broken.piece)
+  var pads = members.filter(at => loaded.board.pieces[at].kind is :pad(_, _))
   if pads.size < 2 or faces.is_empty() { return 0 }
 
+  // The lead always goes back to the same face of a pad.
+  leads = Map.of(pads, at => (at, rng.choice(contacts_of(loaded, at)) else panic("it has a face")))
   var search = Hunt.between(loaded, pads[0], pads[1]) else panic("the pads are connected")
   var kept = 0
   for _ in 0..8 {
@@ -473,8 +496,8 @@ fn check_moves(loaded: Circuit, start: Int, broken: Break, edit rng: random.Rng)
     search = search.moved_to(loaded, from, to)
     expect given.filter(each => search.measurements().has(each)) == search.measurements()
 
-    live = broken.live_from(loaded, from)
-    is_parted = not live.any(patch => patch.piece == to)
+    live = broken.live_from(loaded, leads[from])
+    is_parted = search.is_parted(loaded, live)
     if is_parted {
       expect search.shows(loaded, broken)
       kept += search.readings.size
@@ -492,13 +515,13 @@ fn check_moves(loaded: Circuit, start: Int, broken: Break, edit rng: random.Rng)
 }
 
 fn check_moves_on(kind: Int, seed: u64) -> Int {
-  (text, start) = match kind {
-    0 => (Stairs.random(seed).with_branches(seed), "A")
-    1 => (Chain.random(seed).text(), "A")
-    else => (random_board(seed), "P0")
+  (loaded, start) = match kind {
+    0 => (load(with_bare_vias(Stairs.random(seed).with_branches(seed))), "A")
+    1 => (load(with_bare_vias(Chain.random(seed).text())), "A")
+    2 => (load(with_bare_vias(random_board(seed))), "P0")
+    else => (partly_hidden_board(0, seed), "A")
   }
 
-  loaded = load(with_bare_vias(text))
   var rng = random.new(seed)
   breaks.breaks_in(loaded, loaded.connection(pad(loaded, start)).keys())
     .sum(broken => check_moves(loaded, pad(loaded, start), broken, edit rng))
@@ -508,11 +531,11 @@ test "however the marks move, no reading is added, and true ones leave the break
   seed: u64,
 ) {
   set_time_limit(120s)
-  _ = check_moves_on(each(0..3), seed)
+  _ = check_moves_on(each(0..4), seed)
 }
 
 test "generated moves keep many readings" {
-  (kind, boards) = each((0, 5), (1, 5), (2, 100))
+  (kind, boards) = each((0, 5), (1, 5), (2, 100), (3, 5))
   expect List.filled_by(boards, seed => check_moves_on(kind, u64(seed))).sum() > 100
 }
 
@@ -522,7 +545,7 @@ fn check_nothing_is_lost(loaded: Circuit, begun: Hunt) -> Int {
   members = loaded.connection(begun.from).keys()
   var moves = 0
   for broken in breaks.breaks_in(loaded, members) {
-    live = broken.live_from(loaded, begun.from)
+    live = broken.live_from(loaded, contacts_of(loaded, begun.from)[0])
     if broken.harm is not :cut(_) or live.any(patch => patch.piece == begun.to) { continue }
 
     var search = copy begun
