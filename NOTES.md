@@ -9,7 +9,7 @@
 3. A route runs from one marked pad to the other over copper that connects, and there is one whenever the pads are connected.
 4. A suggested spot is always on exposed copper, and clear of every part on the face that's named. It's on a pad or a bare via on the route, and never one on a side branch.
 5. No other exposed pad or bare via that's on the route and in doubt is nearer to halfway than the suggested one.
-6. With one break that parts the marked pads, true readings, wherever and in whatever order they're taken, are never said not to fit, and leave the break yellow or red. That goes for readings that were kept when a mark moved, too.
+6. With one break that parts the marked pads, even a crack in one of them, true readings, wherever and in whatever order they're taken, are never said not to fit, and leave the break yellow or red. That goes for readings that were kept when a mark moved, too.
 7. Flipping the board keeps the cursor on the same physical spot, and so does zooming.
 8. No lit track hides any of the yellow, whichever is in front. Lit pads and vias may.
 9. If the one break is in a via by which the route changes layers, true readings leave that via red and counted.
@@ -35,7 +35,9 @@
 - A pad is on the route if the route goes through it, or if it touches a via or a stretch of track that the route uses. The marked pads are never suggested.
 - After a reading, "halfway" is along the stretch that's still in doubt. Of two pads that are equally near it, the earlier is suggested. At a suspect via, those on the layer that the route comes in by are first, then the via itself, then those on other layers in the order in which the route meets them, and last those on the layer that it leaves by.
 - A via is suspect if the route changes layers by it, between the two pads that the break is known to lie between. A pad that touches the via is before it on the layer that the route comes in by, and after it on the layer that the route leaves by. A pad on both leaves it suspect. A pad on a third layer never clears a via, since the joint to an inner layer may be what has failed.
-- A through pad by which the route changes layers counts as a via, even when it's one of those two pads. The marked pads never count.
+- A through pad by which the route changes layers counts as a via, even when it's one of those two pads.
+- A marked through pad counts as a via too, even a hidden one, unless its only exposed face is the layer by which the route meets it. The route is taken to change layers there, between that layer and the pad's other exposed face. The marks being parted counts as one reading at it. It's never suggested.
+- If the route meets such a pad on an inner layer, and both of its faces are exposed or neither is, both count as third layers. A reading on one third layer then says nothing about another.
 - A route keeps to one layer for as long as it can. So of several vias that touch, and could each make a change, only the last is suspect.
 - A suspect via shows from both sides, at any zoom, whichever layer is in front, and over any copper or name. Only the cursor and the flags may hide it.
 - Every reading is taken against pad A, or against B if only B is exposed. Any pad can be marked, even a hidden one.
@@ -46,7 +48,7 @@
 - `u` takes back kept readings as it does others, newest first. It never moves a mark or brings back a dropped reading, and the rest count as they did when the mark moved.
 - `Y` and `N` give a reading at the exposed pad or bare via that the cursor points at, whichever face is in view. With no hunt, anywhere else, or off the hunt's connection, they only give a notice.
 - A place on the route counts where it is. One on a side branch counts at its foot, where the route to it from the hunt's start last leaves the hunt's route. That goes by center lines, so a track that's drawn along the route hasn't left it.
-- A branch counts as a pad at its foot would, on the layer that it leaves by, and comes after any real one at that spot and layer, even a marked one. Places with one foot and one layer count as one.
+- A branch counts as a pad at its foot would, on the layer that it leaves by, and comes after any real one at that spot and layer, even a marked one. At a pad that counts as a via, it goes by its layer instead. Places with one foot and one layer count as one.
 - A reading that follows from the earlier ones, or from the marks being parted, is already known. One that contradicts those doesn't fit. Neither changes anything, or is there for `u` to take back.
 - A suspect via's two faces may read differently. So a reading at the via says nothing about a place on its third layers, nor the other way round, and each stays in doubt until it's read.
 - Only a suspect via or through pad that's exposed on both faces can read both ways, whichever face is in view. That ends the hunt. Only it stays red, and no track is yellow. Anywhere else, opposite readings don't fit.

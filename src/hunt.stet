@@ -17,6 +17,8 @@ pub type Hunt {
   pub readonly route: Route,
   pub readonly stops: List<Stop>,
   pub readonly readings: List<Reading> = [],
+  from_rank: Rank,
+  to_rank: Rank,
 }
   claim are_in_order(@stops)
 
@@ -83,7 +85,7 @@ fn stops_along(loaded: Circuit, traced: Route) -> List<Stop> {
 
   var stops =
     nearest.map((pad, passing) => Stop { pad, distance: passing.distance, leg: passing.leg })
-  changes = traced.layer_changes(loaded)
+  changes = traced.metered_changes(loaded)
   for turn, edit stop in stops { stop.rank = stop.rank_among(loaded, traced, changes, turn) }
   stops.sort_by(stop => stop.position())
   stops
@@ -139,7 +141,8 @@ pub fn Hunt.between(loaded: Circuit, from: Int, to: Int) -> Hunt? {
 
   traced = try route.between(loaded, from, to)
   stops = stops_along(loaded, traced).filter(stop => stop.pad != from and stop.pad != to)
-  Hunt { from, to, route: traced, stops }
+  (from_rank, to_rank) = ranks_of_ends(loaded, traced)
+  Hunt { from, to, route: traced, stops, from_rank, to_rank }
 }
 
 fn Hunt.last_good(self) -> Stop? {
@@ -174,7 +177,7 @@ pub fn Hunt.suspect_stretch(self) -> (Stop, Stop) {
     }
   }
 
-  (@last_good() else @first_stop(), @first_bad() else @last_stop())
+  (@last_good() else @first_stop().as_lead(), @first_bad() else @last_stop())
 }
 
 // The copper that's shown in yellow.
@@ -207,11 +210,12 @@ spec fn Hunt.could_be_parted(self, pieces: [Piece], stop: Stop, at: Int, toward:
     }
 }
 
-// The vias and through pads by which the route changes layers within the suspect stretch.
+// The vias and through pads by which the route changes layers within the suspect stretch, and any
+// marked pad there that's read through its barrel.
 pub fn Hunt.suspect_vias(self, loaded: Circuit) -> List<Int> {
   claim every via in result {
     any change: LayerChange {
-      @route.is_real_change(loaded.board.pieces, change) and @route.legs[change.leg].piece == via
+      @route.is_metered_change(loaded.board, change) and @route.legs[change.leg].piece == via
     }
   }
 
@@ -225,12 +229,21 @@ pub fn Hunt.suspect_vias(self, loaded: Circuit) -> List<Int> {
     }
   }
 
+  // A marked pad whose barrel could part the marks is suspect from the start.
+  claim if @readings.is_empty() and @from != @to {
+    last = @route.legs.size - 1
+    (if @route.could_crack_off(loaded.board, 0, 1) { result.has(@route.legs[0].piece) })
+      and (if @route.could_crack_off(loaded.board, last, last - 1) {
+        result.has(@route.legs[last].piece)
+      })
+  }
+
   claim if @cracked_via() is some(cracked) {
     every via in result { via == cracked }
   }
 
   (good, bad, cracked) = (@last_good(), @first_bad(), @cracked_via())
-  @route.layer_changes(loaded).filter_map(change => {
+  @route.metered_changes(loaded).filter_map(change => {
     via = @route.legs[change.leg].piece
     if cracked is not none {
       return if cracked == via { via } else { none }
@@ -327,7 +340,7 @@ fn Hunt.place_of(self, loaded: Circuit, pad: Int) -> Stop? {
     none => try @branch_to(loaded, pad)
   }
 
-  stop.rank = stop.rank_among(loaded, @route, @route.layer_changes(loaded), branch_turn)
+  stop.rank = stop.rank_among(loaded, @route, @route.metered_changes(loaded), branch_turn)
   stop
 }
 

@@ -384,10 +384,6 @@ fn contacts_of(loaded: Circuit, piece: Int) -> List<Patch> {
   Set.of([layers.first, layers.last]).map(layer => Patch { piece, layer })
 }
 
-fn Hunt.is_parted(self, loaded: Circuit, live: Set<Patch>) -> Bool {
-  contacts_of(loaded, @to).any(face => not live.has(face))
-}
-
 // For each break that parts the two pads, even one in them, gives every true reading on their
 // connection, from each face, in a random order and mixed with the suggested ones. Returns how many
 // breaks there were.
@@ -404,7 +400,7 @@ fn check_own_readings(loaded: Circuit, begun: Hunt, seed: u64) -> Int {
   for broken in breaks.breaks_in(loaded, members) {
     for lead in contacts_of(loaded, begun.from) {
       live = broken.live_from(loaded, lead)
-      if not begun.is_parted(loaded, live) { continue }
+      if contacts_of(loaded, begun.to).all(face => live.has(face)) { continue }
 
       var search = copy begun
       rng.shuffle(edit places)
@@ -483,7 +479,7 @@ fn check_moves(loaded: Circuit, start: Int, broken: Break, edit rng: random.Rng)
   var pads = members.filter(at => loaded.board.pieces[at].kind is :pad(_, _))
   if pads.size < 2 or faces.is_empty() { return 0 }
 
-  // The lead always goes back to the same face of a pad.
+  // The lead always goes back to the same face of a pad, and a hidden pad is reached only there.
   leads = Map.of(pads, at => (at, rng.choice(contacts_of(loaded, at)) else panic("it has a face")))
   var search = Hunt.between(loaded, pads[0], pads[1]) else panic("the pads are connected")
   var kept = 0
@@ -497,7 +493,7 @@ fn check_moves(loaded: Circuit, start: Int, broken: Break, edit rng: random.Rng)
     expect given.filter(each => search.measurements().has(each)) == search.measurements()
 
     live = broken.live_from(loaded, leads[from])
-    is_parted = search.is_parted(loaded, live)
+    is_parted = (faces_of(loaded, to) + [leads[to]]).any(face => not live.has(face))
     if is_parted {
       expect search.shows(loaded, broken)
       kept += search.readings.size
@@ -635,8 +631,13 @@ test "whatever the readings, only a suspect via with two exposed faces can read 
       if search.offer(Reading { stop, has_continuity }) is :conflict { continue }
 
       fit = search.fit_of(Reading { stop, has_continuity: not has_continuity })
-      is_suspect = search.suspect_vias(loaded).has(pad)
-      expect fit == if is_suspect and faces_of(loaded, pad).size == 2 { :news } else { :conflict }
+      if search.suspect_vias(loaded).has(pad) and faces_of(loaded, pad).size == 2 {
+        // The marks being parted is a reading at each of them.
+        is_given = pad == if has_continuity { search.to } else { search.from }
+        expect fit == if is_given { :known } else { :news }
+      } else {
+        expect fit == :conflict
+      }
     }
   }
 }

@@ -2,8 +2,10 @@
 // which side of a crack each one is on.
 part of hunt
 
-// A stop that's `inside` a via is on both of the route's layers there, or on neither.
-pub type Phase = before | itself | inside
+// A stop that's `inside` a via is on both of the route's layers there, or on neither. It's
+// `astride` instead if the via is a marked pad that could be read from either face, which leaves
+// the order of its layers unknown.
+pub type Phase = before | itself | inside | astride
 
 // Orders the stops at one distance. `via` is the leg of the first layer change there that the stop
 // isn't past, or the number of legs if there's none. `depth` grows in the direction that the route
@@ -32,10 +34,10 @@ pub fn Stop.position(self) -> Position {
 }
 
 // A via's two faces may be on opposite sides of a crack, so it reaches past all that's inside it.
-// Any other stop is at a single position.
+// So does a stop that's astride it. Any other is at a single position.
 pub fn Stop.far_position(self) -> Position {
   near = @position()
-  if @rank.phase is :itself { Position { ..near, phase: Phase.all.size } } else { near }
+  if @rank.phase is :itself | :astride { Position { ..near, phase: Phase.all.size } } else { near }
 }
 
 // The meter's other lead stays on one face of its pad.
@@ -43,12 +45,29 @@ fn Stop.as_lead(self) -> Stop {
   Stop { ..self, rank: Rank { ..@rank, has_two_faces: false } }
 }
 
-// The marked pads have ranks that put them before and after the route's other pads.
-pub fn Hunt.first_stop(self) -> Stop { Stop { pad: @from, distance: 0, leg: 0 } }
+pub fn Hunt.first_stop(self) -> Stop { Stop { pad: @from, distance: 0, leg: 0, rank: @from_rank } }
 
 pub fn Hunt.last_stop(self) -> Stop {
-  rank = Rank { via: @route.legs.size, turn: last_turn }
-  Stop { pad: @to, distance: @route.length, leg: @route.legs.size - 1, rank }
+  Stop { pad: @to, distance: @route.length, leg: @route.legs.size - 1, rank: @to_rank }
+}
+
+// A marked pad ranks as a via if it's read through its barrel. Otherwise it comes before or after
+// all of the route's other pads.
+fn ranks_of_ends(loaded: Circuit, traced: Route) -> (Rank, Rank) {
+  (changes, last) = (traced.metered_changes(loaded), traced.legs.size - 1)
+  (
+    if changes.first()?.leg == 0 { Rank.of_via(loaded, traced, 0, 0) } else { Rank {} },
+    if changes.last()?.leg == last {
+      Rank.of_via(loaded, traced, last, last_turn)
+    } else {
+      Rank { via: traced.legs.size, turn: last_turn }
+    },
+  )
+}
+
+fn Rank.of_via(loaded: Circuit, traced: Route, leg: Int, turn: Int) -> Rank {
+  faces = loaded.board.exposed_sides(loaded.board.pieces[traced.legs[leg].piece])
+  Rank { via: leg, phase: :itself, turn, has_two_faces: faces.size == 2 }
 }
 
 fn Stop.layers(self, loaded: Circuit) -> Layers {
@@ -62,6 +81,12 @@ fn Stop.sits_on(self, loaded: Circuit, via: Int) -> Bool {
   )
 }
 
+// Whether the stop is on one side of a change. If that could be either face, it has to be on both.
+fn Stop.is_on(self, loaded: Circuit, side: Layers?) -> Bool {
+  layers = side else return @layers(loaded) == loaded.board.all_layers()
+  @layers(loaded).overlaps(layers)
+}
+
 type Order = before | after | either
 
 // Where a pad comes, compared with a via. One that sits on the via goes by its layers. If it's on
@@ -71,8 +96,7 @@ fn Stop.order_at(self, loaded: Circuit, traced: Route, change: LayerChange) -> O
     return if @leg < change.leg { :before } else { :after }
   }
 
-  layers = @layers(loaded)
-  match (layers.overlaps(change.from), layers.overlaps(change.to)) {
+  match (@is_on(loaded, change.from), @is_on(loaded, change.to)) {
     (true, false) => :before
     (false, true) => :after
     else => :either
@@ -91,17 +115,18 @@ fn Stop.rank_among(
   end = changes.partition_point(change => traced.legs[change.leg].distance <= @distance)
   here = changes[first..end]
   if here.any(change => change.leg == @leg and traced.legs[@leg].piece == @pad) {
-    has_two_faces = loaded.board.exposed_sides(loaded.board.pieces[@pad]).size == 2
-    return Rank { via: @leg, phase: :itself, turn, has_two_faces }
+    return Rank.of_via(loaded, traced, @leg, turn)
   }
 
   for change in here {
     match @order_at(loaded, traced, change) {
       :before => return Rank { via: change.leg, turn }
       :either => {
-        descent = (change.to.depth() - change.from.depth()).sign()
-        depth = descent * @layers(loaded).depth()
-        return Rank { via: change.leg, phase: :inside, depth, turn }
+        depth = @layers(loaded).depth()
+        (some(from), some(to)) = (change.from, change.to)
+          else return Rank { via: change.leg, phase: :astride, depth, turn }
+        descent = (to.depth() - from.depth()).sign()
+        return Rank { via: change.leg, phase: :inside, depth: descent * depth, turn }
       }
       :after => {}
     }

@@ -42,7 +42,9 @@ fn Reading.contradicts(self, other: Reading) -> Bool {
   @has_continuity != other.has_continuity and (@forces(other.stop) or @stop.shares_face(other.stop))
 }
 
-fn Reading.settles(self, other: Stop) -> Bool { other.pad == @stop.pad or @forces(other) }
+fn Reading.settles(self, other: Stop) -> Bool {
+  other.pad == @stop.pad or @forces(other) or @stop.shares_face(other)
+}
 
 pub fn Hunt.is_in_doubt(self, stop: Stop) -> Bool {
   // A stop is in doubt until it's read, for as long as the break could be on either side of it.
@@ -50,8 +52,8 @@ pub fn Hunt.is_in_doubt(self, stop: Stop) -> Bool {
     every late: Site {
       if are_true_of(@readings, early)
           and are_true_of(@readings, late)
-          and early.position < stop.far_position()
-          and stop.position() <= late.position {
+          and stop.could_read(false, early)
+          and stop.could_read(true, late) {
         result == every reading in @readings { reading.stop.pad != stop.pad }
       }
     }
@@ -78,7 +80,7 @@ spec fn has_reading_at(readings: [Reading], stop: Stop, has_continuity: Bool) ->
 }
 
 spec fn Hunt.has_read(self, pad: Int, has_continuity: Bool) -> Bool {
-  any reading in @readings {
+  any reading in @evidence() {
     reading.stop.pad == pad and reading.has_continuity == has_continuity
   }
 }
@@ -87,9 +89,10 @@ spec fn Hunt.has_read(self, pad: Int, has_continuity: Bool) -> Bool {
 pub fn Hunt.cracked_via(self) -> Int? {
   claim if result is some(via) { @has_read(via, true) and @has_read(via, false) }
 
-  for good in @readings {
+  evidence = @evidence()
+  for good in evidence {
     if good.has_continuity
-        and @readings.any(bad => not bad.has_continuity and bad.stop.pad == good.stop.pad) {
+        and evidence.any(bad => not bad.has_continuity and bad.stop.pad == good.stop.pad) {
       return good.stop.pad
     }
   }
@@ -100,7 +103,7 @@ pub fn Hunt.cracked_via(self) -> Int? {
 // The readings so far, and the two that are given by the marks being parted.
 pub fn Hunt.evidence(self) -> List<Reading> {
   given: List<Reading> = [
-    Reading { stop: @first_stop(), has_continuity: true },
+    Reading { stop: @first_stop().as_lead(), has_continuity: true },
     Reading { stop: @last_stop(), has_continuity: false },
   ]
   given + @readings

@@ -223,7 +223,7 @@ test "a route and its branch on an inner layer show, whichever layer is in front
   state.look(Look { is_flipped: each(false, true), layer_steps: each(0, 1, 2), zoom: 1 })
   inks = Set.of(shown(state).filter_map(((_, ink)) => ink))
   tracks: List<Ink> = if state.layer == 1 { [:lit, :suspect] } else { [:far_lit, :far_suspect] }
-  expect inks == Set.of(tracks + [:lit_pad])
+  expect inks == Set.of(tracks + [:suspect_via])
 }
 
 const dive_under_branch = """
@@ -330,11 +330,12 @@ test "a via between two pads is red and counted for as long as it's suspect" {
 }
 
 test "on the sensor board, a via is red if the route changes layers by it" {
+  square_pin = Shape.rect(via_at(4, 9, 26).bounds())
   (a, b, readings, words, vias): (Str, Str, Str, Str, List<Shape>) = each(
-    ("J1.2", "U1.2", "", "Probe TP2", [via_at(20, 9, 12), via_at(29, 13, 12)]),
+    ("J1.2", "U1.2", "", "Probe TP2", [via_at(4, 13, 26), via_at(20, 9, 12), via_at(29, 13, 12)]),
     ("J1.2", "U1.2", "y", "Probe TP3", [via_at(29, 13, 12)]),
     ("J1.2", "U1.2", "yn", "TP2 and TP3: 20.0 mm and 1 via,", [via_at(29, 13, 12)]),
-    ("J1.1", "U1.1", "", "54.6 mm and 1 via,", [via_at(46, 4, 14)]),
+    ("J1.1", "U1.1", "", "54.6 mm and 2 vias,", [square_pin, via_at(46, 4, 14)]),
     ("C1.1", "D1.2", "", "24.2 mm and 2 vias,", [via_at(46, 4, 14), via_at(34, 4, 14)]),
   )
   var state = hunting(fixtures.sensor, a, b)
@@ -455,11 +456,11 @@ test "no via is red once the kept readings have cleared them" {
   check_red(state, [])
 }
 
-test "a marked through pad never counts" {
+test "a marked through pad counts at either end of the route" {
   (a, b) = each(("A", "T"), ("T", "B"))
   state = hunting(by_through_pad("bottom"), a, b)
-  expect counted_vias(state) == 0
-  check_red(state, [])
+  expect counted_vias(state) == 1
+  check_red(state, [via_at(10, 0, 10)])
 }
 
 test "a marked through pad is red, unless it can be probed only on the route's layer" {

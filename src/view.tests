@@ -859,3 +859,35 @@ test "a marked through pad with two exposed faces can read both ways" {
   expect advice_after(keys + opposite, text) == "The break is in J."
   expect advice_after(keys + each("", opposite + "u"), text).contains("between {verdict}")
 }
+
+// The route meets J on an inner layer, and both of J's faces are exposed and have branches.
+const inner_pin = """
+  inner mid
+  pad A through round 0 0 1
+  pad J through round 20 0 1.5
+  pad T top round 20 5 1
+  pad T2 top round 20 10 1
+  pad U bottom round 20 -5 1
+  pad V through round 25 0 1
+  track mid 0.3 0 0 20 0 25 0
+  track top 0.3 20 0 20 10
+  track bottom 0.3 20 0 20 -5
+  """
+
+test "if the route meets a marked pad on an inner layer, either face may be the dead one" {
+  (live, dead) = each(("T", "U"), ("U", "T"))
+  keys = each(to_pin, "/J\ra/A\rb") + each("/{live}\rY/{dead}\rN", "/{dead}\rN/{live}\rY")
+  expect advice_after(keys, inner_pin)
+    .starts_with("The break is between {live}'s branch and {dead}'s branch: 0.0 mm and 1 via,")
+}
+
+test "there, one branch still reads alike, and only the route's layer clears the pad" {
+  (keys, shown) = each(
+    ("/T\rY/T2\rY", known),
+    ("/T\rY/T2\rN", unfit),
+    ("/T\rN/T2\rY", unfit),
+    ("/T\rN", "A and T's branch: 20.0 mm and 2 vias,"),
+    ("/V\rN", "A and V's branch: 20.0 mm and 1 via,"),
+  )
+  expect screen_after(to_pin + keys, inner_pin).contains(shown)
+}
