@@ -448,6 +448,19 @@ fn track_between(from: (Int, Int), to: (Int, Int), ink: Ink) -> Highlight {
   Highlight { shape: :stroke(line, units_per_mm / 5), ink }
 }
 
+test "a stub is yellow, though a reading that was taken back had cleared it" {
+  var state = hunting(fixtures.sensor, "J1.2", "U1.2")
+  state.give_readings("yn")
+  state.mark_named(:a, "TP5")
+  state.give_readings("un")
+  state.camera.zoom(each(0, 2, 4, 6))
+  yellow = [
+    track_between((39, 17), (39, 13), :suspect),
+    track_between((39, 13), (45, 13), :suspect),
+  ]
+  check_screen(state, expected_light(state, pad(state.circuit.value, "TP5")) + yellow)
+}
+
 test "no via is red once the kept readings have cleared them" {
   var state = hunting(fixtures.sensor, "J1.2", "U1.2")
   state.give_readings("yy")

@@ -891,3 +891,16 @@ test "there, one branch still reads alike, and only the route's layer clears the
   )
   expect screen_after(to_pin + keys, inner_pin).contains(shown)
 }
+
+test "a reading that's taken back after a move no longer places the older ones" {
+  keys = data_line + "yn/TP5\rau"
+  check_kept(keys, "0 of 1", "Probe TP3 ")
+  expect advice_after(keys + "n").contains("between TP5 and TP3: 10.0 mm with no")
+  expect after(keys + "n").0.hunt == after(data_line + "y/TP5\ran").0.hunt
+  check_kept("/TP1\ra/U1.2\rbyn/J1.2\rau", "0 of 1", "Probe TP2 ")
+}
+
+test "u gives no notice if the older readings all stand" {
+  (state, screen) = after(data_line + each("yn/TP1\rau", "y/TP1\ranu"))
+  expect state.notice is none and screen.contains("Probe TP3 ")
+}
