@@ -641,3 +641,53 @@ test "whatever the readings, only a suspect via with two exposed faces can read 
     }
   }
 }
+
+// Gives some true readings and then a mistaken one, moves an end or two among the pads that the
+// break parts, and takes the mistake back. Returns whether it had been kept until then.
+fn check_slip(loaded: Circuit, broken: Break, edit rng: random.Rng) -> Bool {
+  var search = hunt_on(loaded)
+  members = loaded.connection(search.from).keys()
+  faces = members.flat_map(piece => faces_of(loaded, piece))
+  pads = members.filter(at => loaded.board.pieces[at].kind is :pad(_, _))
+  var live = broken.live_from(loaded, contacts_of(loaded, search.from)[0])
+  if live.has(contacts_of(loaded, search.to)[0]) or faces.is_empty() { return false }
+
+  for is_true in [true, true, true, false] {
+    face = faces[rng.below(faces.size)]
+    stop = search.stop_for(loaded, face.piece) else panic("it's exposed")
+    fit = search.offer(Reading { stop, has_continuity: live.has(face) == is_true })
+    if not is_true and fit is not :news { return false }
+  }
+
+  slip = search.measurements().last()
+  for _ in 0..1 + rng.below(2) {
+    from = pads[rng.below(pads.size)]
+    live = broken.live_from(loaded, contacts_of(loaded, from)[0])
+    dead = pads.filter(at => not live.has(contacts_of(loaded, at)[0]))
+    to = if dead.has(search.to) { search.to } else { rng.choice(dead) else return false }
+    search = search.moved_to(loaded, from, to)
+  }
+
+  if search.measurements().last() != slip { return false }
+  search.undo_reading()
+  expect search.shows(loaded, broken)
+  true
+}
+
+fn check_slips_on(kind: Int, seed: u64) -> Int {
+  loaded = if kind == 0 { partly_hidden_board(0, seed) } else { load(Chain.random(seed).text()) }
+  var rng = random.new(seed)
+  breaks.breaks_in(loaded, loaded.connection(pad(loaded, "A")).keys())
+    .count(broken => check_slip(loaded, broken, edit rng))
+}
+
+test "once a mistake is taken back, the break is yellow or red, however the marks have moved" (
+  seed: u64,
+) {
+  _ = check_slips_on(each(0..2), seed)
+}
+
+test "many generated mistakes outlast a move" {
+  kind = each(0..2)
+  expect List.filled_by(200, seed => check_slips_on(kind, u64(seed))).sum() > 100
+}
