@@ -16,6 +16,7 @@
 10. Nothing but a suspect via is painted as one.
 11. Calling a via bare changes no connection, route or length.
 12. Moving a mark never adds a reading at a place where none was given.
+13. A reading that's been taken back never clears any copper.
 
 ## Other rules
 - One break is a hairline across one track, or a crack in one via or through pad, and any other copper that overlaps it is taken to be sound. A scratch through both arms of a narrow fork, or a gap so long that it swallows one pad's contact and most of the next one's, counts as two breaks.
@@ -45,7 +46,7 @@
 - Moving a mark to another pad on the hunt's connection carries the readings over, oldest first, each to its place or its foot on the new route. One that's already known from the new marks and those kept before it is dropped. If they don't all fit one break on the new route, all are dropped.
 - A reading says whether its place is on the same side of the break as the pad that it was taken against, however often the marks move. If that pad is now beyond the break, the reading counts the other way round. If the new marks and the readings leave it open which side its place is on, it's dropped.
 - `Readings kept: 1 of 2.` says how many are left, if there were any. Moving a mark to another connection, or `c`, discards them without a notice.
-- `u` takes back kept readings as it does others, newest first. It never moves a mark or brings back a dropped reading, and the rest count as they did when the mark moved.
+- `u` takes back kept readings as it does others, newest first. It never moves a mark or brings back a dropped reading. When it takes back a kept one, the older ones are judged again without it, against the present marks, as a move judges them. If that drops any, `Readings kept: 0 of 1.` says how many of them are left.
 - `Y` and `N` give a reading at the exposed pad or bare via that the cursor points at, whichever face is in view. With no hunt, anywhere else, or off the hunt's connection, they only give a notice.
 - A place on the route counts where it is. One on a side branch counts at its foot, where the route to it from the hunt's start last leaves the hunt's route. That goes by center lines, so a track that's drawn along the route hasn't left it.
 - A branch counts as a pad at its foot would, on the layer that it leaves by, and comes after any real one at that spot and layer, even a marked one. At a pad that counts as a via, it goes by its layer instead. Places with one foot and one layer count as one.

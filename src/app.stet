@@ -240,11 +240,15 @@ pub fn App.mark(edit self, mark: Mark) {
     var begun = begin_hunt(@circuit.value, a, b)
     if edit begun is some(search) and @hunt is some(earlier) and earlier.has_readings() {
       search.carry_over(@circuit.value, earlier.measurements())
-      @notice = "Readings kept: {search.readings.size} of {earlier.readings.size}."
+      @notice = kept_notice(search, earlier.readings.size)
     }
 
     @hunt = begun
   }
+}
+
+fn kept_notice(search: Hunt, judged: Int) -> Text {
+  "Readings kept: {search.readings.size} of {judged}."
 }
 
 fn begin_hunt(loaded: Circuit, a: Int, b: Int) -> Hunt? {
@@ -332,7 +336,9 @@ pub fn App.record_at_cursor(edit self, has_continuity: Bool) {
 
 pub fn App.undo_reading(edit self) {
   if edit @hunt is some(search) and search.has_readings() {
-    search.undo_reading()
+    older = search.readings.size - 1
+    search.undo_reading(@circuit.value)
+    if search.readings.size < older { @notice = kept_notice(search, older) }
   } else {
     @notice = "There's no reading to take back."
   }

@@ -367,8 +367,18 @@ pub fn Hunt.offer(edit self, reading: Reading) -> Fit {
 
 pub fn Hunt.has_readings(self) -> Bool { not @readings.is_empty() }
 
-pub fn Hunt.undo_reading(edit self) {
-  claim @stops == old @stops and @route == old @route
+// Takes back the newest reading. If a move kept it, that may have placed the older ones by it, so
+// they're judged again.
+pub fn Hunt.undo_reading(edit self, loaded: Circuit) {
+  claim identical(self, Hunt { ..old self, readings: @readings })
 
-  _ = @readings.pop()
+  // Whatever is left is at the place of an older reading.
+  claim every reading in @readings {
+    any at in 0..(old @readings).size - 1 { (old @readings)[at].stop.pad == reading.stop.pad }
+  }
+
+  if @readings.pop()?.carried is none { return }
+  older = @measurements()
+  @readings.clear()
+  @carry_over(loaded, older)
 }

@@ -301,14 +301,15 @@ test "five readings close in on a break anywhere among 19 pads" {
 }
 
 test "readings can be taken back, the latest first" {
-  begun = hunt_on(dotted_track())
+  loaded = dotted_track()
+  begun = hunt_on(loaded)
   var search = copy begun
   search.record(true)
   after_one = search
   search.record(false)
-  search.undo_reading()
+  search.undo_reading(loaded)
   expect search == after_one
-  search.undo_reading()
+  search.undo_reading(loaded)
   expect search == begun and not search.has_readings()
 }
 
@@ -669,7 +670,7 @@ fn check_slip(loaded: Circuit, broken: Break, edit rng: random.Rng) -> Bool {
   }
 
   if search.measurements().last() != slip { return false }
-  search.undo_reading()
+  search.undo_reading(loaded)
   expect search.shows(loaded, broken)
   true
 }
