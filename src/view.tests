@@ -904,3 +904,19 @@ test "u gives no notice if the older readings all stand" {
   (state, screen) = after(data_line + each("yn/TP1\rau", "y/TP1\ranu"))
   expect state.notice is none and screen.contains("Probe TP3 ")
 }
+
+test "a tie on a slanting track goes to the earlier pad" {
+  (n, keys, advice) = each(
+    ("3 3", marks, "Probe M "),
+    ("3 3", "/B\ra/A\rb", "Probe N "),
+    ("2.99 2.99", marks, "Probe N "),
+  )
+  text = """
+    pad A top round 0 0 1
+    pad M top round 2 2 1
+    pad N top round {n} 1
+    pad B top round 5 5 1
+    track top 0.2 0 0 5 5
+    """
+  expect advice_after(keys, text).starts_with(advice)
+}
