@@ -261,6 +261,15 @@ spec fn Hunt.worst_remainder(self, at: Int) -> Int {
   max(@stops[at].distance - good.distance, bad.distance - @stops[at].distance)
 }
 
+// Whether no stop in doubt is over 0.001 mm nearer to halfway than this one.
+spec fn Hunt.is_about_nearest(self, at: Int) -> Bool {
+  every other, stop in @stops {
+    if @is_in_doubt(stop) {
+      1000 * (@worst_remainder(at) - @worst_remainder(other)) <= geometry.units_per_mm
+    }
+  }
+}
+
 pub spec fn Hunt.has_stop_to_try(self) -> Bool {
   @cracked_via() is none and any stop in @stops { @is_in_doubt(stop) }
 }
@@ -269,15 +278,13 @@ pub spec fn Hunt.has_stop_to_try(self) -> Bool {
 pub fn Hunt.suggestion(self) -> Int? {
   claim (result is not none) == @has_stop_to_try()
   claim if result is some(chosen) {
-    0 <= chosen < @stops.size and @is_in_doubt(@stops[chosen]) and every other, stop in @stops {
-      if @is_in_doubt(stop) { @worst_remainder(chosen) <= @worst_remainder(other) }
-    }
+    0 <= chosen < @stops.size and @is_in_doubt(@stops[chosen]) and @is_about_nearest(chosen)
   }
 
   // A tie goes to the earlier stop.
   claim if result is some(chosen) {
     every other in 0..chosen {
-      if @is_in_doubt(@stops[other]) { @worst_remainder(chosen) < @worst_remainder(other) }
+      if @is_in_doubt(@stops[other]) { not @is_about_nearest(other) }
     }
   }
 

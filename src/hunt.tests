@@ -33,6 +33,27 @@ test "of two pads equally near halfway, the one nearer to the start is suggested
     and begun.suggested_pad() == pad(loaded, expected)
 }
 
+test "that holds at any slant, however the distances are rounded" (run: u8, rise: u8) {
+  (x, y) = (1 + Int(run), Int(rise))
+  expect suggested("""
+    pad A top round 0 0 0.1
+    pad M top round {2 * x} {2 * y} 0.1
+    pad N top round {3 * x} {3 * y} 0.1
+    pad B top round {5 * x} {5 * y} 0.1
+    track top 0.2 0 0 {5 * x} {5 * y}
+    """)
+    == "M"
+}
+
+test "the earliest is suggested of those within 0.001 mm of being the nearest" {
+  (xs, expected): (List<Str>, Str) = each(
+    (["14.999", "25"], "X14.999"),
+    (["14.998999", "25"], "X25"),
+    (["14.9985", "14.9992", "15"], "X14.9992"),
+  )
+  expect suggested(straight + xs.map(x => "pad X{x} top round {x} 0 1").join("\n")) == expected
+}
+
 test "the marked pads are never suggested" { expect suggested(straight) is none }
 
 test "a pad at the middle loses to one near the end, unless it's exposed and on the route" {
