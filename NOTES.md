@@ -8,7 +8,7 @@
 2. Lighting a connection lights all of it, on every layer, and nothing else.
 3. A route runs from one marked pad to the other over copper that connects, and there is one whenever the pads are connected.
 4. A suggested spot is always on exposed copper, and clear of every part on the face that's named. It's on a pad or a bare via on the route, and never one on a side branch.
-5. No other exposed pad or bare via that's on the route and in doubt is nearer to halfway than the suggested one.
+5. No other exposed pad or bare via that's on the route and in doubt is over 0.001 mm nearer to halfway than the suggested one.
 6. With one break that parts the marked pads, even a crack in one of them, true readings, wherever and in whatever order they're taken, are never said not to fit, and leave the break yellow or red. That goes for readings that were kept when a mark moved, too.
 7. Flipping the board keeps the cursor on the same physical spot, and so does zooming.
 8. No lit track hides any of the yellow, whichever is in front. Lit pads and vias may.
@@ -34,7 +34,7 @@
 - A route doesn't leap from a track's end to another track if a piece that carries on from that end brings it nearer. So it follows every piece of a finely drawn curve.
 - A route leaves a track for a pad or a via beside its center. If the track doesn't touch it there, it's where the track comes nearest, and of several such places, the one nearest to the center. That's also the place along the route of a pad that a track only passes.
 - A pad is on the route if the route goes through it, or if it touches a via or a stretch of track that the route uses. The marked pads are never suggested.
-- After a reading, "halfway" is along the stretch that's still in doubt. Of two pads that are equally near it, the earlier is suggested. At a suspect via, those on the layer that the route comes in by are first, then the via itself, then those on other layers in the order in which the route meets them, and last those on the layer that it leaves by.
+- After a reading, "halfway" is along the stretch that's still in doubt. Of the places that are within 0.001 mm of being the nearest to it, the earliest is suggested. At a suspect via, those on the layer that the route comes in by are first, then the via itself, then those on other layers in the order in which the route meets them, and last those on the layer that it leaves by.
 - A via is suspect if the route changes layers by it, between the two pads that the break is known to lie between. A pad that touches the via is before it on the layer that the route comes in by, and after it on the layer that the route leaves by. A pad on both leaves it suspect. A pad on a third layer never clears a via, since the joint to an inner layer may be what has failed.
 - A through pad by which the route changes layers counts as a via, even when it's one of those two pads.
 - A marked through pad counts as a via too, even a hidden one, unless its only exposed face is the layer by which the route meets it. The route is taken to change layers there, between that layer and the pad's other exposed face. The marks being parted counts as one reading at it. It's never suggested.

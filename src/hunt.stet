@@ -6,6 +6,9 @@ import ./route { Foot, LayerChange, Leg, Route }
 
 part order, readings, carry
 
+// Distances are rounded, so a stop that's no more than this further from halfway is as near.
+const tie_slack = geometry.units_per_mm / 1000
+
 // A pad, and how far along the route it is, by length and by the number of its leg. To a hunt, a
 // bare via is a pad too. One on a side branch has a `foot`, and counts as a pad there would.
 pub data Stop { pad: Int, distance: Size, leg: Int, rank: Rank = Rank {}, foot: Foot? = none }
@@ -290,10 +293,17 @@ pub fn Hunt.suggestion(self) -> Int? {
 
   if @cracked_via() is not none { return none }
   (good, bad) = @suspect_stretch()
-  nearest = try @stops.find_min_by(
-    stop => (not @is_in_doubt(stop), (2 * stop.distance - good.distance - bad.distance).abs())
+  nearest = try @stops
+    .filter_map(stop => if @is_in_doubt(stop) { stop.imbalance(good, bad) } else { none })
+    .min()
+  @stops.find_where(
+    stop => stop.imbalance(good, bad) - nearest <= 2 * tie_slack and @is_in_doubt(stop)
   )
-  if @is_in_doubt(@stops[nearest]) { nearest } else { none }
+}
+
+// Twice the distance from halfway between two other stops.
+fn Stop.imbalance(self, good: Stop, bad: Stop) -> Int {
+  (2 * @distance - good.distance - bad.distance).abs()
 }
 
 pub fn Hunt.suggested_pad(self) -> Int? {
