@@ -1,8 +1,5 @@
 # Notes
 
-## Open questions
-- **Do two pads still count as parted once a mark has left one of them?** Here they don't, as after `y`, `y` and moving B to TP5 on the sample board, which puts the break in TP5's stub. So moving A there instead drops both readings. They were taken against J1.2, and would be the same with the break in the stub as with it past TP3, so keeping them could break rule 6. If the old marks did count, they could be kept.
-
 ## Rules that must always hold
 1. Two pieces of copper connect only if their shapes touch on a layer that both are on. The smallest gap is a gap, a single shared point is a contact, and the zoom makes no difference.
 2. Lighting a connection lights all of it, on every layer, and nothing else.
@@ -45,6 +42,7 @@
 - All readings against one through pad are taken to be from the same face of it, though the viewer doesn't know which.
 - Moving a mark to another pad on the hunt's connection carries the readings over, oldest first, each to its place or its foot on the new route. One that's already known from the new marks and those kept before it is dropped. If they don't all fit one break on the new route, all are dropped.
 - A reading says whether its place is on the same side of the break as the pad that it was taken against, however often the marks move. If that pad is now beyond the break, the reading counts the other way round. If the new marks and the readings leave it open which side its place is on, it's dropped.
+- Two pads no longer count as parted once a mark has left one of them. So after `y` and `y` on the sample board, moving A to TP5 drops both readings, since they'd be the same with the break in TP5's stub as with it past TP3.
 - `Readings kept: 1 of 2.` says how many are left, if there were any. Moving a mark to another connection, or `c`, discards them without a notice.
 - `u` takes back kept readings as it does others, newest first. It never moves a mark or brings back a dropped reading. When it takes back a kept one, the older ones are judged again without it, against the present marks, as a move judges them. If that drops any, `Readings kept: 0 of 1.` says how many of them are left.
 - `Y` and `N` give a reading at the exposed pad or bare via that the cursor points at, whichever face is in view. With no hunt, anywhere else, or off the hunt's connection, they only give a notice.
