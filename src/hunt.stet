@@ -144,6 +144,7 @@ pub fn Hunt.between(loaded: Circuit, from: Int, to: Int) -> Hunt? {
 
   traced = try route.between(loaded, from, to)
   stops = stops_along(loaded, traced).filter(stop => stop.pad != from and stop.pad != to)
+  prove are_in_order(stops)
   (from_rank, to_rank) = ranks_of_ends(loaded, traced)
   Hunt { from, to, route: traced, stops, from_rank, to_rank }
 }

@@ -139,8 +139,12 @@ fn Route.layer_changes(self, loaded: Circuit) -> List<LayerChange> {
 
 // The layers that the route can keep to from one leg to another, with no change in between.
 fn Route.layers_kept(self, loaded: Circuit, first: Int, last: Int) -> Layers {
+  claim every at in first..last + 1 { is_within(result, @layers_at(loaded, at)) }
+
   var kept = @layers_at(loaded, first)
   for at in first..last + 1 {
+    invariant every done in first..at { is_within(kept, @layers_at(loaded, done)) }
+
     kept = kept.shared_with(@layers_at(loaded, at)) else panic("there's no change in between")
   }
 
@@ -164,6 +168,21 @@ fn face_beyond(listed: Board, pad: Piece, met: Layers) -> Layers? {
 // The changes on the way from one of the meter's leads to the other. Those are the route's own, and
 // one at each end that may be read through its barrel.
 pub fn Route.metered_changes(self, loaded: Circuit) -> List<LayerChange> {
+  claim every change in result { @is_metered_change(loaded.board, change) }
+  claim every at in 1..@legs.size - 1 {
+    if @must_change_at(loaded.board.pieces, at) {
+      any change in result { change.leg == at }
+    }
+  }
+
+  claim if @could_crack_off(loaded.board, 0, 1) {
+    any change in result { change.leg == 0 }
+  }
+
+  claim if @could_crack_off(loaded.board, @legs.size - 1, @legs.size - 2) {
+    any change in result { change.leg == @legs.size - 1 }
+  }
+
   (listed, last) = (loaded.board, @legs.size - 1)
   (start, end) = (listed.pieces[@legs[0].piece], listed.pieces[@legs[last].piece])
   var changes = @layer_changes(loaded)
