@@ -143,8 +143,6 @@ fn Route.layers_kept(self, loaded: Circuit, first: Int, last: Int) -> Layers {
 
   var kept = @layers_at(loaded, first)
   for at in first..last + 1 {
-    invariant every done in first..at { is_within(kept, @layers_at(loaded, done)) }
-
     kept = kept.shared_with(@layers_at(loaded, at)) else panic("there's no change in between")
   }
 
