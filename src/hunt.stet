@@ -351,7 +351,9 @@ fn Hunt.place_of(self, loaded: Circuit, pad: Int) -> Stop? {
 
   if pad == @from { return @first_stop() }
   if pad == @to { return @last_stop() }
-  if @stops.first_where(stop => stop.pad == pad) is some(stop) { return stop }
+  if @stops.first_where(stop => stop.pad == pad) is some(stop) {
+    return Stop { ..stop, rank: stop.rank.with_faces(loaded, @route) }
+  }
 
   var stop = match @route.legs.find_where(leg => leg.piece == pad) {
     some(leg) => Stop { pad, distance: @route.legs[leg].distance, leg }

@@ -9,8 +9,9 @@ pub type Phase = before | itself | inside | astride
 
 // Orders the stops at one distance. `via` is the leg of the first layer change there that the stop
 // isn't past, or the number of legs if there's none. `depth` grows in the direction that the route
-// takes through that via, and `turn` settles a tie. The via itself `has_two_faces` if it can be
-// read from both.
+// takes through that via, and `turn` settles a tie. The via itself `has_two_faces` if a reading at
+// it may be from either. That's slow to find out, so it's left off the stops to suggest, each of
+// which is read just once, on the face that's named.
 pub data Rank {
   via: Int = 0,
   phase: Phase = :before,
@@ -56,18 +57,23 @@ pub fn Hunt.last_stop(self) -> Stop {
 fn ranks_of_ends(loaded: Circuit, traced: Route) -> (Rank, Rank) {
   (changes, last) = (traced.metered_changes(loaded), traced.legs.size - 1)
   (
-    if changes.first()?.leg == 0 { Rank.of_via(loaded, traced, 0, 0) } else { Rank {} },
+    if changes.first()?.leg == 0 {
+      Rank { phase: :itself }.with_faces(loaded, traced)
+    } else {
+      Rank {}
+    },
     if changes.last()?.leg == last {
-      Rank.of_via(loaded, traced, last, last_turn)
+      Rank { via: last, phase: :itself, turn: last_turn }.with_faces(loaded, traced)
     } else {
       Rank { via: traced.legs.size, turn: last_turn }
     },
   )
 }
 
-fn Rank.of_via(loaded: Circuit, traced: Route, leg: Int, turn: Int) -> Rank {
-  faces = loaded.board.exposed_sides(loaded.board.pieces[traced.legs[leg].piece])
-  Rank { via: leg, phase: :itself, turn, has_two_faces: faces.size == 2 }
+fn Rank.with_faces(self, loaded: Circuit, traced: Route) -> Rank {
+  if @phase is not :itself { return self }
+  faces = loaded.board.exposed_sides(loaded.board.pieces[traced.legs[@via].piece])
+  Rank { ..self, has_two_faces: faces.size == 2 }
 }
 
 fn Stop.layers(self, loaded: Circuit) -> Layers {
@@ -115,7 +121,7 @@ fn Stop.rank_among(
   end = changes.partition_point(change => traced.legs[change.leg].distance <= @distance)
   here = changes[first..end]
   if here.any(change => change.leg == @leg and traced.legs[@leg].piece == @pad) {
-    return Rank.of_via(loaded, traced, @leg, turn)
+    return Rank { via: @leg, phase: :itself, turn }
   }
 
   for change in here {
