@@ -79,6 +79,18 @@ fn main() {
     ("/P19999\rb", "Readings kept: 4 of 4."),
   ])
 
+  // The marks are through pads. After the move, one reading is placed only by the next.
+  pins = "pad In through round -5 0 1\npad Out through round -5 297 1\n"
+  leads = "track top 0.2 -5 0 0 0\ntrack top 0.2 -5 297 0 297\n"
+  play(winding_board() + pins + leads, [
+    ("/In\ra/Out\rb", "continuity to In?"),
+    ("/In\rN", "The break is in In."),
+    ("u/P1\ra", "continuity to P1?"),
+    ("yn/In\ra", "Readings kept: 2 of 2."),
+    ("u", "Readings kept: 0 of 1."),
+    ("/Out\rY", "The break is in Out."),
+  ])
+
   play(poured_board(), [
     ("/A\ra/B\rb", "Probe M on the top"),
     ("p", "B, 999.0 mm"),
