@@ -59,6 +59,15 @@ fn Hunt.placed(self, loaded: Circuit, measured: [Measurement]) -> List<Placed> {
 // Adds a measurement to an account, supposing that its lead was on the start's side of the break,
 // or that it wasn't. Returns none if that doesn't fit.
 fn Placed.added_to(self, account: Account, is_lead_live: Bool) -> Account? {
+  // What's true always fits.
+  claim every site: Site {
+    if are_true_of(account, site)
+        and @lead.could_read(is_lead_live, site)
+        and @probe.could_read(@taken.has_continuity == is_lead_live, site) {
+      result is some(longer) and are_true_of(longer, site)
+    }
+  }
+
   lead = Reading { stop: @lead, has_continuity: is_lead_live }
   has_continuity = @taken.has_continuity == is_lead_live
   probe = Reading { stop: @probe, has_continuity, carried: @taken }
