@@ -642,7 +642,13 @@ fn hunts_on(loaded: Circuit, edit rng: random.Rng) -> List<Hunt> {
 test "whatever the readings, only a suspect via with two exposed faces can read both ways" (
   seed: u64,
 ) {
-  loaded = partly_hidden_board(each(0..2), seed)
+  check_opposites(each(0..2), seed)
+}
+
+test "even that can't, once a through pad that overlaps it has read" { check_opposites(1, 36) }
+
+fn check_opposites(kind: Int, seed: u64) {
+  loaded = partly_hidden_board(kind, seed)
   var rng = random.new(seed)
   for begun in hunts_on(loaded, edit rng) {
     var search = copy begun, pads = loaded.connection(search.from).keys()
@@ -653,7 +659,12 @@ test "whatever the readings, only a suspect via with two exposed faces can read 
       if search.offer(Reading { stop, has_continuity }) is :conflict { continue }
 
       fit = search.fit_of(Reading { stop, has_continuity: not has_continuity })
-      if search.suspect_vias(loaded).has(pad) and faces_of(loaded, pad).size == 2 {
+
+      // A pad that sits on a via may leave it suspect, and yet settle how it reads.
+      is_settled = search.readings.any(each => each.stop.sits_on(loaded, pad) and each.forces(stop))
+      if search.suspect_vias(loaded).has(pad)
+          and faces_of(loaded, pad).size == 2
+          and not is_settled {
         // The marks being parted is a reading at each of them.
         is_given = pad == if has_continuity { search.to } else { search.from }
         expect fit == if is_given { :known } else { :news }
