@@ -26,6 +26,15 @@ test "q quits, and the terminal is put back" {
   expect Stdout.out.contains("layer bottom")
 }
 
+test "q doesn't quit while the help is open" {
+  run_as_written()
+  Stdin.after(1s, "?")
+  Stdin.after(2s, "q")
+  Stdin.after(3s, "f")
+  Stdin.after(4s, "q")
+  expect main() == 0 and Stdout.out.contains("layer bottom")
+}
+
 test "Ctrl-C isn't a success" {
   run_as_written()
   Stdin.after(1s, "\x03")

@@ -920,3 +920,71 @@ test "a tie on a slanting track goes to the earlier pad" {
     """
   expect advice_after(keys, text).starts_with(advice)
 }
+
+test "a branch from a via on the power line counts on its layer, and u takes its reading back" {
+  keys = "/J1.1\ra/U1.1\rb/C1.1\rY"
+  expect advice_after(keys)
+    .starts_with("The break is between C1.1's branch and U1.1: 10.5 mm and 1 via,")
+  expect advice_after(keys + "uN")
+    .starts_with("The break is between J1.1 and C1.1's branch: 44.1 mm and 2 vias,")
+}
+
+test "a branch from a via that the ground line only passes counts at that via" {
+  (keys, verdict) = each(
+    ("", "J1.4 and C1.2: 87.6 mm and 2 vias,"),
+    ("/U1.4\rY", "U1.4's branch and C1.2: 38.1 mm and 1 via,"),
+    ("/U1.4\rYuN", "J1.4 and U1.4's branch: 49.6 mm and 1 via,"),
+  )
+  expect advice_after("/J1.4\ra/C1.2\rb{keys}").starts_with("The break is between {verdict}")
+}
+
+test "N at A puts the break in it if it's a through pad with two faces, and u takes that back" {
+  keys = "/OUT1\ra/U1.8\rb"
+  expect advice_after(keys).starts_with("The break is between OUT1 and U1.8: 9.5 mm and 1 via,")
+  expect advice_after(keys + "/OUT1\rN") == "The break is in OUT1."
+  expect advice_after(keys + "/OUT1\rNu") == advice_after(keys)
+}
+
+test "if both marks are hidden, the advice still asks for continuity to A" {
+  text = "{sensor}pad H top round 54 13.5 1\ntrack top 0.2 51.5 13.5 54 13.5"
+  keys = "/TP4\ra/H\rb"
+  expect advice_after(keys, text) == "Probe TP2 on the bottom. Is there continuity to TP4? (y/n)"
+  expect advice_after(keys + "y", text).starts_with("Probe TP3 ")
+}
+
+test "a second way round isn't noticed, so the verdict speaks only of the shortest route" {
+  text = """
+    pad A top round 0 0 1
+    pad B top round 40 0 1
+    pad P top round 20 0 1
+    pad Q top round 20 10 1
+    track top 0.3 0 0 40 0 40 10 0 10 0 0
+    """
+  check_verdict(text, "y", "P and B: 20.0 mm with no")
+  expect screen_after(marks + "y/Q\rN", text).contains(unfit)
+  expect screen_after(marks + "y/Q\rY", text).contains(known)
+}
+
+test "until both marks are set, the advice says which are missing" {
+  (keys, advice) = each(
+    ("", "Press a and b on two pads that should be connected."),
+    ("/TP1\rb", "B is TP1. Press a on the pad that it should reach."),
+    ("/TP1\ra", "A is TP1. Press b on the pad that it should reach."),
+  )
+  expect screen_after(keys).lines().has(advice)
+}
+
+test "with only one mark, p and y have no pad to probe" {
+  expect screen_after("/TP1\rb{each("p", "y")}").contains("There's no pad to probe.")
+}
+
+test "= zooms in as + does" {
+  expect screen_after("=") == screen_after("+") and screen_after("=") != screen_after("")
+}
+
+test "/ ignores spaces around a name, and does nothing with only spaces" {
+  expect screen_after("/ tp1 \r") == screen_after("/TP1\r")
+  expect screen_after("/  \r") == screen_after("")
+}
+
+test "q closes the help" { expect screen_after("?q") == screen_after("") }
