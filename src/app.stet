@@ -12,10 +12,10 @@ pub table Mark | letter: Str {
   b            | "B"
 }
 
-// Where to put the probe.
-pub data Probe { pad: Int, side: Side, spot: Point }
+// Where to put the probe. A place is a pad or a bare via.
+pub data Probe { place: Int, side: Side, spot: Point }
 
-data Visit { pad: Int, spot: Point }
+data Visit { place: Int, spot: Point }
 
 pub type App {
   pub readonly circuit: Frozen<Circuit>,
@@ -92,8 +92,8 @@ pub fn App.flip(edit self) {
 
   // A via is turned over to read its other face, so a pad in the same cell mustn't take the cursor.
   keeps_visit = @visited is some(visit)
-    and @piece(visit.pad).kind is :via(_)
-    and @piece(visit.pad).layers.has(@layer)
+    and @piece(visit.place).kind is :via(_)
+    and @piece(visit.place).layers.has(@layer)
   if not keeps_visit { @visited = none }
 }
 
@@ -113,8 +113,8 @@ table picking_order(kind: Kind) -> Int {
 // The copper that the cursor's cell shows. If there's a choice, the front layer comes first, then
 // pads before vias before tracks, and then whatever is at the cursor's exact spot.
 pub fn App.piece_at_cursor(self) -> Int? {
-  // A jump can reach a pad even if another lies exactly over it.
-  if @visited is some(visit) and visit.spot == @camera.cursor { return visit.pad }
+  // A jump can reach a place even if another lies exactly over it.
+  if @visited is some(visit) and visit.spot == @camera.cursor { return visit.place }
 
   cell = @camera.under_cursor()
   shown = @board().select(piece => piece.shape.touches(:rect(cell)))
@@ -142,17 +142,17 @@ pub fn App.light(edit self) {
   @lit = if @piece_at_cursor() is some(at) { @circuit.connection(at) } else { Set() }
 }
 
-fn App.visit(edit self, pad: Int, spot: Point) {
+fn App.visit(edit self, place: Int, spot: Point) {
   @camera.jump_to(spot)
-  @visited = Visit { pad, spot }
+  @visited = Visit { place, spot }
 }
 
-// Visits a pad, and turns the board over if that gives a better view of it.
-fn App.turn_to(edit self, pad: Int, spot: Point) {
-  if @board().best_side(@piece(pad), @camera.side) != @camera.side { @flip() }
-  layers = @piece(pad).layers
+// Visits a place, and turns the board over if that gives a better view of it.
+fn App.turn_to(edit self, place: Int, spot: Point) {
+  if @board().best_side(@piece(place), @camera.side) != @camera.side { @flip() }
+  layers = @piece(place).layers
   if not layers.has(@layer) { @layer = layers.first }
-  @visit(pad, spot)
+  @visit(place, spot)
 }
 
 // Visits the next pad to the right on the screen, or to the left, and starts again at the far edge.
@@ -216,7 +216,7 @@ pub fn App.mark(edit self, mark: Mark) {
   claim if @hunt is some(search) {
     every reading in search.readings {
       old @hunt is some(earlier)
-        and any given in earlier.readings { given.stop.pad == reading.stop.pad }
+        and any given in earlier.readings { given.stop.place == reading.stop.place }
     }
   }
 
@@ -265,35 +265,35 @@ pub fn App.clear(edit self) { (@marks, @hunt, @lit) = (Map(), none, Set()) }
 pub fn App.probe(self) -> Probe? {
   claim (result is not none) == (@hunt is some(search) and search.has_stop_to_try())
 
-  // The spot is clear on the side that the user is sent to, and the route passes its pad.
+  // The spot is clear on the side that the user is sent to, and the route passes its place.
   claim if result is some(next) {
-    @board().spot_on(@piece(next.pad), next.side) == next.spot
+    @board().spot_on(@piece(next.place), next.side) == next.spot
       and @hunt is some(search)
-      and is_probe_point(@circuit.value, search.route, next.pad)
+      and is_probe_point(@circuit.value, search.route, next.place)
   }
 
   // It's the one nearest to halfway.
-  claim if @hunt is some(search) { result?.pad == search.suggested_pad() }
+  claim if @hunt is some(search) { result?.place == search.suggested_place() }
 
-  // The user is never made to flip the board for a pad that she can reach from this side.
-  claim if result is some(next) and @board().is_exposed_on(@piece(next.pad), @camera.side) {
+  // The user is never made to flip the board for a place that she can reach from this side.
+  claim if result is some(next) and @board().is_exposed_on(@piece(next.place), @camera.side) {
     next.side == @camera.side
   }
 
-  pad = try (try @hunt).suggested_pad()
-  side = @board().best_side(@piece(pad), @camera.side)
-  spot = @board().spot_on(@piece(pad), side) else panic("a stop is exposed")
-  Probe { pad, side, spot }
+  place = try (try @hunt).suggested_place()
+  side = @board().best_side(@piece(place), @camera.side)
+  spot = @board().spot_on(@piece(place), side) else panic("a stop is exposed")
+  Probe { place, side, spot }
 }
 
 pub fn App.go_to_probe(edit self) {
   claim if (old self).probe() is some(offered) {
     @camera.side == offered.side
       and @camera.cursor == offered.spot
-      and @piece(offered.pad).layers.has(@layer)
+      and @piece(offered.place).layers.has(@layer)
   }
 
-  if @probe() is some(next) { @turn_to(next.pad, next.spot) } else { @notice = no_probe }
+  if @probe() is some(next) { @turn_to(next.place, next.spot) } else { @notice = no_probe }
 }
 
 pub fn App.record_reading(edit self, has_continuity: Bool) {

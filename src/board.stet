@@ -141,13 +141,14 @@ pub fn Board.exposed_sides(self, piece: Piece) -> List<Side> {
   Side.all.filter(side => @is_exposed_on(piece, side))
 }
 
-// The side that a pad can be probed from, or failing that, seen from. `facing` wins a tie.
-pub fn Board.best_side(self, pad: Piece, facing: Side) -> Side {
-  claim if @is_exposed(pad) { @is_exposed_on(pad, result) }
+// The side that a pad or a bare via can be probed from, or failing that, seen from. `facing` wins a
+// tie.
+pub fn Board.best_side(self, place: Piece, facing: Side) -> Side {
+  claim if @is_exposed(place) { @is_exposed_on(place, result) }
 
   sides = [facing, facing.opposite()]
-  sides.first_where(side => @is_exposed_on(pad, side))
-    else sides.first_where(side => pad.layers.has(@outer_layer(side)))
+  sides.first_where(side => @is_exposed_on(place, side))
+    else sides.first_where(side => place.layers.has(@outer_layer(side)))
     else facing
 }
 

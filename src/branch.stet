@@ -12,7 +12,7 @@ fn last_shared_point(line: Segment, other: Segment) -> Point? {
     .max_by(point => line.start.distance_to(point))
 }
 
-// The last place where the leg `at` of `branch` is on this route. `numbers` has this route's legs
+// The last point where the leg `at` of `branch` is on this route. `numbers` has this route's legs
 // by their pieces.
 fn Route.last_meeting(
   self,

@@ -2,14 +2,15 @@
 // so it has to work out which side of the break the meter's other lead was on.
 part of hunt
 
-// What the meter showed between two pads. Unlike a reading, this doesn't depend on the marks.
-pub data Measurement { pad: Int, against: Int, has_continuity: Bool }
+// What the meter showed between a place and the pad that its lead was on. Unlike a reading, this
+// doesn't depend on the marks.
+pub data Measurement { place: Int, against: Int, has_continuity: Bool }
 
-// A measurement, and the places of its two pads on a route.
+// A measurement, and the stops of its two ends on a route.
 data Placed { taken: Measurement, probe: Stop, lead: Stop }
 
 // Whether a meter could show this, with the break at `site`. It finds continuity just when both
-// pads are on one side.
+// ends are on one side.
 spec fn Placed.is_true_of(self, site: Site) -> Bool {
   is_live = (@probe.could_read(true, site), @lead.could_read(true, site))
   is_dead = (@probe.could_read(false, site), @lead.could_read(false, site))
@@ -26,33 +27,36 @@ type Account = List<Reading>
 // What was measured for each reading, oldest first.
 pub fn Hunt.measurements(self) -> List<Measurement> {
   claim result.size == @readings.size
-  claim every at, taken in result { taken.pad == @readings[at].stop.pad }
+  claim every at, taken in result { taken.place == @readings[at].stop.place }
 
-  @readings.map(each => each.carried
-    else Measurement { pad: each.stop.pad, against: @from, has_continuity: each.has_continuity })
+  @readings.map(each => each.carried else Measurement {
+    place: each.stop.place,
+    against: @from,
+    has_continuity: each.has_continuity,
+  })
 }
 
 fn Hunt.placed(self, loaded: Circuit, measured: [Measurement]) -> List<Placed> {
   claim result.size == measured.size
   claim every at, each in result {
     each.taken == measured[at]
-      and each.probe.pad == each.taken.pad
-      and each.lead.pad == each.taken.against
+      and each.probe.place == each.taken.place
+      and each.lead.place == each.taken.against
   }
 
   // A place on a branch takes a search, and most measurements share their lead.
-  var places = Map<Int, Stop>()
-  for pad in measured.flat_map(taken => [taken.pad, taken.against]) {
-    invariant every found, stop in places { stop.pad == found }
+  var stops = Map<Int, Stop>()
+  for place in measured.flat_map(taken => [taken.place, taken.against]) {
+    invariant every found, stop in stops { stop.place == found }
 
-    if places.has(pad) { continue }
-    places[pad] = @place_of(loaded, pad) else panic("it's on the same connection")
+    if stops.has(place) { continue }
+    stops[place] = @stop_of(loaded, place) else panic("it's on the same connection")
   }
 
   measured.map(taken => Placed {
     taken,
-    probe: places[taken.pad],
-    lead: places[taken.against].as_lead(),
+    probe: stops[taken.place],
+    lead: stops[taken.against].as_lead(),
   })
 }
 

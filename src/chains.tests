@@ -1,4 +1,4 @@
-// Generated boards with one way from A to B, which can be broken at a chosen place.
+// Generated boards with one way from A to B, which can be broken at a chosen point.
 import random
 import ./geometry { Point, Segment, Shape, units_per_mm }
 
@@ -21,7 +21,7 @@ pub fn Chain.random(seed: u64) -> Chain {
   }
 
   for number in 0..40 {
-    (x, y) = chain.place(rng.below(span_count), rng.below(steps_per_span))
+    (x, y) = chain.location(rng.below(span_count), rng.below(steps_per_span))
     center = words((x + 4.0 * rng.float() - 2.0, y + 4.0 * rng.float() - 2.0))
     shape = ["rect", "oval"][rng.below(2)]
     size = ["1 1", "5 0.3", "0.3 5"][rng.below(3)]
@@ -33,30 +33,30 @@ pub fn Chain.random(seed: u64) -> Chain {
 
 fn any_side(edit rng: random.Rng) -> Text { ["top", "bottom"][rng.below(2)] }
 
-// A place in millimeters, as a board file has it.
-pub fn words(place: (F64, F64)) -> Text { "{place.0.to_fixed(3)} {place.1.to_fixed(3)}" }
+// A point in millimeters, as a board file has it.
+pub fn words(point: (F64, F64)) -> Text { "{point.0.to_fixed(3)} {point.1.to_fixed(3)}" }
 
 // The point that's so many steps along a span, in millimeters.
-fn Chain.place(self, span: Int, step: Int) -> (F64, F64) {
+fn Chain.location(self, span: Int, step: Int) -> (F64, F64) {
   share = F64(step) / F64(steps_per_span)
   rise = F64(@heights[span + 1] - @heights[span])
   (10.0 * (F64(span) + share), F64(@heights[span]) + rise * share)
 }
 
 fn Chain.track(self, span: Int, first: Int, last: Int) -> Text {
-  "track {@sides[span]} 0.02 {words(@place(span, first))} {words(@place(span, last))}\n"
+  "track {@sides[span]} 0.02 {words(@location(span, first))} {words(@location(span, last))}\n"
 }
 
 fn Chain.via(self, span: Int, is_cracked: Bool) -> Text {
-  disc = "{words(@place(span, 0))} 0.8"
+  disc = "{words(@location(span, 0))} 0.8"
   if not is_cracked { return "via {disc}\n" }
   "pad Upper top round {disc} covered\npad Lower bottom round {disc} covered\n"
 }
 
 pub fn Chain.text(self, damage: Damage? = none) -> Text {
   last = span_count - 1
-  var text = "{@pads}pad A {@sides[0]} round {words(@place(0, 0))} 0.5\n"
-  text.add("pad B {@sides[last]} round {words(@place(last, steps_per_span))} 0.5\n")
+  var text = "{@pads}pad A {@sides[0]} round {words(@location(0, 0))} 0.5\n"
+  text.add("pad B {@sides[last]} round {words(@location(last, steps_per_span))} 0.5\n")
   for span in 0..span_count {
     if span > 0 { text.add(@via(span, is_cracked: damage == :crack(span))) }
     if damage is some(:cut(cut_span, step)) and cut_span == span {
@@ -79,7 +79,7 @@ pub fn Chain.site_of(self, damage: Damage) -> Shape {
 }
 
 fn Chain.point(self, span: Int, step: Int) -> Point {
-  (x, y) = @place(span, step)
+  (x, y) = @location(span, step)
   Point { x: units(x), y: units(y) }
 }
 

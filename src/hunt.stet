@@ -9,9 +9,9 @@ part order, readings, carry
 // Distances are rounded, so a stop that's no more than this further from halfway is as near.
 const tie_slack = geometry.units_per_mm / 1000
 
-// A pad, and how far along the route it is, by length and by the number of its leg. To a hunt, a
-// bare via is a pad too. One on a side branch has a `foot`, and counts as a pad there would.
-pub data Stop { pad: Int, distance: Size, leg: Int, rank: Rank = Rank {}, foot: Foot? = none }
+// A place, which is a pad or a bare via, and how far along the route it is, by length and by the
+// number of its leg. One on a side branch has a `foot`, and counts as a pad there would.
+pub data Stop { place: Int, distance: Size, leg: Int, rank: Rank = Rank {}, foot: Foot? = none }
 
 // `stops` has the places to suggest, in order from one marked pad to the other.
 pub type Hunt {
@@ -31,98 +31,100 @@ spec fn are_in_order(stops: [Stop]) -> Bool {
   }
 }
 
-spec fn is_exposed_on_leg(loaded: Circuit, leg: Leg, pad: Int) -> Bool {
-  route.is_on_leg(loaded.board.pieces, leg, pad)
-    and loaded.board.is_exposed(loaded.board.pieces[pad])
+spec fn is_exposed_on_leg(loaded: Circuit, leg: Leg, place: Int) -> Bool {
+  route.is_on_leg(loaded.board.pieces, leg, place)
+    and loaded.board.is_exposed(loaded.board.pieces[place])
 }
 
-// Whether the pad is exposed and on the route.
-pub spec fn is_probe_point(loaded: Circuit, traced: Route, pad: Int) -> Bool {
-  any leg in traced.legs { is_exposed_on_leg(loaded, leg, pad) }
+// Whether the place is exposed and on the route.
+pub spec fn is_probe_point(loaded: Circuit, traced: Route, place: Int) -> Bool {
+  any leg in traced.legs { is_exposed_on_leg(loaded, leg, place) }
 }
 
-// A leg passes a pad `distance` along the route, and `offset` away from the pad's center.
+// A leg passes a place `distance` along the route, and `offset` away from its center.
 data Passing { leg: Int, distance: Size, offset: Size }
 
-// A reading at a pad tells of the place where it meets the route, which may be far from its center.
-fn Passing.of(loaded: Circuit, number: Int, leg: Leg, pad: Shape) -> Passing {
+// A reading at a place tells of the point where it meets the route, which may be far from its
+// center.
+fn Passing.of(loaded: Circuit, number: Int, leg: Leg, shape: Shape) -> Passing {
   meeting = match leg.copper(loaded).track() {
-    some((line, radius)) => line.meeting_point(radius, pad)
+    some((line, radius)) => line.meeting_point(radius, shape)
     none => leg.line.start
   }
 
   Passing {
     leg: number,
     distance: leg.distance + leg.line.start.distance_to(meeting),
-    offset: meeting.distance_to(pad.center()),
+    offset: meeting.distance_to(shape.center()),
   }
 }
 
 fn stops_along(loaded: Circuit, traced: Route) -> List<Stop> {
   claim are_in_order(result)
-  claim every stop in result { is_probe_point(loaded, traced, stop.pad) }
-  claim every pad in 0..loaded.board.pieces.size {
-    if is_probe_point(loaded, traced, pad) {
-      any stop in result { stop.pad == pad }
+  claim every stop in result { is_probe_point(loaded, traced, stop.place) }
+  claim every place in 0..loaded.board.pieces.size {
+    if is_probe_point(loaded, traced, place) {
+      any stop in result { stop.place == place }
     }
   }
 
-  // Several legs may pass one pad. Its own places it, or else the one that comes nearest to its
+  // Several legs may pass one place. Its own leg counts, or else the one that comes nearest to its
   // center.
   var nearest = Map<Int, Passing>()
   for done, leg in traced.legs {
-    // A via has no length, so its pads are put in the order in which the route meets their layers.
+    // A via has no length, so its places are put in the order in which the route meets their
+    // layers.
     descent = traced.descent_at(loaded, done)
-    pads = exposed_pads_on(loaded, leg)
-      .sorted_by(pad => descent * loaded.board.pieces[pad].layers.depth())
-    for at, pad in pads {
+    places = exposed_places_on(loaded, leg)
+      .sorted_by(place => descent * loaded.board.pieces[place].layers.depth())
+    for at, place in places {
       invariant every found, _ in nearest { is_probe_point(loaded, traced, found) }
-      invariant has_pads_of(nearest, loaded, traced.legs[..done])
-      invariant every found in pads[..at] { nearest.has(found) }
+      invariant has_places_of(nearest, loaded, traced.legs[..done])
+      invariant every found in places[..at] { nearest.has(found) }
 
-      passing = Passing.of(loaded, done, leg, loaded.board.pieces[pad].shape)
-      is_nearer = not nearest.has(pad) or passing.offset < nearest[pad].offset
-      if is_nearer or pad == leg.piece { nearest[pad] = passing }
+      passing = Passing.of(loaded, done, leg, loaded.board.pieces[place].shape)
+      is_nearer = not nearest.has(place) or passing.offset < nearest[place].offset
+      if is_nearer or place == leg.piece { nearest[place] = passing }
     }
   }
 
   var stops =
-    nearest.map((pad, passing) => Stop { pad, distance: passing.distance, leg: passing.leg })
+    nearest.map((place, passing) => Stop { place, distance: passing.distance, leg: passing.leg })
   changes = traced.metered_changes(loaded)
   for turn, edit stop in stops { stop.rank = stop.rank_among(loaded, traced, changes, turn) }
   stops.sort_by(stop => stop.position())
   stops
 }
 
-spec fn has_pads_of(found: Map<Int, Passing>, loaded: Circuit, legs: [Leg]) -> Bool {
+spec fn has_places_of(found: Map<Int, Passing>, loaded: Circuit, legs: [Leg]) -> Bool {
   every leg in legs {
-    every pad in 0..loaded.board.pieces.size {
-      if is_exposed_on_leg(loaded, leg, pad) { found.has(pad) }
+    every place in 0..loaded.board.pieces.size {
+      if is_exposed_on_leg(loaded, leg, place) { found.has(place) }
     }
   }
 }
 
-fn exposed_pads_on(loaded: Circuit, leg: Leg) -> List<Int> {
-  claim every pad in result { is_exposed_on_leg(loaded, leg, pad) }
-  claim every pad in 0..loaded.board.pieces.size {
-    if is_exposed_on_leg(loaded, leg, pad) { result.has(pad) }
+fn exposed_places_on(loaded: Circuit, leg: Leg) -> List<Int> {
+  claim every place in result { is_exposed_on_leg(loaded, leg, place) }
+  claim every place in 0..loaded.board.pieces.size {
+    if is_exposed_on_leg(loaded, leg, place) { result.has(place) }
   }
 
   nearby: List<Int> = [leg.piece] + loaded.contacts[leg.piece]
   nearby.filter(
-    pad => leg.passes(loaded, pad) and loaded.board.is_exposed(loaded.board.pieces[pad])
+    place => leg.passes(loaded, place) and loaded.board.is_exposed(loaded.board.pieces[place])
   )
 }
 
-// Whether the route joins the hunt's two pads, and the stops are just its other exposed pads.
+// Whether the route joins the hunt's two pads, and the stops are just its other exposed places.
 pub spec fn Hunt.follows_copper(self, loaded: Circuit) -> Bool {
   has_only_probe_points = every stop in @stops {
-    is_probe_point(loaded, @route, stop.pad) and stop.pad != @from and stop.pad != @to
+    is_probe_point(loaded, @route, stop.place) and stop.place != @from and stop.place != @to
   }
 
-  has_all_probe_points = every pad in 0..loaded.board.pieces.size {
-    if is_probe_point(loaded, @route, pad) and pad != @from and pad != @to {
-      any stop in @stops { stop.pad == pad }
+  has_all_probe_points = every place in 0..loaded.board.pieces.size {
+    if is_probe_point(loaded, @route, place) and place != @from and place != @to {
+      any stop in @stops { stop.place == place }
     }
   }
 
@@ -143,7 +145,7 @@ pub fn Hunt.between(loaded: Circuit, from: Int, to: Int) -> Hunt? {
   claim if result is some(begun) { begun.is_fresh() }
 
   traced = try route.between(loaded, from, to)
-  stops = stops_along(loaded, traced).filter(stop => stop.pad != from and stop.pad != to)
+  stops = stops_along(loaded, traced).filter(stop => stop.place != from and stop.place != to)
   prove are_in_order(stops)
   (from_rank, to_rank) = ranks_of_ends(loaded, traced)
   Hunt { from, to, route: traced, stops, from_rank, to_rank }
@@ -161,7 +163,7 @@ fn Hunt.first_bad(self) -> Stop? {
   @readings.filter(each => not each.has_continuity).min_by(each => each.stop.far_position())?.stop
 }
 
-// The two pads that the break is known to lie between.
+// The two stops that the break is known to lie between.
 pub fn Hunt.suspect_stretch(self) -> (Stop, Stop) {
   // Wherever the break is, true readings never rule it out.
   claim every site: Site {
@@ -195,20 +197,20 @@ pub fn Hunt.suspect_legs(self) -> List<Leg> {
   @route.legs_between(good.distance, bad.distance)
 }
 
-// The pad that a stop counts as.
+// The copper that a stop counts as.
 spec fn Stop.contact(self, pieces: [Piece]) -> Piece? {
-  foot = @foot else return pieces.get(@pad)
+  foot = @foot else return pieces.get(@place)
   Piece { kind: :track, shape: geometry.disc(foot.point, 0), layers: foot.layers }
 }
 
 // Whether a crack in the via at leg `at` could part the stop from the route's end, if `toward` is
 // 1, or from its start, if that's -1.
 spec fn Hunt.could_be_parted(self, pieces: [Piece], stop: Stop, at: Int, toward: Int) -> Bool {
-  stop.contact(pieces) is some(pad)
+  stop.contact(pieces) is some(copper)
     and @route.piece_at(pieces, at) is some(via)
     and @route.piece_at(pieces, at + toward) is some(beyond)
-    and if pad.joins(via) {
-      route.share_no_layer(pad.layers, beyond.layers)
+    and if copper.joins(via) {
+      route.share_no_layer(copper.layers, beyond.layers)
     } else {
       (at - stop.leg) * toward > 0
     }
@@ -307,21 +309,21 @@ fn Stop.imbalance(self, good: Stop, bad: Stop) -> Int {
   (2 * @distance - good.distance - bad.distance).abs()
 }
 
-pub fn Hunt.suggested_pad(self) -> Int? {
-  claim if result is some(pad) {
-    any stop in @stops { stop.pad == pad }
+pub fn Hunt.suggested_place(self) -> Int? {
+  claim if result is some(place) {
+    any stop in @stops { stop.place == place }
   }
 
-  claim if @suggestion() is some(at) { result == @stops[at].pad } else { result is none }
+  claim if @suggestion() is some(at) { result == @stops[at].place } else { result is none }
 
-  @stops[try @suggestion()].pad
+  @stops[try @suggestion()].place
 }
 
 pub spec fn Hunt.is_after_reading(self, before: Hunt, stop: Stop, has_continuity: Bool) -> Bool {
   @stops == before.stops and @readings == before.readings + [Reading { stop, has_continuity }]
 }
 
-// Records whether the meter found continuity from the start of the route to the suggested pad.
+// Records whether the meter found continuity from the start of the route to the suggested place.
 pub fn Hunt.record(edit self, has_continuity: Bool) {
   claim @stops == old @stops and @route == old @route
 
@@ -337,41 +339,41 @@ pub fn Hunt.record(edit self, has_continuity: Bool) {
 
 // Where a reading at this piece counts. That's none unless it's exposed and on the hunt's
 // connection.
-pub fn Hunt.stop_for(self, loaded: Circuit, pad: Int) -> Stop? {
+pub fn Hunt.stop_for(self, loaded: Circuit, place: Int) -> Stop? {
   claim if result is some(stop) {
-    stop.pad == pad and loaded.board.is_exposed(loaded.board.pieces[pad])
+    stop.place == place and loaded.board.is_exposed(loaded.board.pieces[place])
   }
 
-  if loaded.board.is_exposed(loaded.board.pieces[pad]) { @place_of(loaded, pad) } else { none }
+  if loaded.board.is_exposed(loaded.board.pieces[place]) { @stop_of(loaded, place) } else { none }
 }
 
-// The same for any pad on the connection, since a hunt may have started at a hidden one.
-fn Hunt.place_of(self, loaded: Circuit, pad: Int) -> Stop? {
-  claim if result is some(stop) { stop.pad == pad }
+// The same for any place on the connection, since a hunt may have started at a hidden pad.
+fn Hunt.stop_of(self, loaded: Circuit, place: Int) -> Stop? {
+  claim if result is some(stop) { stop.place == place }
 
-  if pad == @from { return @first_stop() }
-  if pad == @to { return @last_stop() }
-  if @stops.first_where(stop => stop.pad == pad) is some(stop) {
+  if place == @from { return @first_stop() }
+  if place == @to { return @last_stop() }
+  if @stops.first_where(stop => stop.place == place) is some(stop) {
     return Stop { ..stop, rank: stop.rank.with_faces(loaded, @route) }
   }
 
-  var stop = match @route.legs.find_where(leg => leg.piece == pad) {
-    some(leg) => Stop { pad, distance: @route.legs[leg].distance, leg }
-    none => try @branch_to(loaded, pad)
+  var stop = match @route.legs.find_where(leg => leg.piece == place) {
+    some(leg) => Stop { place, distance: @route.legs[leg].distance, leg }
+    none => try @branch_to(loaded, place)
   }
 
   stop.rank = stop.rank_among(loaded, @route, @route.metered_changes(loaded), branch_turn)
   stop
 }
 
-fn Hunt.branch_to(self, loaded: Circuit, pad: Int) -> Stop? {
-  foot = @route.foot_of(loaded, try route.between(loaded, @from, pad))
+fn Hunt.branch_to(self, loaded: Circuit, place: Int) -> Stop? {
+  foot = @route.foot_of(loaded, try route.between(loaded, @from, place))
 
-  // Rounding mustn't put a branch ahead of a pad at its foot.
+  // Rounding mustn't put a branch ahead of a place at its foot.
   beside = @stops.last_where(
     stop => stop.leg == foot.leg and 0 <= stop.distance - foot.distance <= route.rounding_slack
   )
-  Stop { pad, distance: beside?.distance else foot.distance, leg: foot.leg, foot }
+  Stop { place, distance: beside?.distance else foot.distance, leg: foot.leg, foot }
 }
 
 // Records a reading that the user chose to take, if it's news.
@@ -394,7 +396,7 @@ pub fn Hunt.undo_reading(edit self, loaded: Circuit) {
 
   // Whatever is left is at the place of an older reading.
   claim every reading in @readings {
-    any at in 0..(old @readings).size - 1 { (old @readings)[at].stop.pad == reading.stop.pad }
+    any at in 0..(old @readings).size - 1 { (old @readings)[at].stop.place == reading.stop.place }
   }
 
   if @readings.pop()?.carried is none { return }

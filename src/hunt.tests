@@ -18,7 +18,7 @@ fn name_of(loaded: Circuit, piece: Int) -> Text {
 
 fn suggested(text: Str) -> Text? {
   loaded = load(text)
-  name_of(loaded, try hunt_on(loaded).suggested_pad())
+  name_of(loaded, try hunt_on(loaded).suggested_place())
 }
 
 test "halfway is by length of copper, and not by the number of pads" {
@@ -30,7 +30,7 @@ test "of two pads equally near halfway, the one nearer to the start is suggested
   loaded = load(straight + "pad L top round 15 0 1\npad R top round 25 0 1")
   (from, to, expected) = each(("A", "B", "L"), ("B", "A", "R"))
   expect Hunt.between(loaded, pad(loaded, from), pad(loaded, to)) is some(begun)
-    and begun.suggested_pad() == pad(loaded, expected)
+    and begun.suggested_place() == pad(loaded, expected)
 }
 
 test "that holds at any slant, however the distances are rounded" (run: u8, rise: u8) {
@@ -139,7 +139,7 @@ test "each pad on the edge of a lone track is a stop, however finely it's drawn"
   }
 
   loaded = load("{track}\n{pads}pad A top round 0 0 1\npad B top round {words((x, y))} 1")
-  expect hunt_on(loaded).stops.map(stop => name_of(loaded, stop.pad))
+  expect hunt_on(loaded).stops.map(stop => name_of(loaded, stop.place))
     == List.filled_by(40, number => "P{number}")
 }
 
@@ -222,7 +222,7 @@ test "pads at the two ends of a via come in the route's order" {
     track {far} 0.2 5 0 9 0
     pad B {far} round 9 0 1
     """)
-  expect hunt_on(loaded).stops.map(stop => name_of(loaded, stop.pad)) == [near, far]
+  expect hunt_on(loaded).stops.map(stop => name_of(loaded, stop.place)) == [near, far]
 }
 
 test "so do two that touch nothing but the via" {
@@ -236,7 +236,7 @@ test "so do two that touch nothing but the via" {
     track {far} 0.2 5 0 9 0
     pad B {far} round 9 0 1
     """)
-  expect hunt_on(loaded).stops.map(stop => name_of(loaded, stop.pad)) == [near, far]
+  expect hunt_on(loaded).stops.map(stop => name_of(loaded, stop.place)) == [near, far]
 }
 
 test "a bare via comes between the pads on its two layers, and before one on a third" {
@@ -252,7 +252,7 @@ test "a bare via comes between the pads on its two layers, and before one on a t
     track {last} 0.2 5 0 9 0
     pad B {last} round 9 0 1
     """)
-  expect hunt_on(loaded).stops.map(stop => name_of(loaded, stop.pad)) == order
+  expect hunt_on(loaded).stops.map(stop => name_of(loaded, stop.place)) == order
 }
 
 test "a through pad that changes layers comes after a pad on the layer before it" {
@@ -264,7 +264,7 @@ test "a through pad that changes layers comes after a pad on the layer before it
     track bottom 0.2 5 0 9 0
     pad B bottom round 9 0 1
     """)
-  expect hunt_on(loaded).stops.map(stop => name_of(loaded, stop.pad)) == ["T", "H"]
+  expect hunt_on(loaded).stops.map(stop => name_of(loaded, stop.place)) == ["T", "H"]
 }
 
 test "a long pad comes where the track touches its tip, and not beside its center" {
@@ -275,7 +275,7 @@ test "a long pad comes where the track touches its tip, and not beside its cente
     pad Small top round 10.5 10.5 0.5
     pad Long top {each("rect", "oval")} 7 12 10 1
     """)
-  expect hunt_on(loaded).stops.map(stop => name_of(loaded, stop.pad)) == ["Small", "Long"]
+  expect hunt_on(loaded).stops.map(stop => name_of(loaded, stop.place)) == ["Small", "Long"]
 }
 
 test "stops are in order, within the route, and connected to its ends" (seed: u64) {
@@ -289,8 +289,8 @@ fn check_stops(seed: u64) {
   from = pad(loaded, "P0")
   for number in 1..12 {
     begun = Hunt.between(loaded, from, pad(loaded, "P{number}")) else continue
-    pads = Set.of(begun.stops.map(stop => stop.pad))
-    expect pads.size == begun.stops.size and loaded.connection(from).has_all(pads)
+    places = Set.of(begun.stops.map(stop => stop.place))
+    expect places.size == begun.stops.size and loaded.connection(from).has_all(places)
     distances = begun.stops.map(stop => stop.distance) + [begun.route.length]
     expect distances == distances.sorted()
   }
@@ -311,13 +311,13 @@ test "five readings close in on a break anywhere among 19 pads" {
   break_mm = 2 * each(0..20) + 1
   loaded = dotted_track()
   var search = hunt_on(loaded), readings = 0
-  while search.suggested_pad() is some(probed) {
+  while search.suggested_place() is some(probed) {
     search.record(x_mm(loaded, probed) < break_mm)
     readings += 1
   }
 
   (good, bad) = search.suspect_stretch()
-  expect (x_mm(loaded, good.pad), x_mm(loaded, bad.pad)) == (break_mm - 1, break_mm + 1)
+  expect (x_mm(loaded, good.place), x_mm(loaded, bad.place)) == (break_mm - 1, break_mm + 1)
   expect readings <= 5
 }
 
@@ -341,7 +341,7 @@ fn check_hunt(sound: Circuit, damaged: Circuit, site: geometry.Shape) -> Bool {
   if live.has(pad(damaged, "B")) { return false }
 
   var search = hunt_on(sound)
-  readings = search.stops.map(stop => live.has(pad(damaged, name_of(sound, stop.pad))))
+  readings = search.stops.map(stop => live.has(pad(damaged, name_of(sound, stop.place))))
   while search.suggestion() is some(at) { search.record(readings[at]) }
 
   (good, bad) = search.suspect_stretch()
@@ -427,7 +427,7 @@ fn check_own_readings(loaded: Circuit, begun: Hunt, seed: u64) -> Int {
       var search = copy begun
       rng.shuffle(edit places)
       for (stop, patch) in places {
-        if rng.below(4) == 0 and search.suggested_pad() is some(asked) {
+        if rng.below(4) == 0 and search.suggested_place() is some(asked) {
           search.record(live.has(faces_of(loaded, asked)[0]))
         }
 
@@ -567,7 +567,7 @@ fn check_nothing_is_lost(loaded: Circuit, begun: Hunt) -> Int {
     if broken.harm is not :cut(_) or live.any(patch => patch.piece == begun.to) { continue }
 
     var search = copy begun
-    while search.suggested_pad() is some(asked) {
+    while search.suggested_place() is some(asked) {
       search.record(live.has(faces_of(loaded, asked)[0]))
     }
 
@@ -579,7 +579,7 @@ fn check_nothing_is_lost(loaded: Circuit, begun: Hunt) -> Int {
       for (from, to) in [(near, far), (far, near)] {
         after = search.moved_to(loaded, from, to)
         for each in search.readings {
-          stop = after.stop_for(loaded, each.stop.pad) else panic("it's exposed")
+          stop = after.stop_for(loaded, each.stop.place) else panic("it's exposed")
           has_continuity = each.has_continuity == (from == near)
           expect after.fit_of(Reading { stop, has_continuity }) == :known
         }
@@ -651,22 +651,23 @@ fn check_opposites(kind: Int, seed: u64) {
   loaded = partly_hidden_board(kind, seed)
   var rng = random.new(seed)
   for begun in hunts_on(loaded, edit rng) {
-    var search = copy begun, pads = loaded.connection(search.from).keys()
-    rng.shuffle(edit pads)
-    for pad in pads {
-      stop = search.stop_for(loaded, pad) else continue
+    var search = copy begun, places = loaded.connection(search.from).keys()
+    rng.shuffle(edit places)
+    for place in places {
+      stop = search.stop_for(loaded, place) else continue
       has_continuity = rng.below(2) == 0
       if search.offer(Reading { stop, has_continuity }) is :conflict { continue }
 
       fit = search.fit_of(Reading { stop, has_continuity: not has_continuity })
 
       // A pad that sits on a via may leave it suspect, and yet settle how it reads.
-      is_settled = search.readings.any(each => each.stop.sits_on(loaded, pad) and each.forces(stop))
-      if search.suspect_vias(loaded).has(pad)
-          and faces_of(loaded, pad).size == 2
+      is_settled =
+        search.readings.any(each => each.stop.sits_on(loaded, place) and each.forces(stop))
+      if search.suspect_vias(loaded).has(place)
+          and faces_of(loaded, place).size == 2
           and not is_settled {
         // The marks being parted is a reading at each of them.
-        is_given = pad == if has_continuity { search.to } else { search.from }
+        is_given = place == if has_continuity { search.to } else { search.from }
         expect fit == if is_given { :known } else { :news }
       } else {
         expect fit == :conflict

@@ -82,11 +82,11 @@ pub fn Segment.stretch_beside(self, other: Segment, reach: Reach) -> Segment? {
 
 // Where a track along this line meets a pad or a via. That's beside the pad's center, unless the
 // track only catches a corner or the tip of a long pad. Then it's where the line comes nearest, and
-// of several such places, the one nearest to the center.
-pub fn Segment.meeting_point(self, radius: Radius, pad: Shape) -> Point {
-  beside = @nearest_to(pad.center())
-  if disc(beside, radius).touches(pad) { return beside }
-  match pad {
+// of several such points, the one nearest to the center.
+pub fn Segment.meeting_point(self, radius: Radius, target: Shape) -> Point {
+  beside = @nearest_to(target.center())
+  if disc(beside, radius).touches(target) { return beside }
+  match target {
     :stroke(line, _) => @nearest_to_line(line)
     :rect(rect) => {
       edges = rect.edges()

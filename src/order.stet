@@ -20,7 +20,7 @@ pub data Rank {
   has_two_faces: Bool = false,
 }
 
-// A branch comes after any pad at its foot, even the one at the end of the route.
+// A branch comes after any place at its foot, even the pad at the end of the route.
 const branch_turn = Int.max_value()
 const last_turn = branch_turn - 1
 
@@ -46,14 +46,16 @@ fn Stop.as_lead(self) -> Stop {
   Stop { ..self, rank: Rank { ..@rank, has_two_faces: false } }
 }
 
-pub fn Hunt.first_stop(self) -> Stop { Stop { pad: @from, distance: 0, leg: 0, rank: @from_rank } }
+pub fn Hunt.first_stop(self) -> Stop {
+  Stop { place: @from, distance: 0, leg: 0, rank: @from_rank }
+}
 
 pub fn Hunt.last_stop(self) -> Stop {
-  Stop { pad: @to, distance: @route.length, leg: @route.legs.size - 1, rank: @to_rank }
+  Stop { place: @to, distance: @route.length, leg: @route.legs.size - 1, rank: @to_rank }
 }
 
 // A marked pad ranks as a via if it's read through its barrel. Otherwise it comes before or after
-// all of the route's other pads.
+// all of the route's other places.
 fn ranks_of_ends(loaded: Circuit, traced: Route) -> (Rank, Rank) {
   (changes, last) = (traced.metered_changes(loaded), traced.legs.size - 1)
   (
@@ -77,11 +79,11 @@ fn Rank.with_faces(self, loaded: Circuit, traced: Route) -> Rank {
 }
 
 fn Stop.layers(self, loaded: Circuit) -> Layers {
-  @foot?.layers else loaded.board.pieces[@pad].layers
+  @foot?.layers else loaded.board.pieces[@place].layers
 }
 
 fn Stop.sits_on(self, loaded: Circuit, via: Int) -> Bool {
-  foot = @foot else return loaded.are_joined(@pad, via)
+  foot = @foot else return loaded.are_joined(@place, via)
   Piece { kind: :track, shape: geometry.disc(foot.point, 0), layers: foot.layers }.joins(
     loaded.board.pieces[via]
   )
@@ -95,7 +97,7 @@ fn Stop.is_on(self, loaded: Circuit, side: Layers?) -> Bool {
 
 type Order = before | after | either
 
-// Where a pad comes, compared with a via. One that sits on the via goes by its layers. If it's on
+// Where a stop comes, compared with a via. One that sits on the via goes by its layers. If it's on
 // both of the route's, or on neither, no reading there can clear the via.
 fn Stop.order_at(self, loaded: Circuit, traced: Route, change: LayerChange) -> Order {
   if not @sits_on(loaded, traced.legs[change.leg].piece) {
@@ -120,7 +122,7 @@ fn Stop.rank_among(
   first = changes.partition_point(change => traced.legs[change.leg].distance < @distance)
   end = changes.partition_point(change => traced.legs[change.leg].distance <= @distance)
   here = changes[first..end]
-  if here.any(change => change.leg == @leg and traced.legs[@leg].piece == @pad) {
+  if here.any(change => change.leg == @leg and traced.legs[@leg].piece == @place) {
     return Rank { via: @leg, phase: :itself, turn }
   }
 

@@ -4,12 +4,13 @@ part of hunt
 // Whether there's continuity from the start of the route to a stop. One that's `carried` over from
 // an earlier hunt has what the meter showed then.
 pub data Reading { stop: Stop, has_continuity: Bool, carried: Measurement? = none }
-  where carried is none or carried?.pad == stop.pad
+  where carried is none or carried?.place == stop.place
 
 pub type Fit = news | known | conflict
 
 // A break that's just after `position`. If that's in a via, it doesn't say which side of the crack
-// a face is on, so `live` has the places of one face that still have continuity to the start.
+// a face is on, so `live` has the positions that, read on one face, still have continuity to the
+// start.
 pub data Site { position: Position, live: Set<Position> }
 
 spec fn Stop.could_read(self, has_continuity: Bool, site: Site) -> Bool {
@@ -43,7 +44,7 @@ fn Reading.contradicts(self, other: Reading) -> Bool {
 }
 
 fn Reading.settles(self, other: Stop) -> Bool {
-  other.pad == @stop.pad or @forces(other) or @stop.shares_face(other)
+  other.place == @stop.place or @forces(other) or @stop.shares_face(other)
 }
 
 pub fn Hunt.is_in_doubt(self, stop: Stop) -> Bool {
@@ -54,7 +55,7 @@ pub fn Hunt.is_in_doubt(self, stop: Stop) -> Bool {
           and are_true_of(@readings, late)
           and stop.could_read(false, early)
           and stop.could_read(true, late) {
-        result == every reading in @readings { reading.stop.pad != stop.pad }
+        result == every reading in @readings { reading.stop.place != stop.place }
       }
     }
   }
@@ -79,9 +80,9 @@ spec fn has_reading_at(readings: [Reading], stop: Stop, has_continuity: Bool) ->
   }
 }
 
-spec fn Hunt.has_read(self, pad: Int, has_continuity: Bool) -> Bool {
+spec fn Hunt.has_read(self, place: Int, has_continuity: Bool) -> Bool {
   any reading in @evidence() {
-    reading.stop.pad == pad and reading.has_continuity == has_continuity
+    reading.stop.place == place and reading.has_continuity == has_continuity
   }
 }
 
@@ -92,8 +93,8 @@ pub fn Hunt.cracked_via(self) -> Int? {
   evidence = @evidence()
   for good in evidence {
     if good.has_continuity
-        and evidence.any(bad => not bad.has_continuity and bad.stop.pad == good.stop.pad) {
-      return good.stop.pad
+        and evidence.any(bad => not bad.has_continuity and bad.stop.place == good.stop.place) {
+      return good.stop.place
     }
   }
 

@@ -25,25 +25,25 @@ pub fn Leg.copper(self, loaded: Circuit) -> Piece {
 }
 
 // What "on the route" means to the claims. It mustn't call `passes` or `copper`, which it judges.
-pub spec fn is_on_leg(pieces: [Piece], leg: Leg, pad: Int) -> Bool {
-  if not (0 <= pad < pieces.size and 0 <= leg.piece < pieces.size) { return false }
-  (used, target) = (pieces[leg.piece], pieces[pad])
+pub spec fn is_on_leg(pieces: [Piece], leg: Leg, place: Int) -> Bool {
+  if not (0 <= place < pieces.size and 0 <= leg.piece < pieces.size) { return false }
+  (used, target) = (pieces[leg.piece], pieces[place])
   match (used.kind, used.shape) {
-    (:pad(_, _), _) => pad == leg.piece
+    (:pad(_, _), _) => place == leg.piece
     (:track, :stroke(_, radius)) => used.joins(target)
       and Shape.stroke(leg.line, min(radius + 1, max_coordinate)).touches(target.shape)
     else => used.joins(target)
   }
 }
 
-// Whether the leg goes through the pad, or is a via or a stretch of track that the pad sits on.
-pub fn Leg.passes(self, loaded: Circuit, pad: Int) -> Bool {
-  claim result == is_on_leg(loaded.board.pieces, self, pad)
-  claim if result { pad == @piece or loaded.are_joined(@piece, pad) }
+// Whether the leg goes through the place, or is a via or a stretch of track that it sits on.
+pub fn Leg.passes(self, loaded: Circuit, place: Int) -> Bool {
+  claim result == is_on_leg(loaded.board.pieces, self, place)
+  claim if result { place == @piece or loaded.are_joined(@piece, place) }
 
   pieces = loaded.board.pieces
-  if pieces[@piece].kind is :pad(_, _) { return pad == @piece }
-  loaded.are_joined(@piece, pad) and @copper(loaded).joins(pieces[pad])
+  if pieces[@piece].kind is :pad(_, _) { return place == @piece }
+  loaded.are_joined(@piece, place) and @copper(loaded).joins(pieces[place])
 }
 
 // This is 1 if a leg takes the route down through the board, -1 if up, and otherwise 0.

@@ -555,7 +555,8 @@ test "just the vias that change layers between the two pads are red and counted"
     search = state.hunt else panic("A and B are connected")
     (good, bad) = search.suspect_stretch()
     (near, far) = if state.marks.get(:a) == search.from { (good, bad) } else { (bad, good) }
-    vias = way.vias_between(wording.pad_name(state, near.pad), wording.pad_name(state, far.pad))
+    vias =
+      way.vias_between(wording.place_name(state, near.place), wording.place_name(state, far.place))
     check_red(state, vias.map(x => via_at(x, 0, 10)))
     if state.probe() is none {
       expect counted_vias(state) == vias.size
@@ -592,12 +593,12 @@ fn check_cracks(text: Str, a: Str, b: Str) -> Int {
   for via, piece in begun.board().pieces {
     if via == search.from or via == search.to { continue }
     for layer in piece.layers.first..piece.layers.last {
-      live = live_pads(begun.circuit.value, via, layer, wording.pad_name(begun, search.from))
-      if live.has(wording.pad_name(begun, search.to)) { continue }
+      live = live_pads(begun.circuit.value, via, layer, wording.place_name(begun, search.from))
+      if live.has(wording.place_name(begun, search.to)) { continue }
 
       var state = copy begun
       while state.probe() is some(next) {
-        state.record_reading(live.has(wording.pad_name(state, next.pad)))
+        state.record_reading(live.has(wording.place_name(state, next.place)))
       }
 
       expect counted_vias(state) > 0

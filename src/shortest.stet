@@ -14,7 +14,7 @@ data Cost { length: Int, hops: Int }
 
 Cost is Ordered
 
-// A place where a route can leave a piece for `next`. A track has one for each contact, since a
+// A point where a route can leave a piece for `next`. A track has one for each contact, since a
 // branch can leave it anywhere, and what lies beyond that isn't on the route.
 data Junction { exit: Point, position: Int, next: Int, is_passed: Bool = false }
 

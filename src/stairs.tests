@@ -8,7 +8,7 @@ const span_count = 4
 type Joint = through_via | blind_via | stack | through_pad
 
 // A through pad has no `layer`.
-data Place { x: Int, layer: Int? }
+data Location { x: Int, layer: Int? }
 
 // A via or a through pad by which the way changes layers.
 data Riser { x: Int, from: Int, to: Int }
@@ -16,7 +16,7 @@ data Riser { x: Int, from: Int, to: Int }
 // A straight way along y = 0, from A to B. Every 10 mm it has a joint, where it may change layers.
 pub type Stairs {
   pub readonly text: Text = "inner upper lower\n",
-  pads: Map<Text, Place> = Map(),
+  pads: Map<Text, Location> = Map(),
   risers: List<Riser> = [],
 }
 
@@ -43,14 +43,14 @@ pub fn Stairs.random(seed: u64) -> Stairs {
 
 fn Stairs.add_pad(edit self, name: Str, x: Int, layer: Int, center: Str) {
   @text.add("pad {name} {layer_names[layer]} round {center} 1\n")
-  @pads[name] = Place { x, layer }
+  @pads[name] = Location { x, layer }
 }
 
 fn Stairs.add_joint(edit self, joint: Joint, riser: Riser) {
   (x, first, last) = (riser.x, min(riser.from, riser.to), max(riser.from, riser.to))
   if joint is :through_pad {
     @text.add("pad H{x} through round {x} 0 1\n")
-    @pads["H{x}"] = Place { x, layer: none }
+    @pads["H{x}"] = Location { x, layer: none }
     if first < last { @risers.push(riser) }
   } else if joint is :through_via or first == last {
     @add_via(riser, 0, 3)

@@ -121,9 +121,9 @@ fn cursor_line(state: App) -> Text {
 fn connection_line(state: App) {
   if state.hunt is some(search) and (state.lit.is_empty() or state.lit.has(search.from)) {
     ui.row(gap: 1, () => {
-      ui.label("Route: {wording.pad_name(state, search.from)}")
+      ui.label("Route: {wording.place_name(state, search.from)}")
       ui.canvas(height: :fixed(1), (edit frame) => draw_route_strip(edit frame, search))
-      ui.label("{wording.pad_name(state, search.to)}, {millimeters(search.route.length, 1)} mm")
+      ui.label("{wording.place_name(state, search.to)}, {millimeters(search.route.length, 1)} mm")
     })
   } else if state.lit.is_empty() {
     ui.label("Space lights everything that's connected to the copper at the cursor.")
@@ -132,7 +132,7 @@ fn connection_line(state: App) {
   }
 }
 
-// The route pulled straight, with its exposed pads, and a heavy line where the break may be.
+// The route pulled straight, with its stops, and a heavy line where the break may be.
 fn draw_route_strip(edit frame: Frame, search: Hunt) {
   (good, bad) = search.suspect_stretch()
   frame.put(0, 0, "─".repeat(frame.columns), Style { color: :cyan })

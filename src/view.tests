@@ -461,7 +461,7 @@ test "a bare via is offered on a face that it reaches, where no part hides it" {
 test "a bare via's name has its exact center" {
   (x, y) = each(("-0.000001", "100"), ("99999.999999", "-0.5"), ("0", "-100000"))
   (state, _) = after("", "via {x} {y} 1 bare")
-  expect wording.pad_name(state, 0) == "via ({x}, {y})"
+  expect wording.place_name(state, 0) == "via ({x}, {y})"
 }
 
 const no_place = "Y and N need a hunt, and an exposed pad or bare via on its connection."

@@ -23,8 +23,8 @@ pub fn describe(listed: Board, piece: Piece) -> Text {
   }
 }
 
-fn exposure(listed: Board, pad: Piece) -> Text {
-  match listed.exposed_sides(pad) {
+fn exposure(listed: Board, place: Piece) -> Text {
+  match listed.exposed_sides(place) {
     [] => "not exposed"
     [side] => "exposed on the {side.name}"
     else => "exposed on both sides"
@@ -39,8 +39,8 @@ pub fn describe_connection(listed: Board, connection: Set<Int>) -> Text {
 }
 
 // A bare via goes by its center.
-pub fn pad_name(state: App, pad: Int) -> Text {
-  piece = state.piece(pad)
+pub fn place_name(state: App, place: Int) -> Text {
+  piece = state.piece(place)
   if piece.pad_name() is some(name) { return name }
 
   center = piece.shape.center()
@@ -48,19 +48,19 @@ pub fn pad_name(state: App, pad: Int) -> Text {
 }
 
 fn stop_name(state: App, stop: Stop) -> Text {
-  name = pad_name(state, stop.pad)
+  name = place_name(state, stop.place)
   if stop.foot is none { name } else { "{name}'s branch" }
 }
 
 pub fn advice(state: App) -> Text {
   search = state.hunt else return marking_advice(state)
   if state.probe() is some(next) {
-    question = "Is there continuity to {pad_name(state, search.from)}? (y/n)"
-    tip = if next.spot == state.piece(next.pad).shape.center() { "" } else { "the tip of " }
-    return "Probe {tip}{pad_name(state, next.pad)} on the {next.side.name}. {question}"
+    question = "Is there continuity to {place_name(state, search.from)}? (y/n)"
+    tip = if next.spot == state.piece(next.place).shape.center() { "" } else { "the tip of " }
+    return "Probe {tip}{place_name(state, next.place)} on the {next.side.name}. {question}"
   }
 
-  if search.cracked_via() is some(via) { return "The break is in {pad_name(state, via)}." }
+  if search.cracked_via() is some(via) { return "The break is in {place_name(state, via)}." }
 
   (good, bad) = search.suspect_stretch()
   ends = "{stop_name(state, good)} and {stop_name(state, bad)}"
@@ -73,9 +73,9 @@ pub fn advice(state: App) -> Text {
 fn marking_advice(state: App) -> Text {
   match (state.marks.get(:a), state.marks.get(:b)) {
     (none, none) => "Press a and b on two pads that should be connected."
-    (some(a), none) => "A is {pad_name(state, a)}. Press b on the pad that it should reach."
-    (none, some(b)) => "B is {pad_name(state, b)}. Press a on the pad that it should reach."
+    (some(a), none) => "A is {place_name(state, a)}. Press b on the pad that it should reach."
+    (none, some(b)) => "B is {place_name(state, b)}. Press a on the pad that it should reach."
     (some(a), some(b)) =>
-      "No copper connects {pad_name(state, a)} and {pad_name(state, b)}, even on a sound board."
+      "No copper connects {place_name(state, a)} and {place_name(state, b)}, even on a sound board."
   }
 }
