@@ -152,7 +152,7 @@ pub fn Board.best_side(self, place: Piece, facing: Side) -> Side {
     else facing
 }
 
-// The positions in `pieces` of those that are wanted.
+// The indexes in `pieces` of those that are wanted.
 pub fn Board.select(self, is_wanted: fn(Piece) -> Bool) -> List<Int> {
   var found = List<Int>()
   for at, piece in @pieces {

@@ -2,7 +2,7 @@
 import graph
 import ./board { Board, Piece }
 
-// A piece is known by its position in `board.pieces`, and `contacts` lists the pieces that each
+// A piece is known by its index in `board.pieces`, and `contacts` lists the pieces that each
 // one joins.
 pub type Circuit { pub readonly board: Board, pub readonly contacts: List<List<Int>> }
   claim @contacts.size == @board.pieces.size

@@ -41,8 +41,8 @@ pub spec fn is_probe_point(loaded: Circuit, traced: Route, place: Int) -> Bool {
   any leg in traced.legs { is_exposed_on_leg(loaded, leg, place) }
 }
 
-// A leg passes a place `distance` along the route, and `offset` away from its center.
-data Passing { leg: Int, distance: Size, offset: Size }
+// A leg passes a place `distance` along the route, and `gap` away from its center.
+data Passing { leg: Int, distance: Size, gap: Size }
 
 // A reading at a place tells of the point where it meets the route, which may be far from its
 // center.
@@ -55,7 +55,7 @@ fn Passing.of(loaded: Circuit, number: Int, leg: Leg, shape: Shape) -> Passing {
   Passing {
     leg: number,
     distance: leg.distance + leg.line.start.distance_to(meeting),
-    offset: meeting.distance_to(shape.center()),
+    gap: meeting.distance_to(shape.center()),
   }
 }
 
@@ -83,7 +83,7 @@ fn stops_along(loaded: Circuit, traced: Route) -> List<Stop> {
       invariant every found in places[..at] { nearest.has(found) }
 
       passing = Passing.of(loaded, done, leg, loaded.board.pieces[place].shape)
-      is_nearer = not nearest.has(place) or passing.offset < nearest[place].offset
+      is_nearer = not nearest.has(place) or passing.gap < nearest[place].gap
       if is_nearer or place == leg.piece { nearest[place] = passing }
     }
   }
@@ -280,7 +280,7 @@ pub spec fn Hunt.has_stop_to_try(self) -> Bool {
   @cracked_via() is none and any stop in @stops { @is_in_doubt(stop) }
 }
 
-// The position in `stops` of the one in doubt that's nearest to halfway along the suspect stretch.
+// The index in `stops` of the one in doubt that's nearest to halfway along the suspect stretch.
 pub fn Hunt.suggestion(self) -> Int? {
   claim (result is not none) == @has_stop_to_try()
   claim if result is some(chosen) {
@@ -310,10 +310,6 @@ fn Stop.imbalance(self, good: Stop, bad: Stop) -> Int {
 }
 
 pub fn Hunt.suggested_place(self) -> Int? {
-  claim if result is some(place) {
-    any stop in @stops { stop.place == place }
-  }
-
   claim if @suggestion() is some(at) { result == @stops[at].place } else { result is none }
 
   @stops[try @suggestion()].place

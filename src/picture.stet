@@ -65,7 +65,7 @@ fn Picture.paint(edit self, x: Int, y: Int, ink: Ink) {
   @pixels[y * @width() + x] = @inks_at(x, y).union(Inks.only(ink))
 }
 
-// The pixels of `0..count` whose centers are between two positions, give or take `margin`, as a
+// The pixels of `0..count` whose centers are between two coordinates, give or take `margin`, as a
 // first and an end. If there's no center in between, it's the nearest pixel.
 fn span(a: F64, b: F64, margin: F64, count: Int) -> (Int, Int) {
   middle = (a + b) / 2.0

@@ -5,9 +5,9 @@ part of route
 // A way that saves no more than these 10 nm may owe that to rounding, and isn't followed.
 pub const rounding_slack = 20
 
-// A way into a piece at `entry`, which is `position` along it. It comes from the arrival with the
+// A way into a piece at `entry`, which is `offset` along it. It comes from the arrival with the
 // number `previous`, and leaves that one's piece at `exit`.
-data Arrival { piece: Int, entry: Point, position: Int, cost: Cost, previous: Int?, exit: Point }
+data Arrival { piece: Int, entry: Point, offset: Int, cost: Cost, previous: Int?, exit: Point }
 
 // Hops settle a tie, so that a route doesn't stray through pieces that it needn't.
 data Cost { length: Int, hops: Int }
@@ -16,15 +16,15 @@ Cost is Ordered
 
 // A point where a route can leave a piece for `next`. A track has one for each contact, since a
 // branch can leave it anywhere, and what lies beyond that isn't on the route.
-data Junction { exit: Point, position: Int, next: Int, is_passed: Bool = false }
+data Junction { exit: Point, offset: Int, next: Int, is_passed: Bool = false }
 
-// The track `next` runs alongside between these positions. A route that comes in there can step
+// The track `next` runs alongside between these offsets. A route that comes in there can step
 // across at once, and any other finds a junction at each end. A later way in steps across only if
 // it saves more than `slack`.
 data Seam { first: Int, last: Int, next: Int, slack: Int }
 
-// The search has come into a piece at `position`, by a way of this length.
-data Entry { position: Int, length: Int }
+// The search has come into a piece at `offset`, by a way of this length.
+data Entry { offset: Int, length: Int }
 
 // A track that carries on from an end of another. `line` starts at that end.
 data Sequel { piece: Int, line: Segment }
@@ -48,8 +48,8 @@ type Search {
 
 fn is_cheaper(a: Step, b: Step) -> Bool { a.cost < b.cost }
 
-// How far along a track a point is. A pad or a via has just one position, its center.
-fn position_on(piece: Piece, point: Point) -> Int {
+// How far along a track a point is. A pad or a via has just one point, its center.
+fn offset_on(piece: Piece, point: Point) -> Int {
   (line, _) = piece.track() else return 0
   line.start.distance_to(point)
 }
@@ -82,7 +82,7 @@ fn line_onward(a: Piece, b: Piece) -> Segment? {
 }
 
 fn Junction.at(piece: Piece, exit: Point, next: Int) -> Junction {
-  Junction { exit, position: position_on(piece, exit), next }
+  Junction { exit, offset: offset_on(piece, exit), next }
 }
 
 fn Road.of(loaded: Circuit, at: Int) -> Road {
@@ -95,7 +95,7 @@ fn Road.of(loaded: Circuit, at: Int) -> Road {
     road.add_any_seam(piece, other, next)
   }
 
-  road.junctions.sort_by_int(junction => junction.position)
+  road.junctions.sort_by_int(junction => junction.offset)
   road
 }
 
@@ -108,17 +108,17 @@ fn Road.add_any_seam(edit self, piece: Piece, other: Piece, next: Int) {
 
   // In a fan of tracks, each step leads to many more that save a little, so the search is coarser.
   slack = if line.is_parallel_to(other_line) { rounding_slack } else { radius }
-  (first, last) = (min(one.position, two.position), max(one.position, two.position))
+  (first, last) = (min(one.offset, two.offset), max(one.offset, two.offset))
   @seams.push(Seam { first, last, next, slack })
 }
 
 // Returns what the entry saves over coming in by an earlier one and going along the piece, or none
 // if it saves nothing.
 fn Road.admit(edit self, new: Entry) -> Int? {
-  at = @entries.partition_point(entry => entry.position < new.position)
+  at = @entries.partition_point(entry => entry.offset < new.offset)
   var saving = Int.max_value()
   for entry in @entries[max(at - 1, 0)..min(at + 1, @entries.size)] {
-    saving = min(saving, entry.length + (entry.position - new.position).abs() - new.length)
+    saving = min(saving, entry.length + (entry.offset - new.offset).abs() - new.length)
   }
 
   if saving <= rounding_slack { return none }
@@ -150,15 +150,15 @@ fn Search.is_leap(self, loaded: Circuit, arrival: Arrival) -> Bool {
 
 fn Search.enter(edit self, loaded: Circuit, arrival: Arrival) {
   pieces = loaded.board.pieces
-  position = arrival.position
+  offset = arrival.offset
   if not @roads.has(arrival.piece) { @roads[arrival.piece] = Road.of(loaded, arrival.piece) }
   if @is_leap(loaded, arrival) { return }
 
   edit road = @roads[arrival.piece]
-  saving = road.admit(Entry { position, length: arrival.cost.length }) else return
+  saving = road.admit(Entry { offset, length: arrival.cost.length }) else return
 
-  alongside = road.seams.filter(seam => seam.first < position < seam.last and saving > seam.slack)
-  ahead = road.junctions.partition_point(junction => junction.position < position)
+  alongside = road.seams.filter(seam => seam.first < offset < seam.last and saving > seam.slack)
+  ahead = road.junctions.partition_point(junction => junction.offset < offset)
   number = @arrivals.size
   @arrivals.push(arrival)
   for seam in alongside { @hop(pieces, number, arrival.entry, seam.next) }
@@ -171,7 +171,7 @@ fn Search.head_for(edit self, number: Int, at: Int) {
   junction = @roads[arrival.piece].junctions.get(at) else return
   if junction.is_passed { return }
 
-  along = (junction.position - arrival.position).abs()
+  along = (junction.offset - arrival.offset).abs()
   cost = Cost { ..arrival.cost, length: arrival.cost.length + along }
   @waiting.push(Step { cost, move: :pass(number, at) }, is_cheaper)
 }
@@ -193,11 +193,11 @@ fn Search.hop(edit self, pieces: [Piece], number: Int, exit: Point, next: Int) {
 
   piece = pieces[arrival.piece]
   entry = entry_to(piece, exit, pieces[next])
-  along = (position_on(piece, exit) - arrival.position).abs()
+  along = (offset_on(piece, exit) - arrival.offset).abs()
   length = arrival.cost.length + along + exit.distance_to(entry)
   cost = Cost { length, hops: arrival.cost.hops + 1 }
-  position = position_on(pieces[next], entry)
-  onward = Arrival { piece: next, entry, position, cost, previous: number, exit }
+  offset = offset_on(pieces[next], entry)
+  onward = Arrival { piece: next, entry, offset, cost, previous: number, exit }
   @waiting.push(Step { cost, move: :enter(onward) }, is_cheaper)
 }
 
@@ -211,9 +211,9 @@ fn Search.way_to(self, last: Arrival) -> List<Arrival> {
 
 fn shortest_way(loaded: Circuit, from: Int, to: Int) -> List<Arrival>? {
   center = loaded.board.pieces[from].shape.center()
-  position = position_on(loaded.board.pieces[from], center)
+  offset = offset_on(loaded.board.pieces[from], center)
   cost = Cost { length: 0, hops: 0 }
-  start = Arrival { piece: from, entry: center, position, cost, previous: none, exit: center }
+  start = Arrival { piece: from, entry: center, offset, cost, previous: none, exit: center }
   var search = Search {}
   search.waiting.push(Step { cost, move: :enter(start) }, is_cheaper)
   loop {

@@ -104,11 +104,11 @@ fn bottom_line(edit state: App) {
 fn status_bar(state: App) {
   view = state.camera
   side = view.side.name.upper_ascii()
-  position = "x {millimeters(view.cursor.x, 3)}  y {millimeters(view.cursor.y, 3)}"
+  coordinates = "x {millimeters(view.cursor.x, 3)}  y {millimeters(view.cursor.y, 3)}"
   width = millimeters(view.scale() * view.screen.columns, 3)
   ui.row(style: Style { reverse: true }, () => {
     ui.label(" {side} side, layer {state.board().layer_names()[state.layer]}", width: :fill)
-    ui.label("{position}   {width} mm across ")
+    ui.label("{coordinates}   {width} mm across ")
   })
 }
 

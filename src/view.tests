@@ -377,12 +377,12 @@ fn capacitor(size: Str) -> Text {
 }
 
 test "a pad whose center is under a part is probed at its first clear tip" {
-  (size, position) = each(("0.5 1", "x 10.000  y -0.180"), ("0.4 1", "x 9.790  y 0.000"))
+  (size, coordinates) = each(("0.5 1", "x 10.000  y -0.180"), ("0.4 1", "x 9.790  y 0.000"))
   text = capacitor(size)
   expect advice_after(marks, text)
     == "Probe the tip of C1.1 on the top. Is there continuity to A? (y/n)"
   screen = screen_after(marks + "p", text)
-  expect screen.contains(position) and screen.contains("Pad C1.1 on top, exposed on the top")
+  expect screen.contains(coordinates) and screen.contains("Pad C1.1 on top, exposed on the top")
   expect advice_after(marks + "n", text)
     == "The break is between A and C1.1: 10.0 mm with no exposed pad to try."
 }

@@ -20,8 +20,8 @@ fn wait_for(terminal: net.Conn, edit screen: tui.Pane, text: Str) {
 fn winding_board() -> Text {
   var text = ""
   for number in 0..20_000 {
-    (x, y) = pad_position(number)
-    (next_x, next_y) = pad_position(number + 1)
+    (x, y) = pad_center(number)
+    (next_x, next_y) = pad_center(number + 1)
     text.add("pad P{number} top round {x} {y} 1\n")
     text.add("track top 0.2 {x} {y} {x + 1} {y + 1}\nvia {x + 1} {y + 1} 0.5\n")
     text.add("track bottom 0.2 {x + 1} {y + 1} {next_x} {next_y}\nvia {next_x} {next_y} 0.5\n")
@@ -31,7 +31,7 @@ fn winding_board() -> Text {
   text
 }
 
-fn pad_position(number: Int) -> (Int, Int) {
+fn pad_center(number: Int) -> (Int, Int) {
   (row, step) = (number / 200, number % 200)
   (3 * if row % 2 == 0 { step } else { 199 - step }, 3 * row)
 }
