@@ -298,33 +298,35 @@ pub fn App.go_to_probe(edit self) {
 
 pub fn App.record_reading(edit self, has_continuity: Bool) {
   claim if old @hunt is some(before) and before.suggestion() is some(probed) {
-    @hunt is some(search) and search.is_after_reading(before, before.stops[probed], has_continuity)
+    reading = Reading.at(@circuit.value, before.stops[probed], has_continuity)
+    @hunt is some(search) and search.is_after_reading(before, reading)
   } else {
     @hunt == old @hunt
   }
 
   if edit @hunt is some(search) and search.suggestion() is not none {
-    search.record(has_continuity)
+    search.record(@circuit.value, has_continuity)
   } else {
     @notice = no_probe
   }
 }
 
-fn App.stop_at_cursor(self) -> hunt.Stop? {
-  (try @hunt).stop_for(@circuit.value, try @piece_at_cursor())
+fn App.reading_at_cursor(self, has_continuity: Bool) -> Reading? {
+  stop = try (try @hunt).stop_for(@circuit.value, try @piece_at_cursor())
+  Reading.at(@circuit.value, stop, has_continuity)
 }
 
 pub fn App.record_at_cursor(edit self, has_continuity: Bool) {
-  claim if (old self).stop_at_cursor() is some(stop)
+  claim if (old self).reading_at_cursor(has_continuity) is some(reading)
       and old @hunt is some(before)
-      and before.fit_of(Reading { stop, has_continuity }) is :news {
-    @hunt is some(search) and search.is_after_reading(before, stop, has_continuity)
+      and before.fit_of(reading) is :news {
+    @hunt is some(search) and search.is_after_reading(before, reading)
   } else {
     @hunt == old @hunt and @notice is not none
   }
 
-  if @stop_at_cursor() is some(stop) and edit @hunt is some(search) {
-    match search.offer(Reading { stop, has_continuity }) {
+  if @reading_at_cursor(has_continuity) is some(reading) and edit @hunt is some(search) {
+    match search.offer(reading) {
       :news => {}
       :known => @notice = "That's already known."
       :conflict => @notice = "That doesn't fit one break on the route."

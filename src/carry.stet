@@ -6,14 +6,14 @@ part of hunt
 // doesn't depend on the marks.
 pub data Measurement { place: Int, against: Int, has_continuity: Bool }
 
-// A measurement, and the stops of its two ends on a route.
-data Placed { taken: Measurement, probe: Stop, lead: Stop }
+// A measurement, and the stops of its two ends on a route. `face` is the probe's.
+data Placed { taken: Measurement, probe: Stop, face: Face, lead: Stop }
 
 // Whether a meter could show this, with the break at `site`. It finds continuity just when both
 // ends are on one side.
 spec fn Placed.is_true_of(self, site: Site) -> Bool {
-  is_live = (@probe.could_read(true, site), @lead.could_read(true, site))
-  is_dead = (@probe.could_read(false, site), @lead.could_read(false, site))
+  is_live = (@probe.could_read(@face, true, site), @lead.could_read(:same, true, site))
+  is_dead = (@probe.could_read(@face, false, site), @lead.could_read(:same, false, site))
   if @taken.has_continuity {
     is_live.0 and is_live.1 or is_dead.0 and is_dead.1
   } else {
@@ -53,10 +53,9 @@ fn Hunt.placed(self, loaded: Circuit, measured: [Measurement]) -> List<Placed> {
     stops[place] = @stop_of(loaded, place) else panic("it's on the same connection")
   }
 
-  measured.map(taken => Placed {
-    taken,
-    probe: stops[taken.place],
-    lead: stops[taken.against].as_lead(),
+  measured.map(taken => {
+    probe = stops[taken.place]
+    Placed { taken, probe, face: probe.probed_face(loaded), lead: stops[taken.against] }
   })
 }
 
@@ -66,15 +65,15 @@ fn Placed.added_to(self, account: Account, is_lead_live: Bool) -> Account? {
   // What's true always fits.
   claim every site: Site {
     if are_true_of(account, site)
-        and @lead.could_read(is_lead_live, site)
-        and @probe.could_read(@taken.has_continuity == is_lead_live, site) {
+        and @lead.could_read(:same, is_lead_live, site)
+        and @probe.could_read(@face, @taken.has_continuity == is_lead_live, site) {
       result is some(longer) and are_true_of(longer, site)
     }
   }
 
-  lead = Reading { stop: @lead, has_continuity: is_lead_live }
+  lead = Reading.of_lead(@lead, is_lead_live)
   has_continuity = @taken.has_continuity == is_lead_live
-  probe = Reading { stop: @probe, has_continuity, carried: @taken }
+  probe = Reading { stop: @probe, face: @face, has_continuity, carried: @taken }
   longer = account + [lead, probe]
   if longer.any(each => each.contradicts(lead) or each.contradicts(probe)) { none } else { longer }
 }

@@ -22,6 +22,7 @@ pub type Hunt {
   pub readonly readings: List<Reading> = [],
   from_rank: Rank,
   to_rank: Rank,
+  to_face: Face,  // the one on which `to` was found to be dead
 }
   claim are_in_order(@stops)
 
@@ -148,7 +149,9 @@ pub fn Hunt.between(loaded: Circuit, from: Int, to: Int) -> Hunt? {
   stops = stops_along(loaded, traced).filter(stop => stop.place != from and stop.place != to)
   prove are_in_order(stops)
   (from_rank, to_rank) = ranks_of_ends(loaded, traced)
-  Hunt { from, to, route: traced, stops, from_rank, to_rank }
+  var begun = Hunt { from, to, route: traced, stops, from_rank, to_rank, to_face: :same }
+  begun.to_face = begun.last_stop().probed_face(loaded)
+  begun
 }
 
 fn Hunt.last_good(self) -> Stop? {
@@ -183,7 +186,7 @@ pub fn Hunt.suspect_stretch(self) -> (Stop, Stop) {
     }
   }
 
-  (@last_good() else @first_stop().as_lead(), @first_bad() else @last_stop())
+  (@last_good() else @first_stop(), @first_bad() else @last_stop())
 }
 
 // The copper that's shown in yellow.
@@ -315,12 +318,12 @@ pub fn Hunt.suggested_place(self) -> Int? {
   @stops[try @suggestion()].place
 }
 
-pub spec fn Hunt.is_after_reading(self, before: Hunt, stop: Stop, has_continuity: Bool) -> Bool {
-  @stops == before.stops and @readings == before.readings + [Reading { stop, has_continuity }]
+pub spec fn Hunt.is_after_reading(self, before: Hunt, reading: Reading) -> Bool {
+  @stops == before.stops and @readings == before.readings + [reading]
 }
 
 // Records whether the meter found continuity from the start of the route to the suggested place.
-pub fn Hunt.record(edit self, has_continuity: Bool) {
+pub fn Hunt.record(edit self, loaded: Circuit, has_continuity: Bool) {
   claim @stops == old @stops and @route == old @route
 
   // It leaves fewer stops in doubt.
@@ -330,7 +333,7 @@ pub fn Hunt.record(edit self, has_continuity: Bool) {
   }
 
   at = @suggestion() else panic("a stop is in doubt")
-  @readings.push(Reading { stop: @stops[at], has_continuity })
+  @readings.push(Reading.at(loaded, @stops[at], has_continuity))
 }
 
 // Where a reading at this piece counts. That's none unless it's exposed and on the hunt's
@@ -349,9 +352,7 @@ fn Hunt.stop_of(self, loaded: Circuit, place: Int) -> Stop? {
 
   if place == @from { return @first_stop() }
   if place == @to { return @last_stop() }
-  if @stops.first_where(stop => stop.place == place) is some(stop) {
-    return Stop { ..stop, rank: stop.rank.with_faces(loaded, @route) }
-  }
+  if @stops.first_where(stop => stop.place == place) is some(stop) { return stop }
 
   var stop = match @route.legs.find_where(leg => leg.piece == place) {
     some(leg) => Stop { place, distance: @route.legs[leg].distance, leg }

@@ -312,7 +312,7 @@ test "five readings close in on a break anywhere among 19 pads" {
   loaded = dotted_track()
   var search = hunt_on(loaded), readings = 0
   while search.suggested_place() is some(probed) {
-    search.record(x_mm(loaded, probed) < break_mm)
+    search.record(loaded, x_mm(loaded, probed) < break_mm)
     readings += 1
   }
 
@@ -325,9 +325,9 @@ test "readings can be taken back, the latest first" {
   loaded = dotted_track()
   begun = hunt_on(loaded)
   var search = copy begun
-  search.record(true)
+  search.record(loaded, true)
   after_one = search
-  search.record(false)
+  search.record(loaded, false)
   search.undo_reading(loaded)
   expect search == after_one
   search.undo_reading(loaded)
@@ -342,7 +342,7 @@ fn check_hunt(sound: Circuit, damaged: Circuit, site: geometry.Shape) -> Bool {
 
   var search = hunt_on(sound)
   readings = search.stops.map(stop => live.has(pad(damaged, name_of(sound, stop.place))))
-  while search.suggestion() is some(at) { search.record(readings[at]) }
+  while search.suggestion() is some(at) { search.record(sound, readings[at]) }
 
   (good, bad) = search.suspect_stretch()
   suspect = search.route.legs_between(good.distance, bad.distance)
@@ -350,7 +350,7 @@ fn check_hunt(sound: Circuit, damaged: Circuit, site: geometry.Shape) -> Bool {
 
   // No pad that was passed over had more to tell.
   for at, has_continuity in readings {
-    expect search.fit_of(Reading { stop: search.stops[at], has_continuity }) == :known
+    expect search.fit_of(Reading.at(sound, search.stops[at], has_continuity)) == :known
   }
 
   true
@@ -428,10 +428,10 @@ fn check_own_readings(loaded: Circuit, begun: Hunt, seed: u64) -> Int {
       rng.shuffle(edit places)
       for (stop, patch) in places {
         if rng.below(4) == 0 and search.suggested_place() is some(asked) {
-          search.record(live.has(faces_of(loaded, asked)[0]))
+          search.record(loaded, live.has(faces_of(loaded, asked)[0]))
         }
 
-        expect search.offer(Reading { stop, has_continuity: live.has(patch) }) != :conflict
+        expect search.offer(Reading.at(loaded, stop, live.has(patch))) != :conflict
         expect search.shows(loaded, broken)
       }
 
@@ -524,7 +524,7 @@ fn check_moves(loaded: Circuit, start: Int, broken: Break, edit rng: random.Rng)
     for _ in 0..rng.below(4) {
       face = faces[rng.below(faces.size)]
       stop = search.stop_for(loaded, face.piece) else panic("it's exposed")
-      fit = search.offer(Reading { stop, has_continuity: live.has(face) })
+      fit = search.offer(Reading.at(loaded, stop, live.has(face)))
       if is_parted { expect fit != :conflict and search.shows(loaded, broken) }
     }
   }
@@ -568,7 +568,7 @@ fn check_nothing_is_lost(loaded: Circuit, begun: Hunt) -> Int {
 
     var search = copy begun
     while search.suggested_place() is some(asked) {
-      search.record(live.has(faces_of(loaded, asked)[0]))
+      search.record(loaded, live.has(faces_of(loaded, asked)[0]))
     }
 
     if search.readings.all(each => each.has_continuity) { continue }
@@ -581,7 +581,7 @@ fn check_nothing_is_lost(loaded: Circuit, begun: Hunt) -> Int {
         for each in search.readings {
           stop = after.stop_for(loaded, each.stop.place) else panic("it's exposed")
           has_continuity = each.has_continuity == (from == near)
-          expect after.fit_of(Reading { stop, has_continuity }) == :known
+          expect after.fit_of(Reading.at(loaded, stop, has_continuity)) == :known
         }
 
         moves += 1
@@ -656,9 +656,9 @@ fn check_opposites(kind: Int, seed: u64) {
     for place in places {
       stop = search.stop_for(loaded, place) else continue
       has_continuity = rng.below(2) == 0
-      if search.offer(Reading { stop, has_continuity }) is :conflict { continue }
+      if search.offer(Reading.at(loaded, stop, has_continuity)) is :conflict { continue }
 
-      fit = search.fit_of(Reading { stop, has_continuity: not has_continuity })
+      fit = search.fit_of(Reading.at(loaded, stop, not has_continuity))
 
       // A pad that sits on a via may leave it suspect, and yet settle how it reads.
       is_settled =
@@ -689,7 +689,7 @@ fn check_slip(loaded: Circuit, broken: Break, edit rng: random.Rng) -> Bool {
   for is_true in [true, true, true, false] {
     face = faces[rng.below(faces.size)]
     stop = search.stop_for(loaded, face.piece) else panic("it's exposed")
-    fit = search.offer(Reading { stop, has_continuity: live.has(face) == is_true })
+    fit = search.offer(Reading.at(loaded, stop, live.has(face) == is_true))
     if not is_true and fit is not :news { return false }
   }
 

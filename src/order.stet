@@ -9,16 +9,8 @@ pub type Phase = before | itself | inside | astride
 
 // Orders the stops at one distance. `via` is the leg of the first layer change there that the stop
 // isn't past, or the number of legs if there's none. `depth` grows in the direction that the route
-// takes through that via, and `turn` settles a tie. The via itself `has_two_faces` if a reading at
-// it may be from either. That's slow to find out, so it's left off the stops to suggest, each of
-// which is read just once, on the face that's named.
-pub data Rank {
-  via: Int = 0,
-  phase: Phase = :before,
-  depth: Int = 0,
-  turn: Int = 0,
-  has_two_faces: Bool = false,
-}
+// takes through that via, and `turn` settles a tie.
+pub data Rank { via: Int = 0, phase: Phase = :before, depth: Int = 0, turn: Int = 0 }
 
 // A branch comes after any place at its foot, even the pad at the end of the route.
 const branch_turn = Int.max_value()
@@ -30,7 +22,7 @@ pub data Position { distance: Size, via: Int, phase: Int, depth: Int, turn: Int 
 Position is Ordered
 
 pub fn Stop.position(self) -> Position {
-  Rank { via, phase, depth, turn, .. } = @rank
+  Rank { via, phase, depth, turn } = @rank
   Position { distance: @distance, via, phase: Int(phase), depth, turn }
 }
 
@@ -39,11 +31,6 @@ pub fn Stop.position(self) -> Position {
 pub fn Stop.far_position(self) -> Position {
   near = @position()
   if @rank.phase is :itself | :astride { Position { ..near, phase: Phase.all.size } } else { near }
-}
-
-// The meter's other lead stays on one face of its pad.
-fn Stop.as_lead(self) -> Stop {
-  Stop { ..self, rank: Rank { ..@rank, has_two_faces: false } }
 }
 
 pub fn Hunt.first_stop(self) -> Stop {
@@ -59,23 +46,13 @@ pub fn Hunt.last_stop(self) -> Stop {
 fn ranks_of_ends(loaded: Circuit, traced: Route) -> (Rank, Rank) {
   (changes, last) = (traced.metered_changes(loaded), traced.legs.size - 1)
   (
-    if changes.first()?.leg == 0 {
-      Rank { phase: :itself }.with_faces(loaded, traced)
-    } else {
-      Rank {}
-    },
+    if changes.first()?.leg == 0 { Rank { phase: :itself } } else { Rank {} },
     if changes.last()?.leg == last {
-      Rank { via: last, phase: :itself, turn: last_turn }.with_faces(loaded, traced)
+      Rank { via: last, phase: :itself, turn: last_turn }
     } else {
       Rank { via: traced.legs.size, turn: last_turn }
     },
   )
-}
-
-fn Rank.with_faces(self, loaded: Circuit, traced: Route) -> Rank {
-  if @phase is not :itself { return self }
-  faces = loaded.board.exposed_sides(loaded.board.pieces[traced.legs[@via].piece])
-  Rank { ..self, has_two_faces: faces.size == 2 }
 }
 
 fn Stop.layers(self, loaded: Circuit) -> Layers {

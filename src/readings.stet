@@ -1,10 +1,33 @@
 // What a reading says about the break, and about the other places where one could be taken.
 part of hunt
 
+// The face of its place that a reading was on. A crack in a via may part its two faces, and the
+// viewer isn't told which one was touched. So where both are exposed, the probe was on `either`.
+// Anywhere else it makes no difference, so each reading counts as on the `same` face. The meter's
+// other lead stays on the `same` face of its pad, too.
+pub type Face = same | either
+
 // Whether there's continuity from the start of the route to a stop. One that's `carried` over from
 // an earlier hunt has what the meter showed then.
-pub data Reading { stop: Stop, has_continuity: Bool, carried: Measurement? = none }
+pub data Reading { stop: Stop, face: Face, has_continuity: Bool, carried: Measurement? = none }
   where carried is none or carried?.place == stop.place
+
+// This has to look at every part, so it's too slow to do for each stop when a hunt begins.
+fn Stop.probed_face(self, loaded: Circuit) -> Face {
+  listed = loaded.board
+  is_two_faced = @rank.phase is :itself and listed.exposed_sides(listed.pieces[@place]).size == 2
+  if is_two_faced { :either } else { :same }
+}
+
+// A reading with the probe at this stop.
+pub fn Reading.at(loaded: Circuit, stop: Stop, has_continuity: Bool) -> Reading {
+  Reading { stop, face: stop.probed_face(loaded), has_continuity }
+}
+
+// Says which side of the break the meter's other lead is on.
+fn Reading.of_lead(stop: Stop, is_live: Bool) -> Reading {
+  Reading { stop, face: :same, has_continuity: is_live }
+}
 
 pub type Fit = news | known | conflict
 
@@ -13,13 +36,15 @@ pub type Fit = news | known | conflict
 // start.
 pub data Site { position: Position, live: Set<Position> }
 
-spec fn Stop.could_read(self, has_continuity: Bool, site: Site) -> Bool {
+spec fn Stop.could_read(self, face: Face, has_continuity: Bool, site: Site) -> Bool {
   (if has_continuity { @position() <= site.position } else { site.position < @far_position() })
-    and (@rank.has_two_faces or has_continuity == site.live.has(@position()))
+    and (face is :either or has_continuity == site.live.has(@position()))
 }
 
 // Whether a meter could give this reading, with the break at `site`.
-pub spec fn Reading.is_true_of(self, site: Site) -> Bool { @stop.could_read(@has_continuity, site) }
+pub spec fn Reading.is_true_of(self, site: Site) -> Bool {
+  @stop.could_read(@face, @has_continuity, site)
+}
 
 pub spec fn are_true_of(readings: [Reading], site: Site) -> Bool {
   every reading in readings { reading.is_true_of(site) }
@@ -34,17 +59,20 @@ fn Reading.forces(self, other: Stop) -> Bool {
   }
 }
 
-// Whether two stops are the same copper, and so have to read alike.
-fn Stop.shares_face(self, other: Stop) -> Bool {
-  not @rank.has_two_faces and not other.rank.has_two_faces and @position() == other.position()
+// Whether two readings were on the same copper, and so have to be alike.
+fn Reading.shares_face(self, other: Reading) -> Bool {
+  @face is :same and other.face is :same and @stop.position() == other.stop.position()
 }
 
 fn Reading.contradicts(self, other: Reading) -> Bool {
-  @has_continuity != other.has_continuity and (@forces(other.stop) or @stop.shares_face(other.stop))
+  @has_continuity != other.has_continuity and (@forces(other.stop) or @shares_face(other))
 }
 
+// Whether the reading leaves no need to try `other`.
 fn Reading.settles(self, other: Stop) -> Bool {
-  other.place == @stop.place or @forces(other) or @stop.shares_face(other)
+  other.place == @stop.place
+    or @forces(other)
+    or (@face is :same and @stop.position() == other.position())
 }
 
 pub fn Hunt.is_in_doubt(self, stop: Stop) -> Bool {
@@ -53,8 +81,8 @@ pub fn Hunt.is_in_doubt(self, stop: Stop) -> Bool {
     every late: Site {
       if are_true_of(@readings, early)
           and are_true_of(@readings, late)
-          and stop.could_read(false, early)
-          and stop.could_read(true, late) {
+          and stop.could_read(:same, false, early)
+          and stop.could_read(:same, true, late) {
         result == every reading in @readings { reading.stop.place != stop.place }
       }
     }
@@ -104,8 +132,8 @@ pub fn Hunt.cracked_via(self) -> Int? {
 // The readings so far, and the two that are given by the marks being parted.
 pub fn Hunt.evidence(self) -> List<Reading> {
   given: List<Reading> = [
-    Reading { stop: @first_stop().as_lead(), has_continuity: true },
-    Reading { stop: @last_stop(), has_continuity: false },
+    Reading.of_lead(@first_stop(), true),
+    Reading { stop: @last_stop(), face: @to_face, has_continuity: false },
   ]
   given + @readings
 }
