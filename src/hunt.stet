@@ -9,9 +9,10 @@ part order, readings, carry
 // Distances are rounded, so a stop that's no more than this further from halfway is as near.
 const tie_slack = geometry.units_per_mm / 1000
 
-// A place, which is a pad or a bare via, and how far along the route it is, by length and by the
-// number of its leg. One on a side branch has a `foot`, and counts as a pad there would.
-pub data Stop { place: Int, distance: Size, leg: Int, rank: Rank = Rank {}, foot: Foot? = none }
+// A place, which is a pad or a bare via, and where along the route a reading at it counts. `leg`
+// is the number of the leg there. One on a side branch has a `foot`, and counts as a pad there
+// would.
+pub data Stop { place: Int, leg: Int, position: Position, foot: Foot? = none }
 
 // `stops` has the places to suggest, in order from one marked pad to the other.
 pub type Hunt {
@@ -20,15 +21,17 @@ pub type Hunt {
   pub readonly route: Route,
   pub readonly stops: List<Stop>,
   pub readonly readings: List<Reading> = [],
-  from_rank: Rank,
-  to_rank: Rank,
+  first_stop: Stop,
+  last_stop: Stop,
   to_face: Face,  // the one on which `to` was found to be dead
 }
   claim are_in_order(@stops)
+  claim @first_stop.place == @from and @first_stop.distance() == 0
+  claim @last_stop.place == @to and @last_stop.distance() == @route.length
 
 spec fn are_in_order(stops: [Stop]) -> Bool {
   every later in 0..stops.size {
-    every earlier in 0..later { stops[earlier].distance <= stops[later].distance }
+    every earlier in 0..later { stops[earlier].distance() <= stops[later].distance() }
   }
 }
 
@@ -89,11 +92,18 @@ fn stops_along(loaded: Circuit, traced: Route) -> List<Stop> {
     }
   }
 
-  var stops =
-    nearest.map((place, passing) => Stop { place, distance: passing.distance, leg: passing.leg })
+  var stops = nearest.map((place, passing) => Stop {
+    place,
+    leg: passing.leg,
+    position: Position { distance: passing.distance },
+  })
+
   changes = traced.metered_changes(loaded)
-  for turn, edit stop in stops { stop.rank = stop.rank_among(loaded, traced, changes, turn) }
-  stops.sort_by(stop => stop.position())
+  for turn, edit stop in stops {
+    stop.position = stop.position_among(loaded, traced, changes, turn)
+  }
+
+  stops.sort_by(stop => stop.position)
   stops
 }
 
@@ -148,16 +158,15 @@ pub fn Hunt.between(loaded: Circuit, from: Int, to: Int) -> Hunt? {
   traced = try route.between(loaded, from, to)
   stops = stops_along(loaded, traced).filter(stop => stop.place != from and stop.place != to)
   prove are_in_order(stops)
-  (from_rank, to_rank) = ranks_of_ends(loaded, traced)
-  var begun = Hunt { from, to, route: traced, stops, from_rank, to_rank, to_face: :same }
-  begun.to_face = begun.last_stop().probed_face(loaded)
-  begun
+  (first_stop, last_stop) = ends_of(loaded, traced)
+  to_face = last_stop.probed_face(loaded)
+  Hunt { from, to, route: traced, stops, first_stop, last_stop, to_face }
 }
 
 fn Hunt.last_good(self) -> Stop? {
   claim if result is some(stop) { has_reading_at(@readings, stop, true) }
 
-  @readings.filter(each => each.has_continuity).max_by(each => each.stop.position())?.stop
+  @readings.filter(each => each.has_continuity).max_by(each => each.stop.position)?.stop
 }
 
 fn Hunt.first_bad(self) -> Stop? {
@@ -171,7 +180,7 @@ pub fn Hunt.suspect_stretch(self) -> (Stop, Stop) {
   // Wherever the break is, true readings never rule it out.
   claim every site: Site {
     if site.position.distance <= @route.length and are_true_of(@readings, site) {
-      result.0.distance <= site.position.distance <= result.1.distance
+      result.0.distance() <= site.position.distance <= result.1.distance()
     }
   }
 
@@ -180,24 +189,24 @@ pub fn Hunt.suspect_stretch(self) -> (Stop, Stop) {
   claim has_reading_at(@evidence(), result.1, false)
   claim every reading in @readings {
     if reading.has_continuity {
-      reading.stop.distance <= result.0.distance
+      reading.stop.distance() <= result.0.distance()
     } else {
-      result.1.distance <= reading.stop.distance
+      result.1.distance() <= reading.stop.distance()
     }
   }
 
-  (@last_good() else @first_stop(), @first_bad() else @last_stop())
+  (@last_good() else @first_stop, @first_bad() else @last_stop)
 }
 
 // The copper that's shown in yellow.
 pub fn Hunt.suspect_legs(self) -> List<Leg> {
   claim if @cracked_via() is none and @suspect_stretch() is (good, bad) {
-    result == @route.legs_between(good.distance, bad.distance)
+    result == @route.legs_between(good.distance(), bad.distance())
   }
 
   if @cracked_via() is not none { return [] }
   (good, bad) = @suspect_stretch()
-  @route.legs_between(good.distance, bad.distance)
+  @route.legs_between(good.distance(), bad.distance())
 }
 
 // The copper that a stop counts as.
@@ -267,7 +276,7 @@ pub fn Hunt.suspect_vias(self, loaded: Circuit) -> List<Int> {
 // The length that's left to search after a reading at this stop, if it goes the worse way.
 spec fn Hunt.worst_remainder(self, at: Int) -> Int {
   (good, bad) = @suspect_stretch()
-  max(@stops[at].distance - good.distance, bad.distance - @stops[at].distance)
+  max(@stops[at].distance() - good.distance(), bad.distance() - @stops[at].distance())
 }
 
 // Whether no stop in doubt is over 0.001 mm nearer to halfway than this one.
@@ -309,7 +318,7 @@ pub fn Hunt.suggestion(self) -> Int? {
 
 // Twice the distance from halfway between two other stops.
 fn Stop.imbalance(self, good: Stop, bad: Stop) -> Int {
-  (2 * @distance - good.distance - bad.distance).abs()
+  (2 * @distance() - good.distance() - bad.distance()).abs()
 }
 
 pub fn Hunt.suggested_place(self) -> Int? {
@@ -350,16 +359,16 @@ pub fn Hunt.stop_for(self, loaded: Circuit, place: Int) -> Stop? {
 fn Hunt.stop_of(self, loaded: Circuit, place: Int) -> Stop? {
   claim if result is some(stop) { stop.place == place }
 
-  if place == @from { return @first_stop() }
-  if place == @to { return @last_stop() }
+  if place == @from { return @first_stop }
+  if place == @to { return @last_stop }
   if @stops.first_where(stop => stop.place == place) is some(stop) { return stop }
 
   var stop = match @route.legs.find_where(leg => leg.piece == place) {
-    some(leg) => Stop { place, distance: @route.legs[leg].distance, leg }
+    some(leg) => Stop { place, leg, position: Position { distance: @route.legs[leg].distance } }
     none => try @branch_to(loaded, place)
   }
 
-  stop.rank = stop.rank_among(loaded, @route, @route.metered_changes(loaded), branch_turn)
+  stop.position = stop.position_among(loaded, @route, @route.metered_changes(loaded), branch_turn)
   stop
 }
 
@@ -368,9 +377,10 @@ fn Hunt.branch_to(self, loaded: Circuit, place: Int) -> Stop? {
 
   // Rounding mustn't put a branch ahead of a place at its foot.
   beside = @stops.last_where(
-    stop => stop.leg == foot.leg and 0 <= stop.distance - foot.distance <= route.rounding_slack
+    stop => stop.leg == foot.leg and 0 <= stop.distance() - foot.distance <= route.rounding_slack
   )
-  Stop { place, distance: beside?.distance else foot.distance, leg: foot.leg, foot }
+  distance = beside?.position.distance else foot.distance
+  Stop { place, leg: foot.leg, position: Position { distance }, foot }
 }
 
 // Records a reading that the user chose to take, if it's news.

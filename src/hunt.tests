@@ -291,7 +291,7 @@ fn check_stops(seed: u64) {
     begun = Hunt.between(loaded, from, pad(loaded, "P{number}")) else continue
     places = Set.of(begun.stops.map(stop => stop.place))
     expect places.size == begun.stops.size and loaded.connection(from).has_all(places)
-    distances = begun.stops.map(stop => stop.distance) + [begun.route.length]
+    distances = begun.stops.map(stop => stop.distance()) + [begun.route.length]
     expect distances == distances.sorted()
   }
 }
@@ -345,7 +345,7 @@ fn check_hunt(sound: Circuit, damaged: Circuit, site: geometry.Shape) -> Bool {
   while search.suggestion() is some(at) { search.record(sound, readings[at]) }
 
   (good, bad) = search.suspect_stretch()
-  suspect = search.route.legs_between(good.distance, bad.distance)
+  suspect = search.route.legs_between(good.distance(), bad.distance())
   expect suspect.any(leg => leg.copper(sound).shape.touches(site))
 
   // No pad that was passed over had more to tell.

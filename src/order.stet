@@ -2,56 +2,66 @@
 // which side of a crack each one is on.
 part of hunt
 
-// A stop that's `inside` a via is on both of the route's layers there, or on neither. It's
-// `astride` instead if the via is a marked pad that could be read from either face, which leaves
-// the order of its layers unknown.
-pub type Phase = before | itself | inside | astride
+// How far through a via a position is. These are numbers, since a variant can't be ordered.
+pub type Phase = distinct Int
 
-// Orders the stops at one distance. `via` is the leg of the first layer change there that the stop
-// isn't past, or the number of legs if there's none. `depth` grows in the direction that the route
-// takes through that via, and `turn` settles a tie.
-pub data Rank { via: Int = 0, phase: Phase = :before, depth: Int = 0, turn: Int = 0 }
+const before_via: Phase = 0
+const via_itself: Phase = 1
+
+// A stop is inside a via if it's on both of the route's layers there, or on neither. It's astride
+// instead if the via is a marked pad that could be read from either face, which leaves the order of
+// its layers unknown.
+const inside_via: Phase = 2
+const astride_via: Phase = 3
+
+// No stop is here, but one may reach this far.
+const end_of_via: Phase = 4
+
+// Stops are in order of `distance` along the route, and the other fields order those at one
+// distance. `via` is the leg of the first layer change there that the stop isn't past, or the
+// number of legs if there's none. `depth` grows in the direction that the route takes through that
+// via, and `turn` settles a tie.
+pub data Position {
+  distance: Size,
+  via: Int = 0,
+  phase: Phase = before_via,
+  depth: Int = 0,
+  turn: Int = 0,
+}
+
+Position is Ordered
 
 // A branch comes after any place at its foot, even the pad at the end of the route.
 const branch_turn = Int.max_value()
 const last_turn = branch_turn - 1
 
-// A stop's distance and rank, in a form that can be compared.
-pub data Position { distance: Size, via: Int, phase: Int, depth: Int, turn: Int }
-
-Position is Ordered
-
-pub fn Stop.position(self) -> Position {
-  Rank { via, phase, depth, turn } = @rank
-  Position { distance: @distance, via, phase: Int(phase), depth, turn }
-}
+pub fn Stop.distance(self) -> Size { @position.distance }
 
 // A via's two faces may be on opposite sides of a crack, so it reaches past all that's inside it.
 // So does a stop that's astride it. Any other is at a single position.
 pub fn Stop.far_position(self) -> Position {
-  near = @position()
-  if @rank.phase is :itself | :astride { Position { ..near, phase: Phase.all.size } } else { near }
+  is_spread = @position.phase == via_itself or @position.phase == astride_via
+  if is_spread { Position { ..@position, phase: end_of_via } } else { @position }
 }
 
-pub fn Hunt.first_stop(self) -> Stop {
-  Stop { place: @from, distance: 0, leg: 0, rank: @from_rank }
-}
-
-pub fn Hunt.last_stop(self) -> Stop {
-  Stop { place: @to, distance: @route.length, leg: @route.legs.size - 1, rank: @to_rank }
-}
-
-// A marked pad ranks as a via if it's read through its barrel. Otherwise it comes before or after
-// all of the route's other places.
-fn ranks_of_ends(loaded: Circuit, traced: Route) -> (Rank, Rank) {
+// The stops of the two marked pads. Each counts as a via if it's read through its barrel. Otherwise
+// it comes before or after all of the route's other places.
+fn ends_of(loaded: Circuit, traced: Route) -> (Stop, Stop) {
   (changes, last) = (traced.metered_changes(loaded), traced.legs.size - 1)
+  start = Position {
+    distance: 0,
+    phase: if changes.first()?.leg == 0 { via_itself } else { before_via },
+  }
+
+  end = if changes.last()?.leg == last {
+    Position { distance: traced.length, via: last, phase: via_itself, turn: last_turn }
+  } else {
+    Position { distance: traced.length, via: traced.legs.size, turn: last_turn }
+  }
+
   (
-    if changes.first()?.leg == 0 { Rank { phase: :itself } } else { Rank {} },
-    if changes.last()?.leg == last {
-      Rank { via: last, phase: :itself, turn: last_turn }
-    } else {
-      Rank { via: traced.legs.size, turn: last_turn }
-    },
+    Stop { place: traced.legs[0].piece, leg: 0, position: start },
+    Stop { place: traced.legs[last].piece, leg: last, position: end },
   )
 }
 
@@ -88,34 +98,39 @@ fn Stop.order_at(self, loaded: Circuit, traced: Route, change: LayerChange) -> O
   }
 }
 
-// `changes` has all of the route's, in order.
-fn Stop.rank_among(
+// The stop's whole position, which has only its distance so far. `changes` has all of the route's,
+// in order.
+fn Stop.position_among(
   self,
   loaded: Circuit,
   traced: Route,
   changes: [LayerChange],
   turn: Int,
-) -> Rank {
-  first = changes.partition_point(change => traced.legs[change.leg].distance < @distance)
-  end = changes.partition_point(change => traced.legs[change.leg].distance <= @distance)
+) -> Position {
+  claim result.distance == @distance()
+
+  distance = @distance()
+  first = changes.partition_point(change => traced.legs[change.leg].distance < distance)
+  end = changes.partition_point(change => traced.legs[change.leg].distance <= distance)
   here = changes[first..end]
   if here.any(change => change.leg == @leg and traced.legs[@leg].piece == @place) {
-    return Rank { via: @leg, phase: :itself, turn }
+    return Position { distance, via: @leg, phase: via_itself, turn }
   }
 
   for change in here {
+    at_via = Position { distance, via: change.leg, turn }
     match @order_at(loaded, traced, change) {
-      :before => return Rank { via: change.leg, turn }
+      :before => return at_via
       :either => {
         depth = @layers(loaded).depth()
         (some(from), some(to)) = (change.from, change.to)
-          else return Rank { via: change.leg, phase: :astride, depth, turn }
+          else return Position { ..at_via, phase: astride_via, depth }
         descent = (to.depth() - from.depth()).sign()
-        return Rank { via: change.leg, phase: :inside, depth: descent * depth, turn }
+        return Position { ..at_via, phase: inside_via, depth: descent * depth }
       }
       :after => {}
     }
   }
 
-  Rank { via: traced.legs.size, turn }
+  Position { distance, via: traced.legs.size, turn }
 }

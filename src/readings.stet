@@ -15,7 +15,8 @@ pub data Reading { stop: Stop, face: Face, has_continuity: Bool, carried: Measur
 // This has to look at every part, so it's too slow to do for each stop when a hunt begins.
 fn Stop.probed_face(self, loaded: Circuit) -> Face {
   listed = loaded.board
-  is_two_faced = @rank.phase is :itself and listed.exposed_sides(listed.pieces[@place]).size == 2
+  is_two_faced =
+    @position.phase == via_itself and listed.exposed_sides(listed.pieces[@place]).size == 2
   if is_two_faced { :either } else { :same }
 }
 
@@ -37,8 +38,8 @@ pub type Fit = news | known | conflict
 pub data Site { position: Position, live: Set<Position> }
 
 spec fn Stop.could_read(self, face: Face, has_continuity: Bool, site: Site) -> Bool {
-  (if has_continuity { @position() <= site.position } else { site.position < @far_position() })
-    and (face is :either or has_continuity == site.live.has(@position()))
+  (if has_continuity { @position <= site.position } else { site.position < @far_position() })
+    and (face is :either or has_continuity == site.live.has(@position))
 }
 
 // Whether a meter could give this reading, with the break at `site`.
@@ -53,15 +54,15 @@ pub spec fn are_true_of(readings: [Reading], site: Site) -> Bool {
 // Whether the reading puts `other` on its own side of the break.
 fn Reading.forces(self, other: Stop) -> Bool {
   if @has_continuity {
-    other.far_position() <= @stop.position()
+    other.far_position() <= @stop.position
   } else {
-    @stop.far_position() <= other.position()
+    @stop.far_position() <= other.position
   }
 }
 
 // Whether two readings were on the same copper, and so have to be alike.
 fn Reading.shares_face(self, other: Reading) -> Bool {
-  @face is :same and other.face is :same and @stop.position() == other.stop.position()
+  @face is :same and other.face is :same and @stop.position == other.stop.position
 }
 
 fn Reading.contradicts(self, other: Reading) -> Bool {
@@ -72,7 +73,7 @@ fn Reading.contradicts(self, other: Reading) -> Bool {
 fn Reading.settles(self, other: Stop) -> Bool {
   other.place == @stop.place
     or @forces(other)
-    or (@face is :same and @stop.position() == other.position())
+    or (@face is :same and @stop.position == other.position)
 }
 
 pub fn Hunt.is_in_doubt(self, stop: Stop) -> Bool {
@@ -92,9 +93,9 @@ pub fn Hunt.is_in_doubt(self, stop: Stop) -> Bool {
   claim if result {
     every reading in @readings {
       if reading.has_continuity {
-        reading.stop.position() < stop.far_position()
+        reading.stop.position < stop.far_position()
       } else {
-        stop.position() < reading.stop.far_position()
+        stop.position < reading.stop.far_position()
       }
     }
   }
@@ -132,8 +133,8 @@ pub fn Hunt.cracked_via(self) -> Int? {
 // The readings so far, and the two that are given by the marks being parted.
 pub fn Hunt.evidence(self) -> List<Reading> {
   given: List<Reading> = [
-    Reading.of_lead(@first_stop(), true),
-    Reading { stop: @last_stop(), face: @to_face, has_continuity: false },
+    Reading.of_lead(@first_stop, true),
+    Reading { stop: @last_stop, face: @to_face, has_continuity: false },
   ]
   given + @readings
 }
@@ -147,7 +148,9 @@ pub fn Hunt.fit_of(self, new: Reading) -> Fit {
   // None is accepted if it puts continuity beyond a place that had none.
   claim every each in @evidence() {
     (good, bad) = if new.has_continuity { (new, each) } else { (each, new) }
-    if good.has_continuity and not bad.has_continuity and bad.stop.distance < good.stop.distance {
+    if good.has_continuity
+        and not bad.has_continuity
+        and bad.stop.distance() < good.stop.distance() {
       result is :conflict
     }
   }

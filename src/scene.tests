@@ -39,8 +39,8 @@ fn expected_stretch(state: App) -> List<Highlight> {
   search = state.hunt else return []
   (good, bad) = search.suspect_stretch()
   search.route.legs.filter_map(leg => {
-    first = max(good.distance - leg.distance, 0)
-    last = min(bad.distance - leg.distance, leg.line.length())
+    first = max(good.distance() - leg.distance, 0)
+    last = min(bad.distance() - leg.distance, leg.line.length())
     if first > last { return none }
 
     piece = state.piece(leg.piece)

@@ -153,7 +153,7 @@ fn draw_route_strip(edit frame: Frame, search: Hunt) {
 }
 
 fn strip_column(frame: Frame, search: Hunt, stop: hunt.Stop) -> Int {
-  stop.distance.mul_div(frame.columns, search.route.length + 1, :floor)
+  stop.distance().mul_div(frame.columns, search.route.length + 1, :floor)
     else panic("a stop is within the route")
 }
 

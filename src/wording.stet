@@ -64,7 +64,7 @@ pub fn advice(state: App) -> Text {
 
   (good, bad) = search.suspect_stretch()
   ends = "{stop_name(state, good)} and {stop_name(state, bad)}"
-  length = millimeters(bad.distance - good.distance, 1)
+  length = millimeters(bad.distance() - good.distance(), 1)
   count = search.suspect_vias(state.circuit.value).size
   vias = if count == 0 { "" } else { " and {count.with_noun("via", "vias")}," }
   "The break is between {ends}: {length} mm{vias} with no exposed pad to try."
