@@ -183,3 +183,10 @@ pub fn Hunt.carry_over(edit self, loaded: Circuit, measured: [Measurement]) {
     _ = @offer(reading)
   }
 }
+
+// Keeps just the readings that a move to the present marks would.
+fn Hunt.judge_again(edit self, loaded: Circuit) {
+  measured = @measurements()
+  @readings.clear()
+  @carry_over(loaded, measured)
+}

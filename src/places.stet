@@ -1,6 +1,12 @@
-// The order in which the copper reaches the stops. A via has no length, so distance alone can't say
-// which side of a crack each one is on.
+// Where along a hunt's route a reading at each place counts. A place on the route counts where it
+// is, and one on a side branch counts at the branch's foot. A via has no length, so distance alone
+// can't say which side of a crack a place is on. There it goes by its layers.
 part of hunt
+
+// A place, which is a pad or a bare via, and where a reading at it counts: at `position`, on the
+// leg with the number `leg`. A place on a side branch has a `foot`, and counts as a pad there
+// would.
+pub data Stop { place: Int, leg: Int, position: Position, foot: Foot? = none }
 
 // How far through a via a position is. These are numbers, since a variant can't be ordered.
 pub type Phase = distinct Int
@@ -42,6 +48,44 @@ pub fn Stop.distance(self) -> Size { @position.distance }
 pub fn Stop.far_position(self) -> Position {
   is_spread = @position.phase == via_itself or @position.phase == astride_via
   if is_spread { Position { ..@position, phase: end_of_via } } else { @position }
+}
+
+// Where a reading at this piece counts. That's none unless it's exposed and on the hunt's
+// connection.
+pub fn Hunt.stop_for(self, loaded: Circuit, place: Int) -> Stop? {
+  claim if result is some(stop) {
+    stop.place == place and loaded.board.is_exposed(loaded.board.pieces[place])
+  }
+
+  if loaded.board.is_exposed(loaded.board.pieces[place]) { @stop_of(loaded, place) } else { none }
+}
+
+// The same for any place on the connection, since a hunt may have started at a hidden pad.
+fn Hunt.stop_of(self, loaded: Circuit, place: Int) -> Stop? {
+  claim if result is some(stop) { stop.place == place }
+
+  if place == @from { return @first_stop }
+  if place == @to { return @last_stop }
+  if @stops.first_where(stop => stop.place == place) is some(stop) { return stop }
+
+  var stop = match @route.legs.find_where(leg => leg.piece == place) {
+    some(leg) => Stop { place, leg, position: Position { distance: @route.legs[leg].distance } }
+    none => try @branch_to(loaded, place)
+  }
+
+  stop.position = stop.position_among(loaded, @route, @route.metered_changes(loaded), branch_turn)
+  stop
+}
+
+fn Hunt.branch_to(self, loaded: Circuit, place: Int) -> Stop? {
+  foot = @route.foot_of(loaded, try route.between(loaded, @from, place))
+
+  // Rounding mustn't put a branch ahead of a place at its foot.
+  beside = @stops.last_where(
+    stop => stop.leg == foot.leg and 0 <= stop.distance() - foot.distance <= route.rounding_slack
+  )
+  distance = beside?.position.distance else foot.distance
+  Stop { place, leg: foot.leg, position: Position { distance }, foot }
 }
 
 // The stops of the two marked pads. Each counts as a via if it's read through its barrel. Otherwise
@@ -98,7 +142,7 @@ fn Stop.order_at(self, loaded: Circuit, traced: Route, change: LayerChange) -> O
   }
 }
 
-// The stop's whole position, which has only its distance so far. `changes` has all of the route's,
+// The whole position of a stop that has only a distance so far. `changes` has all of the route's,
 // in order.
 fn Stop.position_among(
   self,
