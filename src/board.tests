@@ -34,7 +34,7 @@ test "a part hides pads on its own side, up to its edge" {
   expect exposed_sides(piece_at(0, 0, 3)) == [:bottom]
 }
 
-test "that holds at each of its four edges" {
+test "a part hides a pad on each of its four edges, and not beyond them" {
   (x, y) = each((1, 0), (-1, 0), (0, 1), (0, -1))
   distance = each(10, 11)
   shape = geometry.disc(Point { x: x * distance, y: y * distance }, 5)

@@ -142,7 +142,9 @@ test "a route stays on its tracks, and is about as long in both directions" (see
   check_both_ways(seed)
 }
 
-test "a step across doesn't overshoot the end of a track" { check_both_ways(10816798957063790720) }
+test "a step across to another track doesn't overshoot its end" {
+  check_both_ways(10816798957063790720)
+}
 
 fn check_both_ways(seed: u64) {
   loaded = load(random_board(seed))
@@ -225,7 +227,7 @@ test "part of a route is cut at both distances, and keeps a via at either" {
   expect dive.count(leg => loaded.board.pieces[leg.piece].kind is :via(_)) == 2
 }
 
-test "the check refuses a route that jumps a gap or stops short" {
+test "is_unbroken refuses a route that jumps a gap or stops short" {
   loaded = load(ends + "track top 0.2 0 0 12 0")
   (from, to) = (pad(loaded, "A"), pad(loaded, "B"))
   var found = between(loaded, from, to) else panic("there's a track")
@@ -264,7 +266,7 @@ fn check_against_model(text: Str) {
 
 test "a route is as short as the model's" (seed: u64) { check_against_model(random_board(seed)) }
 
-test "so is a route over tracks that lie side by side or overlap" (seed: u64) {
+test "a route over tracks that lie side by side or overlap is as short as the model's" (seed: u64) {
   check_against_model(striped_board(seed))
 }
 
@@ -276,11 +278,11 @@ test "a step across a fork of nearly 1 in 2 loses a little more than a width" {
   check_against_model(random_board(5806))
 }
 
-test "a run of steps may change between parallel tracks on its way" {
+test "a run of steps across forks may change between parallel tracks on its way" {
   check_against_model(skewed_board(each(19907, 27494)))
 }
 
-test "the board on which the model first found a longer route" {
+test "a route is as short as the model's on the board where it was once longer" {
   check_against_model(random_board(50))
 }
 

@@ -1,0 +1,187 @@
+// Hunts on generated boards, with the readings that a break there would give.
+import random
+import ./breaks { Patch }
+import ./chains { Chain, Damage }
+import ./fixtures { load, pad, random_board, with_bare_vias }
+import ./stairs { Stairs }
+
+// Plays a hunt with the readings that a meter would give on `damaged`, whose break is at `site`.
+// Returns false if a pad bridges the break.
+fn check_hunt(sound: Circuit, damaged: Circuit, site: geometry.Shape) -> Bool {
+  live = damaged.connection(pad(damaged, "A"))
+  if live.has(pad(damaged, "B")) { return false }
+
+  var search = hunt_on(sound)
+  readings = search.stops.map(stop => live.has(pad(damaged, name_of(sound, stop.place))))
+  while search.suggestion() is some(at) { search.record(sound, readings[at]) }
+
+  (good, bad) = search.suspect_stretch()
+  suspect = search.route.legs_between(good.distance(), bad.distance())
+  expect suspect.any(leg => leg.copper(sound).shape.touches(site))
+
+  // No pad that was passed over had more to tell.
+  for at, has_continuity in readings {
+    expect search.fit_of(Reading.at(sound, search.stops[at], has_continuity)) == :known
+  }
+
+  true
+}
+
+test "wherever a track is cut, true readings lead to the cut" {
+  var hunts = 0
+  for seed in 0..60 {
+    chain = Chain.random(u64(seed))
+    sound = load(chain.text())
+    for span in 0..chains.span_count {
+      for step in 1..chains.steps_per_span - 1 {
+        damage = Damage.cut(span, step)
+        if check_hunt(sound, load(chain.text(damage)), chain.site_of(damage)) { hunts += 1 }
+      }
+    }
+  }
+
+  expect hunts > 2000
+}
+
+test "whichever via is cracked, true readings lead to it" {
+  var hunts = 0
+  for seed in 0..1000 {
+    chain = Chain.random(u64(seed))
+    sound = load(chain.text())
+    for span in 1..chains.span_count {
+      damage = Damage.crack(span)
+      if check_hunt(sound, load(chain.text(damage)), chain.site_of(damage)) { hunts += 1 }
+    }
+  }
+
+  expect hunts > 1000
+}
+
+// For each break that parts the two pads, even one in them, gives every true reading on their
+// connection, from each face, in a random order and mixed with the suggested ones. Returns how many
+// breaks there were.
+fn check_own_readings(loaded: Circuit, begun: Hunt, seed: u64) -> Int {
+  members = loaded.connection(begun.from).keys()
+  var places = List<(Stop, Patch)>()
+  for piece in members {
+    (stop, faces) = (begun.stop_for(loaded, piece), faces_of(loaded, piece))
+    expect (stop is none) == faces.is_empty()
+    for face in faces { places.push((stop else continue, face)) }
+  }
+
+  var rng = random.new(seed), hunts = 0
+  for broken in breaks.breaks_in(loaded, members) {
+    for lead in contacts_of(loaded, begun.from) {
+      live = broken.live_from(loaded, lead)
+      if contacts_of(loaded, begun.to).all(face => live.has(face)) { continue }
+
+      var search = copy begun
+      rng.shuffle(edit places)
+      for (stop, patch) in places {
+        if rng.below(4) == 0 and search.suggested_place() is some(asked) {
+          search.record(loaded, live.has(faces_of(loaded, asked)[0]))
+        }
+
+        expect search.offer(Reading.at(loaded, stop, live.has(patch))) != :conflict
+        expect search.shows(loaded, broken)
+      }
+
+      // Every place has been read, so the search is over, and a via is named if its faces differ.
+      faces = faces_of(loaded, broken.piece).map(face => live.has(face))
+      expect search.suggestion() is none
+      expect (search.cracked_via() is not none) == (faces.has(true) and faces.has(false))
+      hunts += 1
+    }
+  }
+
+  hunts
+}
+
+fn check_readings_between(text: Str, a: Str, b: Str, seed: u64) -> Int {
+  loaded = load(with_bare_vias(text))
+  begun = Hunt.between(loaded, pad(loaded, a), pad(loaded, b)) else return 0
+  check_own_readings(loaded, begun, seed)
+}
+
+// Checks a few hunts that begin or end at a through pad.
+fn check_through_marks(loaded: Circuit, seed: u64) -> Int {
+  var rng = random.new(seed)
+  var hunts = hunts_on(loaded, edit rng).filter(
+    begun => [begun.from, begun.to].any(
+      end => loaded.board.pieces[end].layers == loaded.board.all_layers()
+    )
+  )
+  rng.shuffle(edit hunts)
+  hunts.first_items(4).sum(begun => check_own_readings(loaded, begun, seed))
+}
+
+fn check_readings_on(kind: Int, seed: u64) -> Int {
+  (a, b) = if seed % 2 == 0 { ("A", "B") } else { ("B", "A") }
+  match kind {
+    0 => check_readings_between(Stairs.random(seed).with_branches(seed), a, b, seed)
+    1 => check_readings_between(Chain.random(seed).text(), a, b, seed)
+    2 => List
+      .filled_by(11, at => at + 1)
+      .sum(far => check_readings_between(random_board(seed), "P0", "P{far}", seed))
+    else => check_through_marks(partly_hidden_board(kind - 3, seed), seed)
+  }
+}
+
+test "true readings, wherever and in whatever order, fit and leave the break yellow or red" (
+  seed: u64,
+) {
+  _ = check_readings_on(each(0..5), seed)
+}
+
+test "generated boards have many breaks that part the marked pads" {
+  (kind, boards) = each((0, 150), (1, 150), (2, 150), (3, 30), (4, 150))
+  expect List.filled_by(boards, seed => check_readings_on(kind, u64(seed))).sum() > 300
+}
+
+// Hunts from each pad to one other on its connection.
+fn hunts_on(loaded: Circuit, edit rng: random.Rng) -> List<Hunt> {
+  pads = loaded.board.select(piece => piece.kind is :pad(_, _))
+  pads.filter_map(from => {
+    members = loaded.connection(from)
+    Hunt.between(loaded, from, try rng.choice(pads.filter(to => to != from and members.has(to))))
+  })
+}
+
+test "whatever the readings, only a suspect via with two exposed faces can read both ways" (
+  seed: u64,
+) {
+  check_opposites(each(0..2), seed)
+}
+
+test "a suspect via can't read both ways once a through pad that overlaps it has read" {
+  check_opposites(1, 36)
+}
+
+fn check_opposites(kind: Int, seed: u64) {
+  loaded = partly_hidden_board(kind, seed)
+  var rng = random.new(seed)
+  for begun in hunts_on(loaded, edit rng) {
+    var search = copy begun, places = loaded.connection(search.from).keys()
+    rng.shuffle(edit places)
+    for place in places {
+      stop = search.stop_for(loaded, place) else continue
+      has_continuity = rng.below(2) == 0
+      if search.offer(Reading.at(loaded, stop, has_continuity)) is :conflict { continue }
+
+      fit = search.fit_of(Reading.at(loaded, stop, not has_continuity))
+
+      // A pad that sits on a via may leave it suspect, and yet settle how it reads.
+      is_settled =
+        search.readings.any(each => each.stop.sits_on(loaded, place) and each.forces(stop))
+      if search.suspect_vias(loaded).has(place)
+          and faces_of(loaded, place).size == 2
+          and not is_settled {
+        // The marks being parted is a reading at each of them.
+        is_given = place == if has_continuity { search.to } else { search.from }
+        expect fit == if is_given { :known } else { :news }
+      } else {
+        expect fit == :conflict
+      }
+    }
+  }
+}
