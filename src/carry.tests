@@ -1,9 +1,8 @@
 // Hunts on generated boards, in which the marks move.
 import random
+import ./board_kinds { BoardKind }
 import ./breaks { Break }
-import ./chains { Chain }
-import ./fixtures { load, pad, random_board, with_bare_vias }
-import ./stairs { Stairs }
+import ./fixtures { pad }
 
 fn Hunt.moved_to(self, loaded: Circuit, from: Int, to: Int) -> Hunt {
   var moved = Hunt.between(loaded, from, to) else panic("the pads are connected")
@@ -50,28 +49,23 @@ fn check_moves(loaded: Circuit, start: Int, broken: Break, edit rng: random.Rng)
   kept
 }
 
-fn check_moves_on(kind: Int, seed: u64) -> Int {
-  (loaded, start) = match kind {
-    0 => (load(with_bare_vias(Stairs.random(seed).with_branches(seed))), "A")
-    1 => (load(with_bare_vias(Chain.random(seed).text())), "A")
-    2 => (load(with_bare_vias(random_board(seed))), "P0")
-    else => (partly_hidden_board(0, seed), "A")
-  }
-
+fn check_moves_on(kind: BoardKind, seed: u64) -> Int {
+  loaded = kind.generate(seed)
   var rng = random.new(seed)
-  breaks.breaks_in(loaded, loaded.connection(pad(loaded, start)).keys())
-    .sum(broken => check_moves(loaded, pad(loaded, start), broken, edit rng))
+  breaks.breaks_in(loaded, loaded.connection(pad(loaded, kind.start)).keys())
+    .sum(broken => check_moves(loaded, pad(loaded, kind.start), broken, edit rng))
 }
 
 test "however the marks move, no reading is added, and true ones leave the break yellow or red" (
   seed: u64,
 ) {
   set_time_limit(120s)
-  _ = check_moves_on(each(0..4), seed)
+  _ = check_moves_on(each(:bare_stairs, :bare_chain, :bare_crowded, :partly_hidden_stairs), seed)
 }
 
 test "generated moves keep many readings" {
-  (kind, boards) = each((0, 5), (1, 5), (2, 100), (3, 5))
+  (kind, boards): (BoardKind, Int) =
+    each((:bare_stairs, 5), (:bare_chain, 5), (:bare_crowded, 100), (:partly_hidden_stairs, 5))
   expect List.filled_by(boards, seed => check_moves_on(kind, u64(seed))).sum() > 100
 }
 
@@ -111,15 +105,10 @@ fn check_nothing_is_lost(loaded: Circuit, begun: Hunt) -> Int {
 }
 
 test "once a place has read as dead, no move on either side of the break loses a reading" {
-  kind = each(0..2)
+  kind: BoardKind = each(:stairs, :chain)
   var moves = 0
-  for number in 0..10 {
-    seed = u64(number)
-    loaded = load(match kind {
-      0 => Stairs.random(seed).with_branches(seed)
-      else => Chain.random(seed).text()
-    })
-
+  for seed in 0..10 {
+    loaded = kind.generate(u64(seed))
     moves += check_nothing_is_lost(loaded, hunt_on(loaded))
   }
 
@@ -128,8 +117,8 @@ test "once a place has read as dead, no move on either side of the break loses a
 
 test "once a place has read as dead against a through pad, no move loses a reading" {
   var moves = 0
-  for number in 0..12 {
-    loaded = partly_hidden_board(0, u64(number))
+  for seed in 0..12 {
+    loaded = BoardKind.partly_hidden_stairs.generate(u64(seed))
     (joint_names, end_names) = (["H10", "H20", "H30"], ["A", "B"])
     for from in loaded.board.select(piece => joint_names.any(name => piece.pad_name() == name)) {
       for end in end_names {
@@ -174,8 +163,8 @@ fn check_slip(loaded: Circuit, broken: Break, edit rng: random.Rng) -> Bool {
   true
 }
 
-fn check_slips_on(kind: Int, seed: u64) -> Int {
-  loaded = if kind == 0 { partly_hidden_board(0, seed) } else { load(Chain.random(seed).text()) }
+fn check_slips_on(kind: BoardKind, seed: u64) -> Int {
+  loaded = kind.generate(seed)
   var rng = random.new(seed)
   breaks.breaks_in(loaded, loaded.connection(pad(loaded, "A")).keys())
     .count(broken => check_slip(loaded, broken, edit rng))
@@ -184,10 +173,10 @@ fn check_slips_on(kind: Int, seed: u64) -> Int {
 test "once a mistake is taken back, the break is yellow or red, however the marks have moved" (
   seed: u64,
 ) {
-  _ = check_slips_on(each(0..2), seed)
+  _ = check_slips_on(each(:partly_hidden_stairs, :chain), seed)
 }
 
 test "many generated mistakes outlast a move" {
-  kind = each(0..2)
+  kind: BoardKind = each(:partly_hidden_stairs, :chain)
   expect List.filled_by(200, seed => check_slips_on(kind, u64(seed))).sum() > 100
 }

@@ -1,8 +1,7 @@
 // The helpers here also serve the tests of hunt's parts.
 import ./board { Side }
 import ./breaks { Break, Patch }
-import ./fixtures { load, pad, random_board, with_bare_vias, with_hidden_faces }
-import ./stairs { Stairs }
+import ./fixtures { load, pad }
 
 const straight = "pad A top round 0 0 1\npad B top round 40 0 1\ntrack top 0.2 0 0 40 0\n"
 
@@ -58,10 +57,4 @@ fn contacts_of(loaded: Circuit, piece: Int) -> List<Patch> {
   (faces, layers) = (faces_of(loaded, piece), loaded.board.pieces[piece].layers)
   if not faces.is_empty() { return faces }
   Set.of([layers.first, layers.last]).map(layer => Patch { piece, layer })
-}
-
-// A board whose vias and through pads have both faces exposed, or one, or neither.
-fn partly_hidden_board(kind: Int, seed: u64) -> Circuit {
-  text = if kind == 0 { Stairs.random(seed).with_branches(seed) } else { random_board(seed) }
-  with_hidden_faces(load(with_bare_vias(text)), seed)
 }

@@ -1,9 +1,9 @@
 // Hunts on generated boards, with the readings that a break there would give.
 import random
+import ./board_kinds { BoardKind }
 import ./breaks { Patch }
 import ./chains { Chain, Damage }
-import ./fixtures { load, pad, random_board, with_bare_vias }
-import ./stairs { Stairs }
+import ./fixtures { load, pad }
 
 // Plays a hunt with the readings that a meter would give on `damaged`, whose break is at `site`.
 // Returns false if a pad bridges the break.
@@ -97,47 +97,6 @@ fn check_own_readings(loaded: Circuit, begun: Hunt, seed: u64) -> Int {
   hunts
 }
 
-fn check_readings_between(text: Str, a: Str, b: Str, seed: u64) -> Int {
-  loaded = load(with_bare_vias(text))
-  begun = Hunt.between(loaded, pad(loaded, a), pad(loaded, b)) else return 0
-  check_own_readings(loaded, begun, seed)
-}
-
-// Checks a few hunts that begin or end at a through pad.
-fn check_through_marks(loaded: Circuit, seed: u64) -> Int {
-  var rng = random.new(seed)
-  var hunts = hunts_on(loaded, edit rng).filter(
-    begun => [begun.from, begun.to].any(
-      end => loaded.board.pieces[end].layers == loaded.board.all_layers()
-    )
-  )
-  rng.shuffle(edit hunts)
-  hunts.first_items(4).sum(begun => check_own_readings(loaded, begun, seed))
-}
-
-fn check_readings_on(kind: Int, seed: u64) -> Int {
-  (a, b) = if seed % 2 == 0 { ("A", "B") } else { ("B", "A") }
-  match kind {
-    0 => check_readings_between(Stairs.random(seed).with_branches(seed), a, b, seed)
-    1 => check_readings_between(Chain.random(seed).text(), a, b, seed)
-    2 => List
-      .filled_by(11, at => at + 1)
-      .sum(far => check_readings_between(random_board(seed), "P0", "P{far}", seed))
-    else => check_through_marks(partly_hidden_board(kind - 3, seed), seed)
-  }
-}
-
-test "true readings, wherever and in whatever order, fit and leave the break yellow or red" (
-  seed: u64,
-) {
-  _ = check_readings_on(each(0..5), seed)
-}
-
-test "generated boards have many breaks that part the marked pads" {
-  (kind, boards) = each((0, 150), (1, 150), (2, 150), (3, 30), (4, 150))
-  expect List.filled_by(boards, seed => check_readings_on(kind, u64(seed))).sum() > 300
-}
-
 // Hunts from each pad to one other on its connection.
 fn hunts_on(loaded: Circuit, edit rng: random.Rng) -> List<Hunt> {
   pads = loaded.board.select(piece => piece.kind is :pad(_, _))
@@ -147,18 +106,70 @@ fn hunts_on(loaded: Circuit, edit rng: random.Rng) -> List<Hunt> {
   })
 }
 
+// A few hunts that begin or end at a through pad.
+fn through_pad_hunts(loaded: Circuit, seed: u64) -> List<Hunt> {
+  var rng = random.new(seed)
+  var hunts = hunts_on(loaded, edit rng).filter(
+    begun => [begun.from, begun.to].any(
+      end => loaded.board.pieces[end].layers == loaded.board.all_layers()
+    )
+  )
+  rng.shuffle(edit hunts)
+  hunts.truncate(4)
+  hunts
+}
+
+// The hunts that suit this kind of board.
+fn hunts_for(kind: BoardKind, loaded: Circuit, seed: u64) -> List<Hunt> {
+  ends: List<(Text, Text)> = match kind {
+    :partly_hidden_stairs | :partly_hidden_crowded => return through_pad_hunts(loaded, seed)
+    :bare_crowded => List.filled_by(11, at => ("P0", "P{at + 1}"))
+    :stairs | :bare_stairs | :chain | :bare_chain => if seed % 2 == 0 {
+      [("A", "B")]
+    } else {
+      [("B", "A")]
+    }
+  }
+
+  ends.filter_map(((from, to)) => Hunt.between(loaded, pad(loaded, from), pad(loaded, to)))
+}
+
+fn check_readings_on(kind: BoardKind, seed: u64) -> Int {
+  loaded = kind.generate(seed)
+  hunts_for(kind, loaded, seed).sum(begun => check_own_readings(loaded, begun, seed))
+}
+
+test "true readings, wherever and in whatever order, fit and leave the break yellow or red" (
+  seed: u64,
+) {
+  kind: BoardKind =
+    each(:bare_stairs, :bare_chain, :bare_crowded, :partly_hidden_stairs, :partly_hidden_crowded)
+  _ = check_readings_on(kind, seed)
+}
+
+test "generated boards have many breaks that part the marked pads" {
+  (kind, boards): (BoardKind, Int) = each(
+    (:bare_stairs, 150),
+    (:bare_chain, 150),
+    (:bare_crowded, 150),
+    (:partly_hidden_stairs, 30),
+    (:partly_hidden_crowded, 150),
+  )
+  expect List.filled_by(boards, seed => check_readings_on(kind, u64(seed))).sum() > 300
+}
+
 test "whatever the readings, only a suspect via with two exposed faces can read both ways" (
   seed: u64,
 ) {
-  check_opposites(each(0..2), seed)
+  check_opposites(each(:partly_hidden_stairs, :partly_hidden_crowded), seed)
 }
 
 test "a suspect via can't read both ways once a through pad that overlaps it has read" {
-  check_opposites(1, 36)
+  check_opposites(:partly_hidden_crowded, 36)
 }
 
-fn check_opposites(kind: Int, seed: u64) {
-  loaded = partly_hidden_board(kind, seed)
+fn check_opposites(kind: BoardKind, seed: u64) {
+  loaded = kind.generate(seed)
   var rng = random.new(seed)
   for begun in hunts_on(loaded, edit rng) {
     var search = copy begun, places = loaded.connection(search.from).keys()
