@@ -1,7 +1,7 @@
 // Hunts on generated boards, in which the marks move.
 import random
 import ./board_kinds { BoardKind }
-import ./breaks { Break }
+import ./breaks { Break, Connection, Meter, contacts_of, faces_of }
 import ./fixtures { pad }
 
 fn Hunt.moved_to(self, loaded: Circuit, from: Int, to: Int) -> Hunt {
@@ -10,13 +10,28 @@ fn Hunt.moved_to(self, loaded: Circuit, from: Int, to: Int) -> Hunt {
   moved
 }
 
+fn Hunt.reading_at(self, loaded: Circuit, place: Int, has_continuity: Bool) -> Reading {
+  Reading.at(loaded, @stop_for(loaded, place) else panic("it's exposed"), has_continuity)
+}
+
+// Presses Y or N at any exposed face, as the meter reads there, or by mistake the other way.
+fn Hunt.probe_anywhere(
+  edit self,
+  loaded: Circuit,
+  copper: Connection,
+  meter: Meter,
+  edit rng: random.Rng,
+  is_true: Bool = true,
+) -> Fit {
+  face = copper.faces[rng.below(copper.faces.size)]
+  @offer(@reading_at(loaded, face.piece, meter.beeps_at(face) == is_true))
+}
+
 // Moves the hunt's ends among a connection's pads, whether or not the break parts them, and gives
 // true readings in between. Returns how many were kept on moves that ended across the break.
-fn check_moves(loaded: Circuit, start: Int, broken: Break, edit rng: random.Rng) -> Int {
-  members = loaded.connection(start).keys()
-  faces = members.flat_map(piece => faces_of(loaded, piece))
-  var pads = members.filter(at => loaded.board.pieces[at].kind is :pad(_, _))
-  if pads.size < 2 or faces.is_empty() { return 0 }
+fn check_moves(loaded: Circuit, copper: Connection, broken: Break, edit rng: random.Rng) -> Int {
+  var pads = copy copper.pads
+  if pads.size < 2 or copper.faces.is_empty() { return 0 }
 
   // The lead always goes back to the same face of a pad, and a hidden pad is reached only there.
   leads = Map.of(pads, at => (at, rng.choice(contacts_of(loaded, at)) else panic("it has a face")))
@@ -31,17 +46,15 @@ fn check_moves(loaded: Circuit, start: Int, broken: Break, edit rng: random.Rng)
     search = search.moved_to(loaded, from, to)
     expect given.filter(each => search.measurements().has(each)) == search.measurements()
 
-    live = broken.live_from(loaded, leads[from])
-    is_parted = (faces_of(loaded, to) + [leads[to]]).any(face => not live.has(face))
+    meter = broken.meter_at(loaded, leads[from])
+    is_parted = (faces_of(loaded, to) + [leads[to]]).any(face => not meter.beeps_at(face))
     if is_parted {
       expect search.shows(loaded, broken)
       kept += search.readings.size
     }
 
     for _ in 0..rng.below(4) {
-      face = faces[rng.below(faces.size)]
-      stop = search.stop_for(loaded, face.piece) else panic("it's exposed")
-      fit = search.offer(Reading.at(loaded, stop, live.has(face)))
+      fit = search.probe_anywhere(loaded, copper, meter, edit rng)
       if is_parted { expect fit != :conflict and search.shows(loaded, broken) }
     }
   }
@@ -52,8 +65,8 @@ fn check_moves(loaded: Circuit, start: Int, broken: Break, edit rng: random.Rng)
 fn check_moves_on(kind: BoardKind, seed: u64) -> Int {
   loaded = kind.generate(seed)
   var rng = random.new(seed)
-  breaks.breaks_in(loaded, loaded.connection(pad(loaded, kind.start)).keys())
-    .sum(broken => check_moves(loaded, pad(loaded, kind.start), broken, edit rng))
+  copper = Connection.of(loaded, pad(loaded, kind.start))
+  copper.breaks.sum(broken => check_moves(loaded, copper, broken, edit rng))
 }
 
 test "however the marks move, no reading is added, and true ones leave the break yellow or red" (
@@ -72,28 +85,23 @@ test "generated moves keep many readings" {
 // After a hunt with true readings, moves either end to each pad on its own side of the break, and
 // counts from either. Returns how many moves there were.
 fn check_nothing_is_lost(loaded: Circuit, begun: Hunt) -> Int {
-  members = loaded.connection(begun.from).keys()
+  copper = Connection.of(loaded, begun.from)
   var moves = 0
-  for broken in breaks.breaks_in(loaded, members) {
-    live = broken.live_from(loaded, contacts_of(loaded, begun.from)[0])
-    if broken.harm is not :cut(_) or live.any(patch => patch.piece == begun.to) { continue }
+  for broken in copper.breaks {
+    meter = broken.meter_on(loaded, begun.from)
+    if broken.harm is not :cut(_) or meter.reaches_any_of(begun.to) { continue }
 
     var search = copy begun
-    while search.suggested_place() is some(asked) {
-      search.record(loaded, live.has(faces_of(loaded, asked)[0]))
-    }
-
+    while search.suggestion() is not none { search.answer(loaded, meter) }
     if search.readings.all(each => each.has_continuity) { continue }
-    for moved in members {
-      if loaded.board.pieces[moved].kind is not :pad(_, _) { continue }
-      is_live = live.any(patch => patch.piece == moved)
+    for moved in copper.pads {
+      is_live = meter.reaches_any_of(moved)
       (near, far) = if is_live { (moved, begun.to) } else { (begun.from, moved) }
       for (from, to) in [(near, far), (far, near)] {
         after = search.moved_to(loaded, from, to)
         for each in search.readings {
-          stop = after.stop_for(loaded, each.stop.place) else panic("it's exposed")
           has_continuity = each.has_continuity == (from == near)
-          expect after.fit_of(Reading.at(loaded, stop, has_continuity)) == :known
+          expect after.fit_of(after.reading_at(loaded, each.stop.place, has_continuity)) == :known
         }
 
         moves += 1
@@ -133,26 +141,21 @@ test "once a place has read as dead against a through pad, no move loses a readi
 
 // Gives some true readings and then a mistaken one, moves an end or two among the pads that the
 // break parts, and takes the mistake back. Returns whether it had been kept until then.
-fn check_slip(loaded: Circuit, broken: Break, edit rng: random.Rng) -> Bool {
+fn check_slip(loaded: Circuit, copper: Connection, broken: Break, edit rng: random.Rng) -> Bool {
   var search = hunt_on(loaded)
-  members = loaded.connection(search.from).keys()
-  faces = members.flat_map(piece => faces_of(loaded, piece))
-  pads = members.filter(at => loaded.board.pieces[at].kind is :pad(_, _))
-  var live = broken.live_from(loaded, contacts_of(loaded, search.from)[0])
-  if live.has(contacts_of(loaded, search.to)[0]) or faces.is_empty() { return false }
+  var meter = broken.meter_on(loaded, search.from)
+  if meter.beeps_on(loaded, search.to) or copper.faces.is_empty() { return false }
 
   for is_true in [true, true, true, false] {
-    face = faces[rng.below(faces.size)]
-    stop = search.stop_for(loaded, face.piece) else panic("it's exposed")
-    fit = search.offer(Reading.at(loaded, stop, live.has(face) == is_true))
+    fit = search.probe_anywhere(loaded, copper, meter, edit rng, is_true)
     if not is_true and fit is not :news { return false }
   }
 
   slip = search.measurements().last()
   for _ in 0..1 + rng.below(2) {
-    from = pads[rng.below(pads.size)]
-    live = broken.live_from(loaded, contacts_of(loaded, from)[0])
-    dead = pads.filter(at => not live.has(contacts_of(loaded, at)[0]))
+    from = copper.pads[rng.below(copper.pads.size)]
+    meter = broken.meter_on(loaded, from)
+    dead = copper.pads.filter(at => not meter.beeps_on(loaded, at))
     to = if dead.has(search.to) { search.to } else { rng.choice(dead) else return false }
     search = search.moved_to(loaded, from, to)
   }
@@ -166,8 +169,8 @@ fn check_slip(loaded: Circuit, broken: Break, edit rng: random.Rng) -> Bool {
 fn check_slips_on(kind: BoardKind, seed: u64) -> Int {
   loaded = kind.generate(seed)
   var rng = random.new(seed)
-  breaks.breaks_in(loaded, loaded.connection(pad(loaded, "A")).keys())
-    .count(broken => check_slip(loaded, broken, edit rng))
+  copper = Connection.of(loaded, pad(loaded, kind.start))
+  copper.breaks.count(broken => check_slip(loaded, copper, broken, edit rng))
 }
 
 test "once a mistake is taken back, the break is yellow or red, however the marks have moved" (

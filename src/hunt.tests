@@ -1,6 +1,5 @@
 // The helpers here also serve the tests of hunt's parts.
-import ./board { Side }
-import ./breaks { Break, Patch }
+import ./breaks { Break, Meter }
 import ./fixtures { load, pad }
 
 const straight = "pad A top round 0 0 1\npad B top round 40 0 1\ntrack top 0.2 0 0 40 0\n"
@@ -39,22 +38,14 @@ test "readings can be taken back, the latest first" {
   expect search == begun and not search.has_readings()
 }
 
+// Whether the break is yellow or red.
 fn Hunt.shows(self, loaded: Circuit, broken: Break) -> Bool {
   :cut(site) = broken.harm else return @suspect_vias(loaded).has(broken.piece)
   @suspect_legs().any(leg => leg.piece == broken.piece and leg.line.distance_to(site) <= 2)
 }
 
-// The faces from which a probe can touch a piece.
-fn faces_of(loaded: Circuit, piece: Int) -> List<Patch> {
-  listed = loaded.board
-  Side.all
-    .filter(side => listed.is_exposed_on(listed.pieces[piece], side))
-    .map(side => Patch { piece, layer: listed.outer_layer(side) })
-}
-
-// Where a meter could be on a marked pad. If it's hidden, that's either end of it.
-fn contacts_of(loaded: Circuit, piece: Int) -> List<Patch> {
-  (faces, layers) = (faces_of(loaded, piece), loaded.board.pieces[piece].layers)
-  if not faces.is_empty() { return faces }
-  Set.of([layers.first, layers.last]).map(layer => Patch { piece, layer })
+// Presses y or n, as the meter reads at the suggested place.
+fn Hunt.answer(edit self, loaded: Circuit, meter: Meter) {
+  asked = @suggested_place() else panic("a stop is in doubt")
+  @record(loaded, meter.beeps_on(loaded, asked))
 }

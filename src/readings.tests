@@ -1,7 +1,7 @@
 // Hunts on generated boards, with the readings that a break there would give.
 import random
 import ./board_kinds { BoardKind }
-import ./breaks { Patch }
+import ./breaks { Connection, contacts_of, faces_of }
 import ./chains { Chain, Damage }
 import ./fixtures { load, pad }
 
@@ -61,35 +61,30 @@ test "whichever via is cracked, true readings lead to it" {
 // connection, from each face, in a random order and mixed with the suggested ones. Returns how many
 // breaks there were.
 fn check_own_readings(loaded: Circuit, begun: Hunt, seed: u64) -> Int {
-  members = loaded.connection(begun.from).keys()
-  var places = List<(Stop, Patch)>()
-  for piece in members {
-    (stop, faces) = (begun.stop_for(loaded, piece), faces_of(loaded, piece))
-    expect (stop is none) == faces.is_empty()
-    for face in faces { places.push((stop else continue, face)) }
-  }
+  copper = Connection.of(loaded, begun.from)
+  stops = Map.of(copper.pieces, piece => (piece, begun.stop_for(loaded, piece)))
+  for piece, stop in stops { expect (stop is none) == faces_of(loaded, piece).is_empty() }
 
-  var rng = random.new(seed), hunts = 0
-  for broken in breaks.breaks_in(loaded, members) {
+  var faces = copy copper.faces, rng = random.new(seed), hunts = 0
+  for broken in copper.breaks {
     for lead in contacts_of(loaded, begun.from) {
-      live = broken.live_from(loaded, lead)
-      if contacts_of(loaded, begun.to).all(face => live.has(face)) { continue }
+      meter = broken.meter_at(loaded, lead)
+      if contacts_of(loaded, begun.to).all(face => meter.beeps_at(face)) { continue }
 
       var search = copy begun
-      rng.shuffle(edit places)
-      for (stop, patch) in places {
-        if rng.below(4) == 0 and search.suggested_place() is some(asked) {
-          search.record(loaded, live.has(faces_of(loaded, asked)[0]))
-        }
+      rng.shuffle(edit faces)
+      for face in faces {
+        if rng.below(4) == 0 and search.suggestion() is not none { search.answer(loaded, meter) }
 
-        expect search.offer(Reading.at(loaded, stop, live.has(patch))) != :conflict
+        stop = stops[face.piece] else panic("it's exposed")
+        expect search.offer(Reading.at(loaded, stop, meter.beeps_at(face))) != :conflict
         expect search.shows(loaded, broken)
       }
 
       // Every place has been read, so the search is over, and a via is named if its faces differ.
-      faces = faces_of(loaded, broken.piece).map(face => live.has(face))
+      beeps = faces_of(loaded, broken.piece).map(face => meter.beeps_at(face))
       expect search.suggestion() is none
-      expect (search.cracked_via() is not none) == (faces.has(true) and faces.has(false))
+      expect (search.cracked_via() is not none) == (beeps.has(true) and beeps.has(false))
       hunts += 1
     }
   }
