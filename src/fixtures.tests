@@ -5,6 +5,15 @@ import ./board_file
 import ./circuit { Circuit }
 
 pub const sensor: Str = embed "../boards/sensor.board"
+pub const bare_sensor: Text = with_bare_vias(sensor)
+
+// Two tracks that cross on opposite faces.
+pub const crossing = "track top 1 -20 0 20 0\ntrack bottom 1 0 -5 0 5\n"
+
+pub const a_to_b = "pad A top round 0 0 1\npad B top round 20 0 1\ntrack top 0.2 0 0 20 0\n"
+
+// To add to `a_to_b`: the pad M at its middle, and a branch from there to S.
+pub const stub = "pad M top round 10 0 1\npad S top round 10 3 1\ntrack top 0.2 10 0 10 3\n"
 
 // The through pad J is reached on the bottom, where it's under a connector. It has a branch on each
 // face.

@@ -1,18 +1,10 @@
-// A Session runs the view with no terminal.
-import ./fixtures { connector_board, load, pin_board, sensor, without_connector }
-
-fn after(keys: Str, text: Str = sensor, size: (Int, Int) = (80, 24)) -> (App, Text) {
-  var state = App.of(load(text)) else panic("the board is empty")
-  var session = ui.Session.new(size)
-  session.send_keys(keys, uses_alt: false)
-  frame =
-    session.render((edit provider) => with ui.View = edit provider { show(edit state, false) })
-  (state, frame.text())
+import ./fixtures {
+  a_to_b, bare_sensor, connector_board, crossing, pin_board, sensor, stub, without_connector,
 }
-
-fn screen_after(keys: Str, text: Str = sensor) -> Text { after(keys, text).1 }
-
-const crossing = "track top 1 -20 0 20 0\ntrack bottom 1 0 -5 0 5\n"
+import ./typing {
+  advice_after, advice_in, after, check_kept, check_strip, check_verdict, data_line, known, marks,
+  no_place, screen_after, to_pin, unfit,
+}
 
 test "the cursor points at the copper on the side that's in view" {
   expect screen_after("", crossing).contains("Track on top")
@@ -125,8 +117,6 @@ test "Tab reaches each of several pads at one spot" {
   expect [1, 2, 3].filter_map(count => pad_after("\t".repeat(count), stack)) == ["B", "C", "A"]
 }
 
-const data_line = "/J1.2\ra/U1.2\rb"
-
 test "each reading leads to the next pad, and then to the break" {
   (readings, advice) = each(
     ("", "Probe TP2 on the bottom. Is there continuity to J1.2?"),
@@ -225,11 +215,8 @@ test "the probe's flag stands over its pad" {
 }
 
 test "the strip shows the stops, the probe and the suspect stretch" {
-  pads = [0, 10, 20, 30, 40].map(x => "pad X{x} top round {x} 0 1").join("\n")
-  text = "track top 0.2 0 0 40 0\n{pads}"
   (readings, strip) = each(("", "━━●━━◆━━●━━━"), ("y", "──●──●━━◆━━━"), ("n", "━━◆━━●──●───"))
-  expect after("/X0\ra/X40\rb{readings}", text, (35, 11)).1
-    .contains("Route: X0 {strip} X40, 40.0 mm")
+  check_strip(readings, strip)
 }
 
 test "lighting another connection names it in place of the route" {
@@ -310,14 +297,6 @@ fn status_in(screen: Str) -> Text {
   screen.lines().first_where(line => line.contains("mm across")) else panic("there's no status bar")
 }
 
-// The lines between the route and the keys.
-fn advice_in(screen: Str) -> List<Text> {
-  lines = screen.lines()
-  route = lines.find_where(line => line.starts_with("Route:")) else panic("there's no route")
-  keys = lines.find_where(line => line.starts_with("p go to")) else panic("there are no keys")
-  lines[route + 1..keys].filter(line => not line.is_blank()).map(line => "{line}")
-}
-
 test "advice with long names goes on to a second line" {
   (text, keys) = three_pads("CONNECTOR_MAIN_J1.12", "TP_VBUS_SENSE_DIV_01", "U_POWER_MANAGER.A12")
   screen = screen_after(keys + "b", text)
@@ -364,13 +343,6 @@ test "any advice is whole as far as two lines go, and moves nothing" (
   expect tui.display_width("{lines[0]} {rest.cut(' ').0}") > columns
 }
 
-const a_to_b = "pad A top round 0 0 1\npad B top round 20 0 1\ntrack top 0.2 0 0 20 0\n"
-const marks = "/A\ra/B\rb"
-
-fn advice_after(keys: Str, text: Str = sensor) -> Text {
-  advice_in(screen_after(keys, text)).join(" ")
-}
-
 // A chip capacitor's pad at the middle of the track, under a part of this size.
 fn capacitor(size: Str) -> Text {
   "{a_to_b}pad C1.1 top rect 10 0 0.62 0.56\npart C1 top 10 0.48 {size}\n"
@@ -411,10 +383,6 @@ test "readings are taken from A if only its tip is exposed" {
   expect advice_after(marks, text).contains("continuity to A?")
 }
 
-fn bare_sensor() -> Text {
-  sensor.replace("via 20 9 1.2", "via 20 9 1.2 bare").replace("via 29 13 1.2", "via 29 13 1.2 bare")
-}
-
 test "a bare via is suggested, and stays suspect whatever it reads" {
   (keys, advice) = each(
     ("", "Probe TP2 "),
@@ -423,14 +391,13 @@ test "a bare via is suggested, and stays suspect whatever it reads" {
     ("ynn", "The break is between TP2 and via (29, 13): 4.0 mm and 1 via,"),
     ("ynpy", "The break is between via (29, 13) and TP3: 16.0 mm and 1 via,"),
   )
-  expect advice_after(data_line + keys, bare_sensor()).starts_with(advice)
+  expect advice_after(data_line + keys, bare_sensor).starts_with(advice)
 }
 
 test "the cursor's line says where a bare via is exposed, and it can't be marked" {
-  text = bare_sensor()
-  expect screen_after(data_line + "ynp", text)
+  expect screen_after(data_line + "ynp", bare_sensor)
     .contains("Via from top to bottom, exposed on both sides")
-  expect screen_after(data_line + "ynpa", text).contains("Only a pad can be marked.")
+  expect screen_after(data_line + "ynpa", bare_sensor).contains("Only a pad can be marked.")
   expect not screen_after("", "via 0 0 1").contains("exposed")
 }
 
@@ -464,18 +431,12 @@ test "a bare via's name has its exact center" {
   expect wording.place_name(state, 0) == "via ({x}, {y})"
 }
 
-const no_place = "Y and N need a hunt, and an exposed pad or bare via on its connection."
-const known = "That's already known."
-const unfit = "That doesn't fit one break on the route."
-
 test "Y and N at the suggested pad do what y and n do" {
   (own, asked) = each(("Y", "y"), ("N", "n"))
   expect screen_after("{data_line}p{own}") == screen_after("{data_line}p{asked}")
 }
 
 test "the suggestion and the strip follow a reading anywhere on the route, and u takes it back" {
-  pads = [0, 10, 20, 30, 40].map(x => "pad X{x} top round {x} 0 1").join("\n")
-  text = "track top 0.2 0 0 40 0\n{pads}"
   (keys, strip) = each(
     ("/X10\rY", "──●━━◆━━●━━━"),
     ("/X30\rN", "━━◆━━●━━●───"),
@@ -483,7 +444,7 @@ test "the suggestion and the strip follow a reading anywhere on the route, and u
     ("/X30\rN/X10\rYy", "──●──●━━●───"),
     ("/X30\rN/X10\rYu", "━━◆━━●━━●───"),
   )
-  expect after("/X0\ra/X40\rb{keys}", text, (35, 11)).1.contains("Route: X0 {strip} X40")
+  check_strip(keys, strip)
 }
 
 test "a reading that's known, doesn't fit or has no place changes nothing" {
@@ -521,7 +482,7 @@ test "Y and N need a hunt" {
 }
 
 test "Y and N are against B if only it is exposed" {
-  expect advice_after("/D1.1\ra/TP1\rb/TP2\rN").contains("between TP1 and TP2:")
+  check_verdict("/D1.1\ra/TP1\rb/TP2\rN", "TP1 and TP2:")
 }
 
 test "opposite readings at a bare via put the break in it, and u takes that back" {
@@ -530,14 +491,9 @@ test "opposite readings at a bare via put the break in it, and u takes that back
     ("n", "Y", "TP2 and via (29, 13): 4.0 mm and 1 via,"),
   )
   keys = "{data_line}ynp{first}f{second}"
-  expect advice_after(keys, bare_sensor()) == "The break is in via (29, 13)."
-  expect advice_after(keys + "u", bare_sensor()).contains(before)
-  expect screen_after(keys + each("Y", "N"), bare_sensor()).contains(known)
-}
-
-// Checks how the verdict goes on after "The break is between", once A and B are marked.
-fn check_verdict(text: Str, keys: Str, start: Str) {
-  expect advice_after(marks + keys, text).starts_with("The break is between {start}")
+  expect advice_after(keys, bare_sensor) == "The break is in via (29, 13)."
+  check_verdict(keys + "u", before, bare_sensor)
+  expect screen_after(keys + each("Y", "N"), bare_sensor).contains(known)
 }
 
 test "a reading on a side branch counts at its foot" {
@@ -575,7 +531,7 @@ test "a branch from a via counts on the layer that it leaves by" {
     ("/V\rY", "V's branch and B: 10.0 mm and 1 via,"),
     ("/V\rN", "A and V's branch: 10.0 mm and 1 via,"),
   )
-  check_verdict(star, keys, verdict)
+  check_verdict(marks + keys, verdict, star)
 }
 
 test "branches from a via are in the order of their layers" {
@@ -591,10 +547,10 @@ test "branches from a via are in the order of their layers" {
 
 test "a bare via may read either way, whatever a branch on its third layer reads" {
   text = star.replace("via 10 0 0.6", "via 10 0 0.6 bare")
-  check_verdict(text, "/V\rYn", "V's branch and via (10, 0): 0.0 mm and 1 via,")
-  check_verdict(text, "/V\rNy", "via (10, 0) and V's branch: 0.0 mm and 1 via,")
-  check_verdict(text, "n/V\rY", "V's branch and via (10, 0): 0.0 mm and 1 via,")
-  check_verdict(text, "y/V\rN", "via (10, 0) and V's branch: 0.0 mm and 1 via,")
+  check_verdict(marks + "/V\rYn", "V's branch and via (10, 0): 0.0 mm and 1 via,", text)
+  check_verdict(marks + "/V\rNy", "via (10, 0) and V's branch: 0.0 mm and 1 via,", text)
+  check_verdict(marks + "n/V\rY", "V's branch and via (10, 0): 0.0 mm and 1 via,", text)
+  check_verdict(marks + "y/V\rN", "via (10, 0) and V's branch: 0.0 mm and 1 via,", text)
 }
 
 test "a pad on a loop counts where the route to it last leaves the hunt's" {
@@ -606,16 +562,18 @@ test "a pad on a loop counts where the route to it last leaves the hunt's" {
     track top 0.2 0 0 30 0
     track top 0.2 10 0 10 5 20 5 20 0
     """
-  check_verdict(text, "/P\rY", "P's branch and B: 20.0 mm with")
-  check_verdict(text, "/Q\rY", "Q's branch and B: 10.0 mm with")
+  check_verdict(marks + "/P\rY", "P's branch and B: 20.0 mm with", text)
+  check_verdict(marks + "/Q\rY", "Q's branch and B: 10.0 mm with", text)
 }
 
-const stub = "pad M top round 10 0 1\npad S top round 10 3 1\ntrack top 0.2 10 0 10 3\n"
-
 test "a branch comes after the pad at its foot" {
-  check_verdict(a_to_b + stub, "/S\rY", "S's branch and B: 10.0 mm with")
+  check_verdict(marks + "/S\rY", "S's branch and B: 10.0 mm with", a_to_b + stub)
   expect advice_after(marks + "/S\rN", a_to_b + stub).starts_with("Probe M ")
-  check_verdict(a_to_b + stub, "/S\rNy", "M and S's branch: 0.0 mm with no exposed pad to try.")
+  check_verdict(
+    marks + "/S\rNy",
+    "M and S's branch: 0.0 mm with no exposed pad to try.",
+    a_to_b + stub,
+  )
 }
 
 test "it does on a slanting track too, however the distances are rounded" (nudges: [u8; 3]) {
@@ -633,7 +591,7 @@ test "it does on a slanting track too, however the distances are rounded" (nudge
 
 test "a branch comes after a marked pad at its foot" {
   text = a_to_b + "pad S top round 0 3 1\npad T top round 25 0 1\ntrack top 0.2 0 3 0 0 25 0"
-  check_verdict(text, "/S\rN", "A and S's branch: 0.0 mm with")
+  check_verdict(marks + "/S\rN", "A and S's branch: 0.0 mm with", text)
   expect screen_after(marks + "/T\rN", text).contains(known)
   expect screen_after(marks + "/T\rY", text).contains(unfit)
 }
@@ -657,12 +615,6 @@ test "after p, a flip keeps the cursor on a bare via, though a pad shares its ce
   expect advice_after(marks + "fpyfN", text) == "The break is in via (100, 0)."
 }
 
-// Checks the notice that the last key gave, and that the advice has these words.
-fn check_kept(keys: Str, counts: Str, advice: Str, text: Str = sensor) {
-  expect screen_after(keys, text).contains("Readings kept: {counts}.")
-  expect advice_after(keys + "0", text).contains(advice)
-}
-
 test "when B moves, each reading counts at its place or its foot on the new route" {
   (keys, counts, verdict) = each(
     ("y/TP5\rb", "1 of 1", "TP2 and TP5: 18.0 mm and 1 via,"),
@@ -680,7 +632,7 @@ test "a reading is dropped if the new marks or an older reading make it known" {
   text = sensor + "pad End top round 49 13.5 1"
   keys = data_line + "/End\rN/TP3\rN/TP5\rb"
   check_kept(keys, "1 of 2", "Probe TP2 ", text)
-  expect advice_after(keys + "y", text).contains("between TP2 and End's branch:")
+  check_verdict(keys + "y", "TP2 and End's branch:", text)
 }
 
 test "if one reading doesn't fit the new route, all are dropped" {
@@ -700,11 +652,9 @@ test "u takes back the kept readings, newest first, but no mark and no dropped r
 }
 
 test "a via that has read both ways is still named after B moves" {
-  text = sensor.replace("via 29 13 1.2", "via 29 13 1.2 bare")
   keys = data_line + "ynpyfN/TP5\rb"
-  check_kept(keys, "4 of 4", "The break is in via (29, 13).", text)
-  expect advice_after(keys + "u", text)
-    .starts_with("The break is between via (29, 13) and TP3's branch: 10.0 mm and 1 via,")
+  check_kept(keys, "4 of 4", "The break is in via (29, 13).", bare_sensor)
+  check_verdict(keys + "u", "via (29, 13) and TP3's branch: 10.0 mm and 1 via,", bare_sensor)
 }
 
 test "there's no notice without readings, and another connection or c discards them" {
@@ -753,7 +703,7 @@ test "readings count the other way round when the hunt comes to start from the o
 test "so does one against a pad that turns out to be beyond the break" {
   keys = "/TP2\ra/U1.2\rb/TP1\rN/J1.2\ra"
   check_kept(keys, "1 of 1", "Probe TP2 ")
-  expect advice_after(keys + "n").contains("between TP1 and TP2:")
+  check_verdict(keys + "n", "TP1 and TP2:")
 }
 
 test "a reading is dropped if the break could be between the old A and the new one" {
@@ -795,7 +745,7 @@ test "readings that leave no copper between two places are kept as they were giv
 test "a through pad reads both ways only if both of its faces are exposed" {
   keys = "/S\ra/P1\rbpyN"
   expect screen_after(keys, connector_board).contains(unfit)
-  expect advice_after(keys + "0", connector_board).contains("J and P1: 10.0 mm and 1 via,")
+  check_verdict(keys + "0", "J and P1: 10.0 mm and 1 via,", connector_board)
   expect advice_after(keys + "u", connector_board).starts_with("Probe J ")
   expect advice_after(keys, without_connector(connector_board)) == "The break is in J."
 }
@@ -813,8 +763,6 @@ test "moving A off a through pad keeps the readings that were taken against it" 
   expect screen_after(keys, text).contains("@") == (readings == "y")
 }
 
-const to_pin = "/A\ra/J\rb"
-
 test "a marked through pad is suspect, and a branch from it counts on its layer" {
   (keys, verdict) = each(
     (to_pin + "y", "P and J: 10.0 mm and 1 via,"),
@@ -823,7 +771,7 @@ test "a marked through pad is suspect, and a branch from it counts on its layer"
     ("/J\ra/A\rbn/Q\rN", "J and Q's branch: 0.0 mm and 1 via,"),
     ("/J\ra/A\rbn/Q\rY", "Q's branch and P: 10.0 mm with no"),
   )
-  expect advice_after(keys, pin_board).starts_with("The break is between {verdict}")
+  check_verdict(keys, verdict, pin_board)
 }
 
 test "the marks being parted is a reading at a marked through pad, and on the face beyond it" {
@@ -846,7 +794,7 @@ test "moving B to a cracked pin keeps the readings that led to it" {
 
 test "a marked through pad isn't suspect if it can be probed only on the route's layer" {
   text = pin_board.replace("CONN bottom", "CONN top")
-  expect advice_after(to_pin + "y", text).contains("between P and J: 10.0 mm with no")
+  check_verdict(to_pin + "y", "P and J: 10.0 mm with no", text)
   expect screen_after(to_pin + "y/Q\rY", text).contains(unfit)
 }
 
@@ -857,7 +805,7 @@ test "a marked through pad with two exposed faces can read both ways" {
   )
   text = without_connector(pin_board)
   expect advice_after(keys + opposite, text) == "The break is in J."
-  expect advice_after(keys + each("", opposite + "u"), text).contains("between {verdict}")
+  check_verdict(keys + each("", opposite + "u"), verdict, text)
 }
 
 // The route meets J on an inner layer, and both of J's faces are exposed and have branches.
@@ -877,8 +825,7 @@ const inner_pin = """
 test "if the route meets a marked pad on an inner layer, either face may be the dead one" {
   (live, dead) = each(("T", "U"), ("U", "T"))
   keys = each(to_pin, "/J\ra/A\rb") + each("/{live}\rY/{dead}\rN", "/{dead}\rN/{live}\rY")
-  expect advice_after(keys, inner_pin)
-    .starts_with("The break is between {live}'s branch and {dead}'s branch: 0.0 mm and 1 via,")
+  check_verdict(keys, "{live}'s branch and {dead}'s branch: 0.0 mm and 1 via,", inner_pin)
 }
 
 test "there, one branch still reads alike, and only the route's layer clears the pad" {
@@ -895,7 +842,7 @@ test "there, one branch still reads alike, and only the route's layer clears the
 test "a reading that's taken back after a move no longer places the older ones" {
   keys = data_line + "yn/TP5\rau"
   check_kept(keys, "0 of 1", "Probe TP3 ")
-  expect advice_after(keys + "n").contains("between TP5 and TP3: 10.0 mm with no")
+  check_verdict(keys + "n", "TP5 and TP3: 10.0 mm with no")
   expect after(keys + "n").0.hunt == after(data_line + "y/TP5\ran").0.hunt
   check_kept("/TP1\ra/U1.2\rbyn/J1.2\rau", "0 of 1", "Probe TP2 ")
 }
@@ -923,10 +870,8 @@ test "a tie on a slanting track goes to the earlier pad" {
 
 test "a branch from a via on the power line counts on its layer, and u takes its reading back" {
   keys = "/J1.1\ra/U1.1\rb/C1.1\rY"
-  expect advice_after(keys)
-    .starts_with("The break is between C1.1's branch and U1.1: 10.5 mm and 1 via,")
-  expect advice_after(keys + "uN")
-    .starts_with("The break is between J1.1 and C1.1's branch: 44.1 mm and 2 vias,")
+  check_verdict(keys, "C1.1's branch and U1.1: 10.5 mm and 1 via,")
+  check_verdict(keys + "uN", "J1.1 and C1.1's branch: 44.1 mm and 2 vias,")
 }
 
 test "a branch from a via that the ground line only passes counts at that via" {
@@ -935,12 +880,12 @@ test "a branch from a via that the ground line only passes counts at that via" {
     ("/U1.4\rY", "U1.4's branch and C1.2: 38.1 mm and 1 via,"),
     ("/U1.4\rYuN", "J1.4 and U1.4's branch: 49.6 mm and 1 via,"),
   )
-  expect advice_after("/J1.4\ra/C1.2\rb{keys}").starts_with("The break is between {verdict}")
+  check_verdict("/J1.4\ra/C1.2\rb{keys}", verdict)
 }
 
 test "N at A puts the break in it if it's a through pad with two faces, and u takes that back" {
   keys = "/OUT1\ra/U1.8\rb"
-  expect advice_after(keys).starts_with("The break is between OUT1 and U1.8: 9.5 mm and 1 via,")
+  check_verdict(keys, "OUT1 and U1.8: 9.5 mm and 1 via,")
   expect advice_after(keys + "/OUT1\rN") == "The break is in OUT1."
   expect advice_after(keys + "/OUT1\rNu") == advice_after(keys)
 }
@@ -960,7 +905,7 @@ test "a second way round isn't noticed, so the verdict speaks only of the shorte
     pad Q top round 20 10 1
     track top 0.3 0 0 40 0 40 10 0 10 0 0
     """
-  check_verdict(text, "y", "P and B: 20.0 mm with no")
+  check_verdict(marks + "y", "P and B: 20.0 mm with no", text)
   expect screen_after(marks + "y/Q\rN", text).contains(unfit)
   expect screen_after(marks + "y/Q\rY", text).contains(known)
 }
