@@ -22,8 +22,23 @@ const highlights: List<Ink> = [
 
 data Highlight { shape: Shape, ink: Ink }
 
-fn expected_light(state: App, start: Int) -> List<Highlight> {
-  state.circuit.connection(start).map(at => {
+// A point in millimeters.
+fn point_at(x: Int, y: Int) -> Point { Point { x: x * units_per_mm, y: y * units_per_mm } }
+
+// A disc at a point in millimeters, with its diameter in tenths of one.
+fn via_at(x: Int, y: Int, tenths: Int) -> Shape {
+  geometry.disc(point_at(x, y), tenths * units_per_mm / 20)
+}
+
+// A stretch of the sensor board's data line.
+fn track_between(from: (Int, Int), to: (Int, Int), ink: Ink) -> Highlight {
+  line = Segment { start: point_at(from.0, from.1), end: point_at(to.0, to.1) }
+  Highlight { shape: :stroke(line, units_per_mm / 5), ink }
+}
+
+// The light on the connection of the pad with this name.
+fn expected_light(state: App, name: Str) -> List<Highlight> {
+  state.circuit.connection(pad(state.circuit.value, name)).map(at => {
     piece = state.piece(at)
     (near, far): (Ink, Ink) = if piece.kind is :track {
       (:lit, :far_lit)
@@ -80,22 +95,45 @@ fn drawn(state: App, has_color: Bool) -> Frame {
   frame
 }
 
+// The character and the style in each cell of the screen.
+fn cells_of(state: App, has_color: Bool) -> List<(Cell, Char, Style)> {
+  var cells = List<(Cell, Char, Style)>()
+  for row, runs in drawn(state, has_color).runs() {
+    chars = runs.flat_map(run => run.text.char_list().map(char => (char, run.style)))
+    for column, (char, style) in chars { cells.push((Cell { column, row }, char, style)) }
+  }
+
+  cells
+}
+
 // Each pixel's spot and highlight, but for those under a name, a flag or the cursor.
 fn shown(state: App) -> List<(Point, Ink?)> {
   var pixels = List<(Point, Ink?)>()
-  for row, runs in drawn(state, has_color: true).runs() {
-    cells = runs.flat_map(run => run.text.char_list().map(char => (char, run.style)))
-    for column, (char, style) in cells {
-      if char is not ' ' | '▀' or style.bold { continue }
-      upper = if char == '▀' { style.color } else { style.background }
-      for half, color in [upper, style.background] {
-        ink: Ink? = highlights.first_where(known => color == :numbered(known.color))
-        pixels.push((spot_at(state.camera, column, 2 * row + half), ink))
-      }
+  for (cell, char, style) in cells_of(state, has_color: true) {
+    if char is not ' ' | '▀' or style.bold { continue }
+    upper = if char == '▀' { style.color } else { style.background }
+    for half, color in [upper, style.background] {
+      ink: Ink? = highlights.first_where(known => color == :numbered(known.color))
+      pixels.push((spot_at(state.camera, cell.column, 2 * cell.row + half), ink))
     }
   }
 
   pixels
+}
+
+fn shows_yellow(state: App) -> Bool {
+  shown(state).any(((_, ink)) => ink is some(:suspect | :far_suspect))
+}
+
+// Whether each cell has any red, but for those under a flag or the cursor.
+fn redness(state: App, has_color: Bool) -> Map<Cell, Bool> {
+  var is_red = Map<Cell, Bool>()
+  for (cell, char, style) in cells_of(state, has_color) {
+    if style.bold or style.reverse { continue }
+    is_red[cell] = char == '@' or [style.color, style.background].has(:numbered(196))
+  }
+
+  is_red
 }
 
 // Floats may put a spot that's on the very edge on either side of it.
@@ -128,6 +166,28 @@ fn check_screen(state: App, expected: [Highlight]) {
   }
 }
 
+// Checks that these shapes are red, and nothing else is, both in color and in shades.
+fn check_red(state: App, vias: [Shape]) {
+  view = state.camera
+  for has_color in [true, false] {
+    cells = redness(state, has_color)
+    for via in vias { expect cells.get(view.cell_of(via.center())) != false }
+    for cell, is_red in cells {
+      if not is_red { continue }
+      around = geometry.disc(spot_at(view, cell.column, 2 * cell.row), 2 * view.scale())
+      expect vias.any(via => via.touches(around))
+    }
+  }
+}
+
+// The number of vias that the verdict gives.
+fn counted_vias(state: App) -> Int {
+  verdict = wording.advice(state)
+  expect verdict.starts_with("The break is between")
+  (_, some(count)) = verdict.cut_text(" mm and ") else return 0
+  count.cut(' ').0.to_int() else panic("there's no count in {verdict}")
+}
+
 fn viewer(text: Str) -> App {
   var state = App.of(load(text)) else panic("the board is empty")
   state.camera.resize(Screen { columns: 40, rows: 16 }, state.outline)
@@ -137,6 +197,31 @@ fn viewer(text: Str) -> App {
 fn App.mark_named(edit self, mark: app.Mark, name: Str) {
   @find(name)
   @mark(mark)
+}
+
+fn hunting(text: Str, a: Str = "A", b: Str = "B") -> App {
+  var state = viewer(text)
+  state.mark_named(:a, a)
+  state.mark_named(:b, b)
+  state
+}
+
+fn App.give_readings(edit self, keys: Str) {
+  for key in keys.chars {
+    if key == 'u' { @undo_reading() } else { @record_reading(key == 'y') }
+  }
+}
+
+fn App.read_at(edit self, name: Str, has_continuity: Bool) {
+  @find(name)
+  @record_at_cursor(has_continuity)
+}
+
+// A hunt along the sensor board's data line, after these keys.
+fn data_line_after(keys: Str, text: Str = fixtures.sensor) -> App {
+  var state = hunting(text, "J1.2", "U1.2")
+  state.give_readings(keys)
+  state
 }
 
 data Look { is_flipped: Bool, layer_steps: u8, zoom: u8 }
@@ -155,7 +240,7 @@ test "the screen lights all of a connection, on every layer, and nothing else" (
   state.find("P0")
   state.light()
   state.look(look)
-  check_screen(state, expected_light(state, pad(state.circuit.value, "P0")))
+  check_screen(state, expected_light(state, "P0"))
 }
 
 fn random_hunt(seed: u64, reading: Bool?, look: Look) -> App {
@@ -176,8 +261,7 @@ test "the screen shows all of the suspect stretch, on every layer, and nothing e
   look: Look,
 ) {
   state = random_hunt(seed, reading, look)
-  start = pad(state.circuit.value, "P0")
-  check_screen(state, expected_light(state, start) + expected_stretch(state) + expected_vias(state))
+  check_screen(state, expected_light(state, "P0") + expected_stretch(state) + expected_vias(state))
 }
 
 fn unlit(state: App) -> App {
@@ -237,14 +321,7 @@ const dive_under_branch = """
   track top 1 2 0 16 0
   """
 
-fn hunting(text: Str, a: Str = "A", b: Str = "B") -> App {
-  var state = viewer(text)
-  state.mark_named(:a, a)
-  state.mark_named(:b, b)
-  state
-}
-
-// The runs of highlight along y = 0, between two places in millimeters.
+// The runs of highlight along y = 0, between two values of x in millimeters.
 fn inks_between(state: App, left: Int, right: Int) -> List<Ink?> {
   var inks = shown(state)
     .filter(((spot, _)) => spot.y == 0 and left * units_per_mm <= spot.x <= right * units_per_mm)
@@ -264,46 +341,6 @@ test "the yellow shows through a lit branch that lies in front of it" {
 test "each highlight has a color and a shade of its own" {
   ink = each(highlights)
   expect Ink.all.filter(other => other.color == ink.color or other.shade == ink.shade) == [ink]
-}
-
-// Whether each cell has any red, but for those under a flag or the cursor.
-fn redness(state: App, has_color: Bool) -> Map<Cell, Bool> {
-  var cells = Map<Cell, Bool>()
-  for row, runs in drawn(state, has_color).runs() {
-    chars = runs.flat_map(run => run.text.char_list().map(char => (char, run.style)))
-    for column, (char, style) in chars {
-      if style.bold or style.reverse { continue }
-      cells[Cell { column, row }] =
-        char == '@' or [style.color, style.background].has(:numbered(196))
-    }
-  }
-
-  cells
-}
-
-// Checks that these shapes are red, and nothing else is, both in color and in shades.
-fn check_red(state: App, vias: [Shape]) {
-  view = state.camera
-  for has_color in [true, false] {
-    cells = redness(state, has_color)
-    for via in vias { expect cells.get(view.cell_of(via.center())) != false }
-    for cell, is_red in cells {
-      if not is_red { continue }
-      around = geometry.disc(spot_at(view, cell.column, 2 * cell.row), 2 * view.scale())
-      expect vias.any(via => via.touches(around))
-    }
-  }
-}
-
-// A disc at a place in millimeters, with its diameter in tenths of one.
-fn via_at(x: Int, y: Int, tenths: Int) -> Shape {
-  geometry.disc(Point { x: x * units_per_mm, y: y * units_per_mm }, tenths * units_per_mm / 20)
-}
-
-fn App.give_readings(edit self, keys: Str) {
-  for key in keys.chars {
-    if key == 'u' { @undo_reading() } else { @record_reading(key == 'y') }
-  }
 }
 
 test "a via between two pads is red and counted for as long as it's suspect" {
@@ -365,11 +402,6 @@ test "a through pad that changes layers stays suspect, whatever it reads" {
   expect redness(state, each(false, true)).values().has(true) == (side == "bottom")
 }
 
-fn App.read_at(edit self, name: Str, has_continuity: Bool) {
-  @find(name)
-  @record_at_cursor(has_continuity)
-}
-
 test "a through pad that reads both ways is all that stays red, and nothing is yellow" {
   // The tracks are wider than the pad, so it wouldn't hide any yellow on their ends.
   var state = hunting("""
@@ -390,19 +422,18 @@ test "a through pad that reads both ways is all that stays red, and nothing is y
   state.camera.move_cursor(0, 3)
   expect wording.advice(state) == "The break is in T." and state.probe() is none
   check_red(state, [via_at(10, 0, 10)])
-  expect not shown(state).any(((_, ink)) => ink is some(:suspect | :far_suspect))
+  expect not shows_yellow(state)
 }
 
-test "so is a bare via on the sensor board" {
-  var state = hunting(fixtures.with_bare_vias(fixtures.sensor), "J1.2", "U1.2")
-  state.give_readings("yn")
+test "a bare via that reads both ways is all that stays red, and nothing is yellow" {
+  var state = data_line_after("yn", fixtures.bare_sensor)
   state.go_to_probe()
   state.give_readings("y")
   state.flip()
   state.record_at_cursor(false)
   state.camera.move_cursor(0, 3)
   check_red(state, [via_at(29, 13, 12)])
-  expect not shown(state).any(((_, ink)) => ink is some(:suspect | :far_suspect))
+  expect not shows_yellow(state)
 }
 
 test "opposite readings don't fit a through pad that isn't suspect" {
@@ -415,20 +446,17 @@ test "opposite readings don't fit a through pad that isn't suspect" {
 }
 
 test "after a reading on a branch, the yellow begins at its foot and keeps off the branch" {
-  var state = hunting(fixtures.sensor, "J1.2", "U1.2")
-  state.give_readings("yn")
+  var state = data_line_after("yn")
   state.read_at("TP5", true)
   state.camera.zoom(each(0, 2, 4))
   check_red(state, [])
 
-  line = Segment { start: via_at(39, 13, 0).center(), end: via_at(45, 13, 0).center() }
-  yellow = Highlight { shape: :stroke(line, units_per_mm / 5), ink: :suspect }
-  check_screen(state, expected_light(state, pad(state.circuit.value, "TP5")) + [yellow])
+  yellow = track_between((39, 13), (45, 13), :suspect)
+  check_screen(state, expected_light(state, "TP5") + [yellow])
 }
 
 test "when B moves to a stub, that turns yellow, and the track beyond it doesn't stay so" {
-  var state = hunting(fixtures.sensor, "J1.2", "U1.2")
-  state.give_readings("y")
+  var state = data_line_after("y")
   state.mark_named(:b, "TP5")
   state.camera.zoom(each(0, 2))
   check_red(state, [via_at(29, 13, 12)])
@@ -438,19 +466,12 @@ test "when B moves to a stub, that turns yellow, and the track beyond it doesn't
     track_between((29, 13), (39, 13), :suspect),
     track_between((39, 13), (39, 17), :suspect),
   ]
-  light = expected_light(state, pad(state.circuit.value, "TP5"))
+  light = expected_light(state, "TP5")
   check_screen(state, light + yellow + expected_vias(state))
 }
 
-// A stretch of the sensor board's data line.
-fn track_between(from: (Int, Int), to: (Int, Int), ink: Ink) -> Highlight {
-  line = Segment { start: via_at(from.0, from.1, 0).center(), end: via_at(to.0, to.1, 0).center() }
-  Highlight { shape: :stroke(line, units_per_mm / 5), ink }
-}
-
 test "a stub is yellow, though a reading that was taken back had cleared it" {
-  var state = hunting(fixtures.sensor, "J1.2", "U1.2")
-  state.give_readings("yn")
+  var state = data_line_after("yn")
   state.mark_named(:a, "TP5")
   state.give_readings("un")
   state.camera.zoom(each(0, 2, 4, 6))
@@ -458,12 +479,11 @@ test "a stub is yellow, though a reading that was taken back had cleared it" {
     track_between((39, 17), (39, 13), :suspect),
     track_between((39, 13), (45, 13), :suspect),
   ]
-  check_screen(state, expected_light(state, pad(state.circuit.value, "TP5")) + yellow)
+  check_screen(state, expected_light(state, "TP5") + yellow)
 }
 
 test "no via is red once the kept readings have cleared them" {
-  var state = hunting(fixtures.sensor, "J1.2", "U1.2")
-  state.give_readings("yy")
+  var state = data_line_after("yy")
   state.mark_named(:b, "TP5")
   expect counted_vias(state) == 0
   check_red(state, [])
@@ -498,8 +518,7 @@ test "on the sensor board, the connector's pin is red until a reading clears it"
     ("nn", "J1.2 and TP1: 7.0 mm and 1 via,", via_at(4, 13, 26)),
     ("nnuy", "TP1 and TP2: 17.3 mm and 1 via,", via_at(20, 9, 12)),
   )
-  var state = hunting(fixtures.sensor, "J1.2", "U1.2")
-  state.give_readings(readings)
+  var state = data_line_after(readings)
   expect wording.advice(state).contains(verdict)
   check_red(state, [via])
 }
@@ -532,14 +551,6 @@ test "a via shows over a name at any zoom, and doesn't turn the name red" {
   state.camera.move_cursor(0, 3)
   expect redness(state, each(false, true)).get(cell) == true
   check_red(state, [geometry.disc(state.outline.center(), units_per_mm / 200)])
-}
-
-// The number of vias that the verdict gives.
-fn counted_vias(state: App) -> Int {
-  verdict = wording.advice(state)
-  expect verdict.starts_with("The break is between")
-  (_, some(count)) = verdict.cut_text(" mm and ") else return 0
-  count.cut(' ').0.to_int() else panic("there's no count in {verdict}")
 }
 
 test "just the vias that change layers between the two pads are red and counted" (
@@ -611,14 +622,16 @@ fn check_cracks(text: Str, a: Str, b: Str) -> Int {
   hunts
 }
 
+type Layout = stairs | chain | crowded
+
 test "whichever via is cracked, true readings leave it red and counted" {
-  kind = each(0..3)
+  layout = each(Layout.all)
   var hunts = 0
   for seed in 0..200 {
-    hunts += match kind {
-      0 => check_cracks(Stairs.random(u64(seed)).text, "A", "B")
-      1 => check_cracks(Chain.random(u64(seed)).text(), "A", "B")
-      else => List
+    hunts += match layout {
+      :stairs => check_cracks(Stairs.random(u64(seed)).text, "A", "B")
+      :chain => check_cracks(Chain.random(u64(seed)).text(), "A", "B")
+      :crowded => List
         .filled_by(11, at => at + 1)
         .sum(far => check_cracks(random_board(u64(seed)), "P0", "P{far}"))
     }

@@ -20,7 +20,7 @@ test "a pad at the middle loses to one near the end, unless it's exposed and on 
   expect suggested("{straight}pad E top round 3 0 1\n{middle}") == "E"
 }
 
-test "a pad is on the route if that only grazes it, or if it's exposed only on the other side" {
+test "a pad is suggested if the route only grazes it, or if it's exposed only on the other side" {
   middle = each("pad M top round 20 0.6 1", "pad M through round 20 0 1\npart U1 top 20 0 4 4")
   expect suggested("{straight}pad E top round 3 0 1\n{middle}") == "M"
 }
