@@ -1,7 +1,9 @@
 // Following the viewer's suggestions, with p, y and n.
 import extra/tui
 import ./fixtures { a_to_b, bare_sensor }
-import ./typing { advice_after, advice_in, after, check_strip, data_line, marks, screen_after }
+import ./typing {
+  advice_after, advice_in, after, check_kept, check_strip, data_line, marks, screen_after,
+}
 import ./wording
 
 type NameLength = Int where 1 <= it <= 30
@@ -25,6 +27,19 @@ fn three_pads(first: Str, middle: Str, last: Str) -> (Text, Text) {
 
 fn status_in(screen: Str) -> Text {
   screen.lines().first_where(line => line.contains("mm across")) else panic("there's no status bar")
+}
+
+test "the README's first hunt goes as it's shown" {
+  (own, moved) = ("pyn/TP5\rY", "pyn/TP5\rYub")
+  (keys, advice) = each(
+    ("", "Probe TP2 on the bottom. Is there continuity to J1.2? (y/n)"),
+    ("py", "Probe TP3 on the top. Is there continuity to J1.2? (y/n)"),
+    ("pyn", "The break is between TP2 and TP3: 20.0 mm and 1 via, with no exposed pad to try."),
+    (own, "The break is between TP5's branch and TP3: 6.0 mm with no exposed pad to try."),
+  )
+  expect advice_after(data_line + keys) == advice
+  verdict = "TP2 and TP3's branch: 14.0 mm and 1 via, with no exposed pad to try."
+  check_kept(data_line + moved, "2 of 2", "The break is between {verdict}")
 }
 
 // Probing a pad.
