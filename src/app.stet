@@ -311,22 +311,22 @@ pub fn App.record_reading(edit self, has_continuity: Bool) {
   }
 }
 
-fn App.reading_at_cursor(self, has_continuity: Bool) -> Reading? {
-  stop = try (try @hunt).stop_for(@circuit.value, try @piece_at_cursor())
-  Reading.at(@circuit.value, stop, has_continuity)
+fn App.stop_at_cursor(self) -> hunt.Stop? {
+  (try @hunt).stop_for(@circuit.value, try @piece_at_cursor())
 }
 
 pub fn App.record_at_cursor(edit self, has_continuity: Bool) {
-  claim if (old self).reading_at_cursor(has_continuity) is some(reading)
+  claim if (old self).stop_at_cursor() is some(stop)
       and old @hunt is some(before)
-      and before.fit_of(reading) is :news {
+      and before.fit_of(Reading.at(@circuit.value, stop, has_continuity)) is :news {
+    reading = Reading.at(@circuit.value, stop, has_continuity)
     @hunt is some(search) and search.is_after_reading(before, reading)
   } else {
     @hunt == old @hunt and @notice is not none
   }
 
-  if @reading_at_cursor(has_continuity) is some(reading) and edit @hunt is some(search) {
-    match search.offer(reading) {
+  if @stop_at_cursor() is some(stop) and edit @hunt is some(search) {
+    match search.offer(Reading.at(@circuit.value, stop, has_continuity)) {
       :news => {}
       :known => @notice = "That's already known."
       :conflict => @notice = "That doesn't fit one break on the route."

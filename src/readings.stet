@@ -22,6 +22,8 @@ fn Stop.probed_face(self, loaded: Circuit) -> Face {
 
 // A reading with the probe at this stop.
 pub fn Reading.at(loaded: Circuit, stop: Stop, has_continuity: Bool) -> Reading {
+  claim result.stop == stop and result.has_continuity == has_continuity and result.carried is none
+
   Reading { stop, face: stop.probed_face(loaded), has_continuity }
 }
 
